@@ -1,0 +1,3 @@
+# Uncollected Children Report
+
+Lists the zombie processes on a Linux machine.

@@ -1,0 +1,48 @@
+import system { FakeDisk }
+import ./samples { dead, running, stat_line }
+
+fn machine() -> FakeDisk {
+  var disk = FakeDisk.new()
+  disk.write_file("/proc/uptime", "1.00 1.00\n")
+  for sample in [running(10, 1), dead(11, 10)] {
+    disk.write_file("/proc/{sample.id.pid}/stat", stat_line(sample))
+  }
+
+  disk
+}
+
+with Fs, Disk, FileInfo, FileControl = machine()
+
+test "reads every process, and nothing else" {
+  expect take_snapshot().processes == Map.of_pairs([(10, running(10, 1)), (11, dead(11, 10))])
+}
+
+test "a process that goes during the scan is left out" {
+  Fs.write_file("/proc/12/other", "")
+  Fs.write_file("/proc/13/stat", stat_line(Process { ..dead(13, 0), threads: 0 }))
+  Fs.write_file("/proc/14/stat", stat_line(Process { ..dead(14, 10), state: 'X' }))
+  expect take_snapshot().processes.keys() == [10, 11]
+}
+
+test "a process that goes while its file is open is left out" {
+  Fs.read.answer_next(:failed(:other))
+  Fs.read.answer_next(:failed(:missing))
+  expect take_snapshot().processes.keys() == [11]
+}
+
+test "a read that keeps failing isn't taken for a process that has gone" {
+  Fs.read.answer_next(:failed(:other))
+  Fs.read.answer_next(:failed(:other))
+  expect take_snapshot() fails io.Error { reason: :other, .. }
+}
+
+test "a process that may not be read is counted" {
+  Fs.denied = ["/proc/10/stat"]
+  snapshot = take_snapshot()
+  expect snapshot.processes.keys() == [11] and snapshot.unreadable == 1
+}
+
+test "a file in another format is a failure" {
+  Fs.write_file("/proc/12/stat", "12 what")
+  expect take_snapshot() fails BadStat { pid: 12 }
+}
