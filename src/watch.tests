@@ -1,0 +1,124 @@
+import ./samples { dead, headless, running, snapshot_of, watch_of }
+
+data Counts {
+  pid: Int,
+  starting: Int = 0,
+  arrivals: Int = 0,
+  collected: Int = 0,
+  orphaned: Int = 0,
+  final: Int = 0,
+}
+
+fn counts(watch: Watch) -> List<Counts> {
+  watch.parents().sorted_by(parent => (parent.id.pid, parent.id.started)).map(parent => Counts {
+    pid: parent.id.pid,
+    starting: parent.pile.starting,
+    arrivals: parent.pile.arrivals,
+    collected: parent.pile.collected(),
+    orphaned: parent.pile.departed.size - parent.pile.collected(),
+    final: parent.pile.waiting.size,
+  })
+}
+
+const init = running(1, 0, "init")
+const server = running(10, 1)
+
+test "each parent has its own pile" {
+  watch = watch_of([
+    [init, server, dead(11, 10), dead(20, 1)],
+    [init, server, dead(11, 10), dead(12, 10), running(13, 10)],
+  ])
+  expect counts(watch) == [
+    Counts { pid: 1, starting: 1, collected: 1 },
+    Counts { pid: 10, starting: 1, arrivals: 1, final: 2 },
+  ]
+  expect watch.pids_with_zombies() == [10]
+}
+
+test "a child whose main thread has ended arrives only when its last thread does" {
+  expect counts(watch_of([[server, headless(11, 10)], [server, headless(11, 10)]])) == []
+
+  watch = watch_of([[server, headless(11, 10)], [server, dead(11, 10)]])
+  expect counts(watch) == [Counts { pid: 10, arrivals: 1, final: 1 }]
+}
+
+test "a parent whose main thread has ended is still a parent" {
+  watch = watch_of([[init, server, dead(11, 10)], [init, headless(10, 1), dead(11, 10)]])
+  expect counts(watch) == [Counts { pid: 10, starting: 1, final: 1 }]
+}
+
+test "when a parent exits, its zombies leave its pile and join the next one's" {
+  watch = watch_of([[init, server, dead(11, 10), dead(12, 10)], [init, dead(10, 1), dead(11, 1)]])
+  expect counts(watch)
+    == [Counts { pid: 1, arrivals: 2, final: 2 }, Counts { pid: 10, starting: 2, orphaned: 2 }]
+}
+
+test "a new parent with an old process ID starts a new history" {
+  successor = Process { ..server, id: Identity { pid: 10, started: 900 } }
+  watch = watch_of([[server, dead(11, 10)], [successor, dead(12, 10)]])
+  expect counts(watch)
+    == [Counts { pid: 10, starting: 1, orphaned: 1 }, Counts { pid: 10, arrivals: 1, final: 1 }]
+  expect Watch.new(:trees([server.id])).has_lost_its_roots(snapshot_of([successor]))
+}
+
+test "a tree includes new descendants and those that lose their parent, and nothing else" {
+  watch = watch_of(
+    [
+      [init, server, dead(20, 1)],
+      [init, server, running(11, 10), running(12, 11), dead(13, 12)],
+      [init, server, running(12, 1), dead(13, 12), dead(14, 12)],
+    ],
+    :trees([server.id]),
+  )
+  expect counts(watch) == [Counts { pid: 12, arrivals: 2, final: 2 }]
+}
+
+test "records when a parent starts children, and how long it was watched" {
+  [parent] = watch_of([
+    [init],
+    [init],
+    [init, server, running(11, 10)],
+    [init, server, dead(11, 10)],
+    [init, server, running(12, 10), dead(13, 10)],
+    [init],
+  ]).parents() else panic("there's one parent")
+  expect (parent.starts, parent.since, parent.until, parent.has_exited) == ([4, 4], 1, 4, true)
+}
+
+test "a zombie whose parent is out of sight is counted as hidden" {
+  expect watch_of([[init, dead(11, 0), dead(12, 1)]]).hidden == 1
+}
+
+type SmallPid = Int where 1 <= it <= 5
+type Life = alive | without_main_thread | finished
+data Drawn { pid: SmallPid, parent_pid: SmallPid, life: Life, is_reused: Bool }
+
+fn drawn_process(drawn: Drawn) -> Process {
+  sample = match drawn.life {
+    :alive => running(drawn.pid, drawn.parent_pid)
+    :without_main_thread => headless(drawn.pid, drawn.parent_pid)
+    :finished => dead(drawn.pid, drawn.parent_pid)
+  }
+
+  Process {
+    ..sample,
+    id: Identity { pid: drawn.pid, started: if drawn.is_reused { 900 } else { 500 } },
+  }
+}
+
+test "after any looks, each pile is the finished children that the last look found" (
+  earlier: List<List<Drawn>>,
+  last: List<Drawn>,
+) {
+  watch = watch_of((earlier + [last]).map(look => look.map(drawn => drawn_process(drawn))))
+  table_now = Map.of(last, drawn => (drawn.pid, drawn)).values()
+  for pid in 1..=5 {
+    is_alive = table_now.any(drawn => drawn.pid == pid and drawn.life is not :finished)
+    expected =
+      table_now.count(drawn => is_alive and drawn.parent_pid == pid and drawn.life is :finished)
+    piles = counts(watch).filter(pile => pile.pid == pid)
+    expect piles.sum(pile => pile.final) == expected
+    expect piles.sum(pile => pile.starting + pile.arrivals - pile.collected - pile.orphaned)
+      == expected
+  }
+}
