@@ -1,13 +1,82 @@
-// uncollected
+// uncollected [PID...] [--for DURATION] [--every DURATION]
 //
-// Lists the machine's zombie processes.
+// Looks at /proc again and again, and then reports on each parent that had zombies.
+import cli
 import io
-import ./procfs
+import sockets
+import ./procfs { Snapshot }
+import ./report
+import ./watch { Scope, Watch }
+
+// Watches zombie processes come and go, and reports how each parent collects them.
+// It watches each PID and its descendants, or with no PID, the whole machine.
+data Options {
+  pids: List<Pid>,
+  length: Length?,           // how long to watch, such as 30s; otherwise until Ctrl-C
+  interval: Length = 100ms,  // the time between looks
+}
+
+Options is cli.Cli {
+  pids as "PID"
+  length as "--for DURATION"
+  interval as "--every DURATION"
+}
+
+type Pid = Int where it > 0, "must be a process ID"
+type Length = Duration where it > 0s, "must be more than 0s"
+
+type NotRunning { pid: Int }
+
+NotRunning is Shown {
+  fn text(self) -> LogLine { "can't see a running process with ID {@pid}" }
+}
+
+fn scope_of(pids: [Pid], snapshot: Snapshot) -> Scope {
+  if pids.is_empty() { return :whole_machine }
+  :trees(pids.map(pid => {
+    found = snapshot.processes.get(pid) else fail NotRunning { pid }
+    if found.is_finished() { fail NotRunning { pid } }
+    found.id
+  }))
+}
+
+// Looks until the time is up, a signal arrives or the named processes have all exited.
+fn keep_watch(options: Options, signals: sockets.SignalQueue) -> Watch {
+  began = Clock.monotonic()
+  var at = 0s, snapshot = procfs.take_snapshot()
+  var watched = Watch.new(scope_of(options.pids, snapshot))
+  if options.length is none { io.print_error("Watching. Press Ctrl-C for the report.") }
+
+  loop {
+    watched.observe(at, snapshot)
+    if watched.has_lost_its_roots(snapshot) { break }
+
+    // It ends with the look that's nearest to the time that was asked for.
+    if options.length is some(length) and at + options.interval / 2 >= length { break }
+
+    // It never hurries to catch up. Two looks close together would make a prompt parent seem slow.
+    pause = began + at + options.interval - Clock.monotonic()
+    if signals.next(wait: max(pause, 0s)) is not none { break }
+
+    at = Clock.monotonic() - began
+    snapshot = procfs.take_snapshot()
+    snapshot.read_again(watched.pids_with_zombies())
+  }
+
+  watched
+}
 
 fn main() -> u8 {
-  snapshot = procfs.take_snapshot() catch e { return io.report(2, "uncollected: {e}") }
-  for pid, found in snapshot.processes {
-    if found.as_zombie() is not none { Console.print("{pid}, child of {found.parent_pid}") }
+  options = cli.read<Options>("uncollected") catch e { return cli.report(e) }
+  watched = sockets.receive_signals(
+    [:int, :term],
+    signals => keep_watch(options, signals),
+  ) catch e {
+    return io.report(2, "uncollected: {e}")
+  }
+
+  io.write_stdout(report.render(watched)) catch e {
+    return io.report(3, "uncollected: the report was lost: {e}")
   }
 
   0

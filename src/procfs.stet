@@ -45,3 +45,12 @@ pub fn take_snapshot() -> Snapshot {
 
   snapshot
 }
+
+// A scan takes time. If a parent exits just after it's read, its zombies vanish from the rest of
+// the scan as though it had collected them. Reading the parents again afterward shows that it
+// exited.
+pub fn Snapshot.read_again(edit self, pids: [Int]) {
+  for pid in pids {
+    if @processes.swap_remove(pid) is not none { @read(pid) }
+  }
+}

@@ -46,3 +46,10 @@ test "a file in another format is a failure" {
   Fs.write_file("/proc/12/stat", "12 what")
   expect take_snapshot() fails BadStat { pid: 12 }
 }
+
+test "a parent that exits during the scan is noticed when it's read again" {
+  var snapshot = take_snapshot()
+  io.remove("/proc/10/stat")
+  snapshot.read_again([10, 11, 12])
+  expect snapshot.processes.keys() == [11]
+}

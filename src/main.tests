@@ -1,0 +1,87 @@
+// These tests run the real main on a simulated machine, whose /proc they change as it watches.
+import server/scenarios { CommandResult, remove_file, run_command, start_command, wait, write_file }
+import ./process { Process }
+import ./samples { dead, headless, running, stat_line }
+
+fn put(found: Process) { write_file("/proc/{found.id.pid}/stat", stat_line(found)) }
+
+fn remove(pid: Int) { remove_file("/proc/{pid}/stat") }
+
+fn with_server(scene: fn()) {
+  scenarios.run(main, autostart: false, () => {
+    put(running(1, 0, "init"))
+    put(running(10, 1))
+    scene()
+  })
+}
+
+test "reports on the named process when the time is up" with scenarios {
+  with_server(() => {
+    put(dead(11, 10))
+    put(headless(12, 10))
+    put(dead(20, 1))
+    watcher = start_command("10 --for 3s --every 1s")
+    wait(1500ms)
+    put(dead(13, 10))
+    expect watcher.wait_for_exit(1m) == 0
+    expect watcher.stdout() == """
+      Watched for 3.00s, in 4 looks.
+
+      server (pid 10)
+        Zombies:  1 at the start + 1 arrived - 0 departed = 2 at the end
+
+      """
+  })
+}
+
+test "watches the whole machine until it's told to stop" with scenarios {
+  with_server(() => {
+    put(dead(11, 10))
+    put(dead(20, 1))
+    watcher = start_command("")
+    expect watcher.wait_for_exit(5s) is none
+    watcher.signal(each(:int, :term))
+    expect watcher.wait_for_exit(1s) == 0
+    expect watcher.stderr() == "Watching. Press Ctrl-C for the report.\n"
+    expect watcher.stdout().contains("init (pid 1)")
+      and watcher.stdout().contains("server (pid 10)")
+  })
+}
+
+test "stops when the last of the named processes exits" with scenarios {
+  with_server(() => {
+    put(running(30, 1))
+    watcher = start_command("10 30")
+    wait(1s)
+    remove(10)
+    expect watcher.wait_for_exit(1s) is none
+    put(dead(30, 1))
+    expect watcher.wait_for_exit(1s) == 0
+    expect watcher.stdout().ends_with("No uncollected children were seen.\n")
+  })
+}
+
+test "refuses a process that isn't running" with scenarios {
+  with_server(() => {
+    put(dead(11, 10))
+    pid = each(11, 99)
+    expect run_command("10 {pid}") == CommandResult {
+      exit_code: 2,
+      stderr: "uncollected: can't see a running process with ID {pid}\n",
+    }
+  })
+}
+
+test "refuses a wrong command line" with scenarios {
+  with_server(() => {
+    result = run_command(each("0", "server", "--every 0s", "--for 0s", "--for soon"))
+    expect result.exit_code == 2 and result.stdout == ""
+  })
+}
+
+test "says so if there's no /proc" with scenarios {
+  scenarios.run(main, autostart: false, () => {
+    expect run_command("")
+      == CommandResult { exit_code: 2, stderr: "uncollected: \"/proc\": no such file or folder\n" }
+  })
+}

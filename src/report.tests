@@ -1,0 +1,32 @@
+import ./samples { dead, running, watch_of }
+
+const server = running(10, 1)
+
+test "the largest pile comes first" {
+  worker = running(20, 10, "worker")
+  report = render(watch_of([[server, worker, dead(11, 10), dead(21, 20), dead(22, 20)]]))
+  expect report.lines().filter(line => line.contains("(pid"))
+    == ["worker (pid 20)", "server (pid 10)"]
+}
+
+test "says when a parent exited, and what it left behind" {
+  report = render(watch_of([[server, dead(11, 10), dead(12, 10)], [server, dead(12, 10)], []]))
+  expect report.contains("server (pid 10), which exited at 0.20s\n")
+  expect report.contains("2 at the start + 0 arrived - 2 departed = 0 at the end\n")
+  expect report.contains("1 of those departed only when the parent exited\n")
+}
+
+test "a process's name can't forge a line or control the terminal" {
+  report = render(watch_of([[running(10, 1, "a\n\u{1b}[2Jb"), dead(11, 10)]]))
+  expect report.contains("a\u{fffd}\u{fffd}[2Jb (pid 10)\n")
+}
+
+test "says what it couldn't see" {
+  expect render(watch_of([[dead(11, 0)]])) == """
+    Watched for 0.00s, in 1 look.
+    Left out 1 process that couldn't be read or had no visible parent.
+
+    No uncollected children were seen.
+
+    """
+}
