@@ -29,6 +29,7 @@ test "reports on the named process when the time is up" with scenarios {
 
       server (pid 10)
         Zombies:  1 at the start + 1 arrived - 0 departed = 2 at the end
+        Pile:     growing by 20.0 a minute
 
       """
   })

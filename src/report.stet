@@ -1,5 +1,6 @@
 // Puts what was seen into words.
 import printf
+import ./growth { Growth }
 import ./watch { Parent, Watch }
 
 pub fn render(watched: Watch) -> Text {
@@ -16,6 +17,7 @@ pub fn render(watched: Watch) -> Text {
   for parent in parents {
     report.add("\n{heading(parent, watched.times)}\n")
     report.add(section("Zombies", counts(parent)))
+    report.add(section("Pile", [describe_growth(growth.measure(parent, watched.times))]))
   }
 
   report
@@ -54,6 +56,29 @@ fn counts(parent: Parent) -> List<Text> {
   }
 
   lines
+}
+
+fn describe_growth(measured: Growth?) -> Text {
+  found = measured else return "not watched for long enough to tell whether it's growing"
+  match found.trend {
+    :growing => "growing by {rate(found)}"
+    :level => "up by {rate(found)} overall, but no higher than in the first half of the watch"
+    :unchanged => "not growing"
+    :shrinking => "shrinking by {rate(found)}"
+  }
+}
+
+// A slow leak is given in a longer unit, so that it isn't rounded to nothing.
+fn rate(found: Growth) -> Text {
+  per_minute = F64(found.change.abs()) * 60.0 / found.over.float_seconds()
+  if per_minute >= 1.0 { return "{per_minute.to_fixed(1)} a minute" }
+
+  per_hour = per_minute * 60.0
+  if per_hour >= 1.0 {
+    "{per_hour.to_fixed(1)} an hour"
+  } else {
+    "{(per_hour * 24.0).to_fixed(1)} a day"
+  }
 }
 
 fn seconds(time: Duration) -> Text { "{time.float_seconds().to_fixed(2)}s" }

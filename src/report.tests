@@ -30,3 +30,12 @@ test "says what it couldn't see" {
 
     """
 }
+
+test "gives a rate in a unit that suits it" {
+  expect describe_growth(Growth { change: 5, over: 30s, trend: :growing })
+    == "growing by 10.0 a minute"
+  expect describe_growth(Growth { change: -3, over: 2h, trend: :shrinking })
+    == "shrinking by 1.5 an hour"
+  expect describe_growth(Growth { change: 1, over: 48h, trend: :level })
+    == "up by 0.5 a day overall, but no higher than in the first half of the watch"
+}

@@ -1,0 +1,49 @@
+// How quickly a parent's pile is growing.
+import ./pile { Look, Stay }
+import ./watch { Parent }
+
+pub type Trend =
+  | growing
+  | level  // It's above where it began, but no higher than it had been in the first half.
+  | unchanged
+  | shrinking
+
+pub data Growth { change: Int, over: Duration, trend: Trend }
+
+// Measures up to the last look at which the parent was running, since its exit empties the pile
+// without mending anything. Returns none if no time passed.
+pub fn measure(parent: Parent, times: [Duration]) -> Growth? {
+  over = times[parent.until] - times[parent.since]
+  if over <= 0s { return none }
+
+  stays = parent.pile.stays()
+  size = stays.count(stay => stay.last_seen == parent.until)
+  change = size - parent.pile.starting
+  halfway = parent.since + (parent.until - parent.since) / 2
+  Growth { change, over, trend: trend_of(change, size > peak_until(stays, halfway)) }
+}
+
+// A pile that rises and falls ends above its start by chance, and one that lags behind fills up
+// once. Neither is a leak, so a pile is growing only if it has passed its earlier peak.
+fn trend_of(change: Int, is_above_early_peak: Bool) -> Trend {
+  if change < 0 { return :shrinking }
+  if change == 0 { return :unchanged }
+  if is_above_early_peak { :growing } else { :level }
+}
+
+// Returns the largest that the pile was at any look up to `last`.
+fn peak_until(stays: [Stay], last: Look) -> Int {
+  // At the same look, a departure sorts before an arrival.
+  var changes = List<(Look, Int)>()
+  for stay in stays {
+    if stay.first_seen <= last { changes.extend([(stay.first_seen, 1), (stay.gone(), -1)]) }
+  }
+
+  var size = 0, peak = 0
+  for (_, change) in changes.sorted() {
+    size += change
+    peak = max(peak, size)
+  }
+
+  peak
+}

@@ -1,0 +1,43 @@
+import ./process { Process }
+import ./samples { dead, running, watch_of }
+
+fn look_with(size: Int) -> List<Process> {
+  List.filled_by(size, index => dead(11 + index, 10)) + [running(10, 1)]
+}
+
+fn growth_of_looks(looks: [List<Process>]) -> Growth? {
+  watched = watch_of(looks)
+  measure(watched.parents()[0], watched.times)
+}
+
+// The growth of a pile that has these sizes at looks 100 ms apart.
+fn growth_of(sizes: [Int]) -> Growth? { growth_of_looks(sizes.map(size => look_with(size))) }
+
+expect growth_of([2, 3, 4, 5, 6]) == Growth { change: 4, over: 400ms, trend: :growing }
+expect growth_of([0, 0, 0, 0, 1]) == Growth { change: 1, over: 400ms, trend: :growing }
+expect growth_of([0, 1, 1, 1, 1]) == Growth { change: 1, over: 400ms, trend: :level }
+expect growth_of([0, 2, 4, 0, 2, 4]) == Growth { change: 4, over: 500ms, trend: :level }
+expect growth_of([3, 9, 3]) == Growth { change: 0, over: 200ms, trend: :unchanged }
+expect growth_of([3, 2, 1]) == Growth { change: -2, over: 200ms, trend: :shrinking }
+expect growth_of([3]) is none
+
+test "covers only the time that the parent was running" {
+  expect growth_of_looks([[], [], look_with(1), look_with(2), [], []])
+    == Growth { change: 2, over: 200ms, trend: :growing }
+}
+
+type SmallSize = Int where 0 <= it <= 4
+
+test "agrees with the pile's size at each look" (
+  first: SmallSize,
+  middle: List<SmallSize>,
+  last: SmallSize,
+) {
+  sizes = ([first] + middle + [last]).map(size => Int(size))
+  if sizes.sum() == 0 { return }
+
+  growth = growth_of(sizes) else panic("there are two looks")
+  first_half = sizes[..(sizes.size + 1) / 2]
+  expect growth.change == last - first
+  expect (growth.trend is :growing) == first_half.all(size => size < last)
+}
