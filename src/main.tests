@@ -30,6 +30,8 @@ test "reports on the named process when the time is up" with scenarios {
       server (pid 10)
         Zombies:  1 at the start + 1 arrived - 0 departed = 2 at the end
         Pile:     growing by 20.0 a minute
+        Verdict:  one explanation fits best, accounting for 2 of the 2 children that lingered
+                  * never collects: the oldest was left for at least 3.00s
 
       """
   })

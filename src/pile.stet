@@ -14,6 +14,8 @@ pub data Stay { child: Zombie, first_seen: Look, last_seen: Look, outcome: Outco
 
 pub fn Stay.gone(self) -> Look { @last_seen + 1 }
 
+pub fn Stay.is_collected(self) -> Bool { @outcome is :collected }
+
 // A child that was there when the watch began may have died at any time before.
 pub fn Stay.was_there_at_start(self) -> Bool { @first_seen == 0 }
 
@@ -46,7 +48,7 @@ pub fn Pile.orphan_all(edit self) {
   for id in @waiting.keys() { @depart(id, :orphaned) }
 }
 
-pub fn Pile.collected(self) -> Int { @departed.count(stay => stay.outcome is :collected) }
+pub fn Pile.collected(self) -> Int { @departed.count(stay => stay.is_collected()) }
 
 // Returns every child's stay, in the order that they were first seen dead.
 pub fn Pile.stays(self) -> List<Stay> {

@@ -1,5 +1,6 @@
 // Puts what was seen into words.
 import printf
+import ./explain { Explanation, Verdict }
 import ./growth { Growth }
 import ./watch { Parent, Watch }
 
@@ -18,18 +19,15 @@ pub fn render(watched: Watch) -> Text {
     report.add("\n{heading(parent, watched.times)}\n")
     report.add(section("Zombies", counts(parent)))
     report.add(section("Pile", [describe_growth(growth.measure(parent, watched.times))]))
+    report.add(describe_verdict(explain.judge(parent, watched.times)))
   }
 
   report
 }
 
 fn heading(parent: Parent, times: [Duration]) -> Text {
-  title = "{printf.replace_control_chars(parent.name)} (pid {parent.id.pid})"
-  if parent.has_exited {
-    "{title}, which exited at {seconds(times[parent.until + 1])}"
-  } else {
-    title
-  }
+  who = "{printf.replace_control_chars(parent.name)} (pid {parent.id.pid})"
+  if parent.has_exited { "{who}, which exited at {seconds(times[parent.until + 1])}" } else { who }
 }
 
 // Lays out lines in a column, with the label beside the first.
@@ -79,6 +77,46 @@ fn rate(found: Growth) -> Text {
   } else {
     "{(per_hour * 24.0).to_fixed(1)} a day"
   }
+}
+
+fn describe_verdict(verdict: Verdict) -> Text {
+  top = verdict.best.first() else return section("Verdict", [
+    "no mistake seen, since no child was a zombie at two looks in a row",
+  ])
+
+  share = "{top.children} of the {verdict.lingered.with_noun("child", "children")} that lingered"
+  summary = if verdict.best.size == 1 {
+    "one explanation fits best, accounting for {share}"
+  } else {
+    "{verdict.best.size} explanations fit equally well, each accounting for {share}"
+  }
+
+  var text =
+    section("Verdict", [summary] + verdict.best.map(fit => "* {describe(fit.explanation)}"))
+  if not verdict.others.is_empty() {
+    others = verdict.others.sorted_by(fit => -fit.children)
+    text.add(section("Weaker", [
+      others.map(fit => "{title(fit.explanation)} ({fit.children})").join(", "),
+    ]))
+  }
+
+  text
+}
+
+fn title(explanation: Explanation) -> Text {
+  match explanation {
+    :never_collects(_) => "never collects"
+    :late(_) => "collects late"
+  }
+}
+
+fn describe(explanation: Explanation) -> Text {
+  detail = match explanation {
+    :never_collects(longest_wait) => "the oldest was left for at least {seconds(longest_wait)}"
+    :late(delay) => "about {seconds(delay)} after each child finishes"
+  }
+
+  "{title(explanation)}: {detail}"
 }
 
 fn seconds(time: Duration) -> Text { "{time.float_seconds().to_fixed(2)}s" }

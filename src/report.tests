@@ -39,3 +39,22 @@ test "gives a rate in a unit that suits it" {
   expect describe_growth(Growth { change: 1, over: 48h, trend: :level })
     == "up by 0.5 a day overall, but no higher than in the first half of the watch"
 }
+
+test "shows every explanation that ties, and then the weaker ones" {
+  never_fit = explain.Fit { explanation: :never_collects(4s), children: 2 }
+  late_fit = explain.Fit { explanation: :late(300ms), children: 2 }
+  expect describe_verdict(Verdict { lingered: 4, best: [never_fit, late_fit], others: [] }).lines()
+    == [
+      "  Verdict:  2 explanations fit equally well, each accounting for 2 of the 4 children that lingered",
+      "            * never collects: the oldest was left for at least 4.00s",
+      "            * collects late: about 0.30s after each child finishes",
+    ]
+
+  weaker = explain.Fit { ..late_fit, children: 1 }
+  expect describe_verdict(Verdict { lingered: 3, best: [never_fit], others: [weaker] })
+    .ends_with("  Weaker:   collects late (1)\n")
+}
+
+test "a parent whose children never linger is accused of nothing" {
+  expect render(watch_of([[server], [server, dead(11, 10)], [server]])).contains("no mistake seen")
+}

@@ -1,0 +1,89 @@
+// Tests a parent's history against the common mistakes. Each explanation is scored by the number of
+// children whose fate it accounts for.
+import ./pile { Stay }
+import ./watch { Parent }
+
+pub type Explanation = never_collects(longest_wait: Duration) | late(delay: Duration)
+
+pub data Fit { explanation: Explanation, children: Int }
+
+pub data Verdict {
+  lingered: Int,  // The children that were seen dead at two looks or more.
+  best: List<Fit>,
+  others: List<Fit>,
+}
+
+// A look can catch any parent's child between its death and its collection. So only the children
+// that lingered are judged, and a crowd of promptly collected ones can't outvote a leak.
+type Evidence { times: List<Duration>, lingered: List<Stay>, collected: List<Stay> }
+
+pub fn judge(parent: Parent, times: [Duration]) -> Verdict {
+  lingered = parent.pile.stays().filter(stay => stay.last_seen > stay.first_seen)
+  collected = lingered.filter(stay => stay.is_collected())
+  evidence = Evidence { times, lingered, collected }
+  rank(lingered.size, evidence.fits().filter(fit => fit.children > 0))
+}
+
+fn rank(lingered: Int, fits: [Fit]) -> Verdict {
+  // An explanation is among the best exactly when no other fits better, so ties are all kept.
+  claim every fit in fits {
+    result.best.has(fit) == fits.all(other => other.children <= fit.children)
+  }
+
+  // Nothing is made up or dropped.
+  claim every fit in result.best { fits.has(fit) }
+  claim every fit in fits { result.best.has(fit) != result.others.has(fit) }
+
+  most = fits.max_by(fit => fit.children)?.children else 0
+  Verdict {
+    lingered,
+    best: fits.filter(fit => fit.children == most),
+    others: fits.filter(fit => fit.children != most),
+  }
+}
+
+fn Evidence.fits(self) -> List<Fit> {
+  var fits = List<Fit>()
+  if @never_collects() is some(fit) { fits.push(fit) }
+  if @late() is some(fit) { fits.push(fit) }
+  fits
+}
+
+fn Evidence.fit(self, explanation: Explanation, accounts_for: fn(Stay) -> Bool) -> Fit {
+  Fit { explanation, children: @lingered.count(accounts_for) }
+}
+
+// How long a child waited to be collected, or has waited so far.
+fn Evidence.wait(self, stay: Stay) -> Duration {
+  end = if stay.is_collected() { stay.gone() } else { stay.last_seen }
+  @times[end] - @times[stay.first_seen]
+}
+
+// An explanation that expects a child to be collected has to give up on it at some point, or it
+// would account for every leak too. Returns none if the parent was never seen to collect.
+fn Evidence.patience(self) -> Duration? { (try @collected.map(stay => @wait(stay)).max()) * 2 }
+
+fn Evidence.never_collects(self) -> Fit? {
+  longest_wait =
+    try @lingered.filter(stay => not stay.is_collected()).map(stay => @wait(stay)).max()
+  @fit(:never_collects(longest_wait), stay => not stay.is_collected())
+}
+
+// Each child is collected the same time after it dies.
+fn Evidence.late(self) -> Fit? {
+  patience = try @patience()
+  timed = @collected.filter(stay => not stay.was_there_at_start())
+  delay = try median(timed.map(stay => @wait(stay)))
+  @fit(:late(delay), stay => {
+    if stay.is_collected() { @could_have_waited(stay, delay) } else { @wait(stay) <= patience }
+  })
+}
+
+// A child died, and was collected, somewhere between two looks. Timers aren't exact either.
+fn Evidence.could_have_waited(self, stay: Stay, delay: Duration) -> Bool {
+  slack = delay / 10
+  if @times[stay.last_seen] - @times[stay.first_seen] > delay + slack { return false }
+  stay.was_there_at_start() or @times[stay.gone()] - @times[stay.first_seen - 1] >= delay - slack
+}
+
+fn median<T: Ordered + Copy>(values: [T]) -> T? { values.sorted().get(values.size / 2) }

@@ -1,0 +1,72 @@
+import ./parents { Life, collect_after, jobs, jobs_at, watch_lives }
+
+fn verdict_on(lives: [Life], length: Int) -> Verdict {
+  watched = watch_lives(lives, length)
+  judge(watched.parents()[0], watched.times)
+}
+
+fn kind_of(explanation: Explanation) -> Text {
+  match explanation {
+    :never_collects(_) => "never"
+    :late(_) => "late"
+  }
+}
+
+fn best_kinds(lives: [Life], length: Int) -> List<Text> {
+  verdict_on(lives, length).best.map(fit => kind_of(fit.explanation))
+}
+
+test "a parent that never collects" (seed: u32) {
+  expect best_kinds(jobs(seed, 20, 900, 5000), 5000) == ["never"]
+}
+
+test "never says how long the oldest child has waited" {
+  expect verdict_on(jobs_at([0, 450, 950]), 2000) == Verdict {
+    lingered: 3,
+    best: [Fit { explanation: :never_collects(2s), children: 3 }],
+    others: [],
+  }
+}
+
+type Delay = Int where 200 <= it <= 3000
+
+test "a steady delay accounts for every child, and is measured to within a look" (
+  seed: u32,
+  delay: Delay,
+) {
+  verdict = verdict_on(collect_after(jobs(seed, 20, 900, 10_000), delay), 10_000)
+  expect verdict.best.any(fit => {
+    fit.explanation is :late(found)
+      and (found.ms() - delay).abs() < 100
+      and fit.children == verdict.lingered
+  })
+}
+
+test "a parent that collects late" (seed: u32) {
+  expect best_kinds(collect_after(jobs(seed, 20, 900, 15_000), 1250), 15_000) == ["late"]
+}
+
+test "a child that was dead before the watch may be collected sooner than the rest" {
+  verdict = verdict_on(collect_after(jobs_at([-700, 150, 450]), 1000), 3000)
+  expect verdict.best == [Fit { explanation: :late(1s), children: 3 }]
+}
+
+test "a prompt parent is accused of nothing" (seed: u32) {
+  expect verdict_on(collect_after(jobs(seed, 5, 200, 5000), 60), 5000)
+    == Verdict { lingered: 0, best: [], others: [] }
+}
+
+test "a few leaks aren't hidden by many prompt collections" (seed: u32) {
+  lives = collect_after(jobs(seed, 5, 100, 5000), 60) + jobs_at([1050, 2050, 3050])
+  expect best_kinds(lives, 5000) == ["never"]
+}
+
+test "a parent that has stopped collecting isn't excused as late" {
+  lives = collect_after(jobs_at([50]), 300) + jobs_at([1050, 2050, 3050])
+  expect best_kinds(lives, 5000) == ["never"]
+}
+
+test "one child collected and one abandoned is a tie" {
+  expect best_kinds(collect_after(jobs_at([50]), 300) + jobs_at([1050]), 5000).has("late")
+  expect best_kinds(collect_after(jobs_at([50]), 300) + jobs_at([1050]), 5000).has("never")
+}

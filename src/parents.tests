@@ -1,0 +1,42 @@
+// Simulated parents, each with a known mistake. Times are in milliseconds.
+import random
+import ./process { Process }
+import ./samples { dead, running, watch_of }
+import ./watch { Watch }
+
+// A child that's never collected has no time for that.
+pub data Life { started: Int, died: Int, collected: Int? = none }
+
+// Watches a parent with these children, with a look every 100 ms from 0 to `length`.
+pub fn watch_lives(lives: [Life], length: Int) -> Watch {
+  watch_of(List.filled_by(length / 100 + 1, look => processes_at(lives, look * 100)))
+}
+
+fn processes_at(lives: [Life], now: Int) -> List<Process> {
+  var processes: List<Process> = [running(10, 1)]
+  for index, life in lives {
+    if now < life.started or life.collected is some(time) and time <= now { continue }
+    pid = 11 + index
+    processes.push(if now < life.died { running(pid, 10, "job") } else { dead(pid, 10) })
+  }
+
+  processes
+}
+
+// Children that finish at once, at these times.
+pub fn jobs_at(times: [Int]) -> List<Life> { times.map(time => Life { started: time, died: time }) }
+
+// The same, with a random gap between each and the next.
+pub fn jobs(seed: u32, shortest_gap: Int, longest_gap: Int, length: Int) -> List<Life> {
+  var rng = random.new(seed), times = List<Int>(), now = 50
+  while now < length {
+    times.push(now)
+    now += rng.between(shortest_gap, longest_gap)
+  }
+
+  jobs_at(times)
+}
+
+pub fn collect_after(lives: [Life], delay: Int) -> List<Life> {
+  lives.map(life => Life { ..life, collected: life.died + delay })
+}
