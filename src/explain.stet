@@ -1,9 +1,12 @@
 // Tests a parent's history against the common mistakes. Each explanation is scored by the number of
 // children whose fate it accounts for.
-import ./pile { Stay }
+import ./pile { Look, Stay }
 import ./watch { Parent }
 
-pub type Explanation = never_collects(longest_wait: Duration) | late(delay: Duration)
+pub type Explanation =
+  | never_collects(longest_wait: Duration)
+  | late(delay: Duration)
+  | in_batches(size: Int, period: Duration?)  // It takes two batches to show a period.
 
 pub data Fit { explanation: Explanation, children: Int }
 
@@ -46,6 +49,7 @@ fn Evidence.fits(self) -> List<Fit> {
   var fits = List<Fit>()
   if @never_collects() is some(fit) { fits.push(fit) }
   if @late() is some(fit) { fits.push(fit) }
+  if @in_batches() is some(fit) { fits.push(fit) }
   fits
 }
 
@@ -84,6 +88,42 @@ fn Evidence.could_have_waited(self, stay: Stay, delay: Duration) -> Bool {
   slack = delay / 10
   if @times[stay.last_seen] - @times[stay.first_seen] > delay + slack { return false }
   stay.was_there_at_start() or @times[stay.gone()] - @times[stay.first_seen - 1] >= delay - slack
+}
+
+// Several children are collected together, and then none for a while.
+fn Evidence.in_batches(self) -> Fit? {
+  patience = try @patience()
+  batches = runs_of(@collected.map(stay => stay.gone())).filter(run => run.is_batch())
+  size = try median(batches.map(batch => batch.children))
+  gaps = List.filled_by(
+    batches.size - 1,
+    at => @times[batches[at + 1].first] - @times[batches[at].first],
+  )
+
+  batch_looks = Set.of(batches.map(batch => batch.first) + batches.map(batch => batch.last))
+  @fit(:in_batches(size, median(gaps)), stay => {
+    if stay.is_collected() { batch_looks.has(stay.gone()) } else { @wait(stay) <= patience }
+  })
+}
+
+// Looks in a row that each found a child collected.
+data Run { first: Look, last: Look, children: Int }
+
+// A look that comes in the middle of a batch splits it in two. A longer run is a steady stream.
+fn Run.is_batch(self) -> Bool { @children >= 2 and @last - @first <= 1 }
+
+fn runs_of(collections: [Look]) -> List<Run> {
+  var runs = List<Run>()
+  for look in collections.sorted() {
+    if edit runs.last() is some(run) and look <= run.last + 1 {
+      run.last = look
+      run.children += 1
+    } else {
+      runs.push(Run { first: look, last: look, children: 1 })
+    }
+  }
+
+  runs
 }
 
 fn median<T: Ordered + Copy>(values: [T]) -> T? { values.sorted().get(values.size / 2) }

@@ -1,4 +1,4 @@
-import ./parents { Life, collect_after, jobs, jobs_at, watch_lives }
+import ./parents { Life, collect_after, collect_every, jobs, jobs_at, watch_lives }
 
 fn verdict_on(lives: [Life], length: Int) -> Verdict {
   watched = watch_lives(lives, length)
@@ -9,6 +9,7 @@ fn kind_of(explanation: Explanation) -> Text {
   match explanation {
     :never_collects(_) => "never"
     :late(_) => "late"
+    :in_batches(_, _) => "batches"
   }
 }
 
@@ -69,4 +70,27 @@ test "a parent that has stopped collecting isn't excused as late" {
 test "one child collected and one abandoned is a tie" {
   expect best_kinds(collect_after(jobs_at([50]), 300) + jobs_at([1050]), 5000).has("late")
   expect best_kinds(collect_after(jobs_at([50]), 300) + jobs_at([1050]), 5000).has("never")
+}
+
+test "a parent that collects on a timer" (seed: u32) {
+  expect best_kinds(collect_every(jobs(seed, 20, 500, 9000), 2000), 9000) == ["batches"]
+}
+
+test "batches have a size and a period" {
+  lives = collect_every(jobs_at([150, 450, 750, 1150, 1450, 1750, 2150]), 1000)
+  expect verdict_on(lives, 2500).best == [Fit { explanation: :in_batches(3, 1s), children: 7 }]
+}
+
+test "a batch that a look splits is still one batch" {
+  lives = collect_every(jobs_at([150]), 990) + collect_every(jobs_at([450, 750]), 1010)
+  expect verdict_on(lives, 2000).best == [Fit { explanation: :in_batches(3, none), children: 3 }]
+}
+
+test "a busy stream of late collections isn't batches" (seed: u32) {
+  expect best_kinds(collect_after(jobs(seed, 5, 80, 4000), 1000), 4000) == ["late"]
+}
+
+test "children that die together and go together are late or in batches" {
+  lives = collect_after(jobs_at([150, 150, 150, 2150, 2150, 2150]), 1000)
+  expect best_kinds(lives, 4000) == ["late", "batches"]
 }

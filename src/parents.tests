@@ -40,3 +40,8 @@ pub fn jobs(seed: u32, shortest_gap: Int, longest_gap: Int, length: Int) -> List
 pub fn collect_after(lives: [Life], delay: Int) -> List<Life> {
   lives.map(life => Life { ..life, collected: life.died + delay })
 }
+
+// A timer collects all the children that have died.
+pub fn collect_every(lives: [Life], period: Int) -> List<Life> {
+  lives.map(life => Life { ..life, collected: (life.died + 1).round_up(period) })
+}

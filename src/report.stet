@@ -107,6 +107,7 @@ fn title(explanation: Explanation) -> Text {
   match explanation {
     :never_collects(_) => "never collects"
     :late(_) => "collects late"
+    :in_batches(_, _) => "collects in batches"
   }
 }
 
@@ -114,6 +115,8 @@ fn describe(explanation: Explanation) -> Text {
   detail = match explanation {
     :never_collects(longest_wait) => "the oldest was left for at least {seconds(longest_wait)}"
     :late(delay) => "about {seconds(delay)} after each child finishes"
+    :in_batches(size, some(period)) => "about {size} at a time, every {seconds(period)} or so"
+    :in_batches(size, none) => "{size} at once, in the only batch seen"
   }
 
   "{title(explanation)}: {detail}"

@@ -58,3 +58,6 @@ test "shows every explanation that ties, and then the weaker ones" {
 test "a parent whose children never linger is accused of nothing" {
   expect render(watch_of([[server], [server, dead(11, 10)], [server]])).contains("no mistake seen")
 }
+
+expect describe(:in_batches(5, 2s)) == "collects in batches: about 5 at a time, every 2.00s or so"
+expect describe(:in_batches(5, none)) == "collects in batches: 5 at once, in the only batch seen"
