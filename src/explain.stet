@@ -7,6 +7,13 @@ pub type Explanation =
   | never_collects(longest_wait: Duration)
   | late(delay: Duration)
   | in_batches(size: Int, period: Duration?)  // It takes two batches to show a period.
+  | one_behind(triggers: List<Trigger>)
+
+// What another child does that makes a parent collect an earlier one.
+pub table Trigger | verb: Str {
+  start           | "starts"
+  finish          | "finishes"
+}
 
 pub data Fit { explanation: Explanation, children: Int }
 
@@ -18,12 +25,28 @@ pub data Verdict {
 
 // A look can catch any parent's child between its death and its collection. So only the children
 // that lingered are judged, and a crowd of promptly collected ones can't outvote a leak.
-type Evidence { times: List<Duration>, lingered: List<Stay>, collected: List<Stay> }
+type Evidence {
+  times: List<Duration>,
+  lingered: List<Stay>,
+  collected: List<Stay>,    // Those of `lingered` that the parent collected.
+  collections: List<Look>,  // When it collected them. The lists of looks are all sorted.
+  starts: List<Look>,
+  finishes: List<Look>,
+}
 
 pub fn judge(parent: Parent, times: [Duration]) -> Verdict {
   lingered = parent.pile.stays().filter(stay => stay.last_seen > stay.first_seen)
   collected = lingered.filter(stay => stay.is_collected())
-  evidence = Evidence { times, lingered, collected }
+  collections = collected.map(stay => stay.gone()).sorted()
+  evidence = Evidence {
+    times,
+    lingered,
+    collected,
+    collections,
+    starts: parent.starts,
+    finishes: parent.finishes,
+  }
+
   rank(lingered.size, evidence.fits().filter(fit => fit.children > 0))
 }
 
@@ -50,6 +73,7 @@ fn Evidence.fits(self) -> List<Fit> {
   if @never_collects() is some(fit) { fits.push(fit) }
   if @late() is some(fit) { fits.push(fit) }
   if @in_batches() is some(fit) { fits.push(fit) }
+  if @one_behind() is some(fit) { fits.push(fit) }
   fits
 }
 
@@ -93,7 +117,7 @@ fn Evidence.could_have_waited(self, stay: Stay, delay: Duration) -> Bool {
 // Several children are collected together, and then none for a while.
 fn Evidence.in_batches(self) -> Fit? {
   patience = try @patience()
-  batches = runs_of(@collected.map(stay => stay.gone())).filter(run => run.is_batch())
+  batches = runs_of(@collections).filter(run => run.is_batch())
   size = try median(batches.map(batch => batch.children))
   gaps = List.filled_by(
     batches.size - 1,
@@ -114,7 +138,7 @@ fn Run.is_batch(self) -> Bool { @children >= 2 and @last - @first <= 1 }
 
 fn runs_of(collections: [Look]) -> List<Run> {
   var runs = List<Run>()
-  for look in collections.sorted() {
+  for look in collections {
     if edit runs.last() is some(run) and look <= run.last + 1 {
       run.last = look
       run.children += 1
@@ -124,6 +148,51 @@ fn runs_of(collections: [Look]) -> List<Run> {
   }
 
   runs
+}
+
+// Each child waits until another starts, or until another finishes. A parent that has missed a
+// SIGCHLD or two is further behind, but still collects one child for each of them.
+fn Evidence.one_behind(self) -> Fit? {
+  scores = Trigger.all.filter_map(trigger => (trigger, try @children_released_by(trigger)))
+  children = try scores.map(score => score.1).max()
+  triggers = scores.filter(score => score.1 == children).map(score => score.0)
+  Fit { explanation: :one_behind(triggers), children }
+}
+
+// Counts the children that went at a trigger or are still waiting for one, and that didn't sit
+// through a trigger at which nothing was collected.
+fn Evidence.children_released_by(self, trigger: Trigger) -> Int? {
+  triggers = @looks_with(trigger)
+
+  // A lone zombie is just what an idle parent that's one behind would have. A larger pile suggests
+  // this mistake only if it has been seen to happen.
+  if @lingered.size > 1 and not @collected.any(stay => @went_at(stay, triggers)) { return none }
+
+  ignored = triggers.filter(look => count_near(@collections, look) == 0)
+  @lingered.count(stay => {
+    was_passed_over = count_between(ignored, stay.first_seen + 1, stay.last_seen - 1) > 0
+    not was_passed_over and (not stay.is_collected() or @went_at(stay, triggers))
+  })
+}
+
+fn Evidence.looks_with(self, trigger: Trigger) -> [Look] {
+  match trigger {
+    :start => @starts
+    :finish => @finishes
+  }
+}
+
+// Returns true if there was a trigger for each of the children that went when this one did.
+fn Evidence.went_at(self, stay: Stay, triggers: [Look]) -> Bool {
+  count_between(@collections, stay.gone(), stay.gone()) <= count_near(triggers, stay.gone())
+}
+
+// A look can fall between a cause and its effect, and may even read them in the wrong order.
+fn count_near(looks: [Look], look: Look) -> Int { count_between(looks, look - 1, look + 1) }
+
+// Counts the sorted `looks` that are from `first` to `last`.
+fn count_between(looks: [Look], first: Look, last: Look) -> Int {
+  looks[looks.partition_point(look => look < first)..].partition_point(look => look <= last)
 }
 
 fn median<T: Ordered + Copy>(values: [T]) -> T? { values.sorted().get(values.size / 2) }

@@ -1,4 +1,7 @@
-import ./parents { Life, collect_after, collect_every, jobs, jobs_at, watch_lives }
+import ./parents {
+  Life, collect_after, collect_at_finishes, collect_at_starts, collect_every, jobs, jobs_at,
+  watch_lives,
+}
 
 fn verdict_on(lives: [Life], length: Int) -> Verdict {
   watched = watch_lives(lives, length)
@@ -10,6 +13,7 @@ fn kind_of(explanation: Explanation) -> Text {
     :never_collects(_) => "never"
     :late(_) => "late"
     :in_batches(_, _) => "batches"
+    :one_behind(_) => "one behind"
   }
 }
 
@@ -93,4 +97,49 @@ test "a busy stream of late collections isn't batches" (seed: u32) {
 test "children that die together and go together are late or in batches" {
   lives = collect_after(jobs_at([150, 150, 150, 2150, 2150, 2150]), 1000)
   expect best_kinds(lives, 4000) == ["late", "batches"]
+}
+
+type Lag = Int where 1 <= it <= 3
+
+test "a parent that's one behind, or more after missed signals" (seed: u32, lag: Lag) {
+  expect best_kinds(collect_at_finishes(jobs(seed, 20, 1500, 25_000), lag), 25_000)
+    == ["one behind"]
+}
+
+test "tells collecting at the next start from collecting at the next finish" (seed: u32) {
+  lives = jobs(seed, 700, 2500, 25_000).map(life => Life { ..life, died: life.died + 450 })
+  expect verdict_on(collect_at_starts(lives), 25_000).best.map(fit => fit.explanation)
+    == [:one_behind([:start])]
+  expect verdict_on(collect_at_finishes(lives), 25_000).best.map(fit => fit.explanation)
+    == [:one_behind([:finish])]
+}
+
+test "signals that merge leave a parent further behind" {
+  lives = [
+    Life { started: 50, died: 50, collected: 650 },
+    Life { started: 650, died: 650, collected: 2050 },
+    Life { started: 650, died: 650, collected: 2450 },
+    Life { started: 2050, died: 2050, collected: 4050 },
+  ] + jobs_at([2450, 4050])
+  expect best_kinds(lives, 5000) == ["one behind"]
+}
+
+test "under regular traffic, one behind can't be told from late" {
+  lives = collect_at_finishes(jobs(0, 500, 500, 5000))
+  expect best_kinds(lives, 5000) == ["late", "one behind"]
+}
+
+test "a lone zombie of an idle parent is never collected, or one behind" {
+  expect best_kinds(jobs_at([0]), 3000) == ["never", "one behind"]
+  expect best_kinds(jobs_at([0, 0]), 3000) == ["never"]
+}
+
+test "a lone zombie that later children overtake isn't one behind" {
+  lives = jobs_at([0]) + [Life { started: 550, died: 950, collected: 951 }]
+  expect best_kinds(lives, 3000) == ["never"]
+}
+
+test "counts the looks in a range" (looks: List<Lag>, first: Lag, last: Lag) {
+  sorted = looks.map(look => Int(look)).sorted()
+  expect count_between(sorted, first, last) == looks.count(look => first <= look <= last)
 }

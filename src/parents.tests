@@ -45,3 +45,16 @@ pub fn collect_after(lives: [Life], delay: Int) -> List<Life> {
 pub fn collect_every(lives: [Life], period: Int) -> List<Life> {
   lives.map(life => Life { ..life, collected: (life.died + 1).round_up(period) })
 }
+
+// Each death lets the parent collect the child that died `lag` children before.
+pub fn collect_at_finishes(lives: [Life], lag: Int = 1) -> List<Life> {
+  List.filled_by(lives.size, at => Life { ..lives[at], collected: lives.get(at + lag)?.died })
+}
+
+// The parent collects a child 1 ms before it starts the next.
+pub fn collect_at_starts(lives: [Life]) -> List<Life> {
+  List.filled_by(lives.size, at => Life {
+    ..lives[at],
+    collected: lives.get(at + 1).map(next => next.started - 1),
+  })
+}

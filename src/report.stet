@@ -108,6 +108,7 @@ fn title(explanation: Explanation) -> Text {
     :never_collects(_) => "never collects"
     :late(_) => "collects late"
     :in_batches(_, _) => "collects in batches"
+    :one_behind(_) => "collects one behind"
   }
 }
 
@@ -117,6 +118,8 @@ fn describe(explanation: Explanation) -> Text {
     :late(delay) => "about {seconds(delay)} after each child finishes"
     :in_batches(size, some(period)) => "about {size} at a time, every {seconds(period)} or so"
     :in_batches(size, none) => "{size} at once, in the only batch seen"
+    :one_behind(triggers) =>
+      "a child waits until another {triggers.map(trigger => trigger.verb).join(" or ")}"
   }
 
   "{title(explanation)}: {detail}"

@@ -61,3 +61,6 @@ test "a parent whose children never linger is accused of nothing" {
 
 expect describe(:in_batches(5, 2s)) == "collects in batches: about 5 at a time, every 2.00s or so"
 expect describe(:in_batches(5, none)) == "collects in batches: 5 at once, in the only batch seen"
+
+expect describe(:one_behind([:start, :finish]))
+  == "collects one behind: a child waits until another starts or finishes"

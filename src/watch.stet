@@ -15,7 +15,11 @@ pub data Parent {
   until: Look,  // The latest look that found it running.
   has_exited: Bool = false,
   pile: Pile = Pile.new(),
-  starts: List<Look> = [],  // When each child first appeared, from the parent's first zombie on.
+  // When each child started and finished, from the parent's first zombie on. These include the
+  // children that were collected too quickly to be seen dead.
+  starts: List<Look> = [],
+  finishes: List<Look> = [],
+  running_children: Set<Identity> = Set(),
 }
 
 pub type Watch {
@@ -71,13 +75,18 @@ fn Watch.observe_parent(
   zombies = zombies_among(children)
   if zombies.is_empty() and not @running.has(found.id) { return }
 
-  new_children = children.count(child => not @watched.has(child.id))
+  new_children = children.filter(child => not @watched.has(child.id))
+  running_children =
+    Set.of(children.filter(child => not child.is_finished()).map(child => child.id))
   since = max(first_seen - 1, 0)
   edit parent =
     @running.get_or_insert(found.id, Parent { id: found.id, name: "", since, until: look })
   parent.name = found.name  // It changes at an exec.
   parent.until = look
-  parent.starts.grow_by(new_children, look)
+  parent.starts.grow_by(new_children.size, look)
+  parent.finishes.grow_by(new_children.count(child => child.is_finished()), look)
+  parent.finishes.grow_by(parent.running_children.difference(running_children).size, look)
+  parent.running_children = running_children
   parent.pile.update(look, zombies)
 }
 

@@ -122,3 +122,13 @@ test "after any looks, each pile is the finished children that the last look fou
       == expected
   }
 }
+
+test "records when a child finishes, even if it's never seen dead" {
+  [parent] = watch_of([
+    [server, dead(11, 10), running(12, 10), running(13, 10)],
+    [server, dead(11, 10), dead(12, 10), headless(13, 10)],
+    [server, dead(11, 10), dead(12, 10)],
+    [server, dead(14, 10)],
+  ]).parents() else panic("there's one parent")
+  expect parent.finishes == [0, 1, 2, 3]
+}
