@@ -6,6 +6,7 @@ import ./watch { Parent }
 pub type Explanation =
   | never_collects(longest_wait: Duration)
   | late(delay: Duration)
+  | late_unevenly(shortest: Duration, longest: Duration)
   | in_batches(size: Int, period: Duration?)  // It takes two batches to show a period.
   | one_behind(triggers: List<Trigger>)
 
@@ -26,12 +27,12 @@ pub data Verdict {
 // A look can catch any parent's child between its death and its collection. So only the children
 // that lingered are judged, and a crowd of promptly collected ones can't outvote a leak.
 type Evidence {
-  times: List<Duration>,
+  times: [Duration],
   lingered: List<Stay>,
   collected: List<Stay>,    // Those of `lingered` that the parent collected.
   collections: List<Look>,  // When it collected them. The lists of looks are all sorted.
-  starts: List<Look>,
-  finishes: List<Look>,
+  starts: [Look],
+  finishes: [Look],
 }
 
 pub fn judge(parent: Parent, times: [Duration]) -> Verdict {
@@ -69,12 +70,7 @@ fn rank(lingered: Int, fits: [Fit]) -> Verdict {
 }
 
 fn Evidence.fits(self) -> List<Fit> {
-  var fits = List<Fit>()
-  if @never_collects() is some(fit) { fits.push(fit) }
-  if @late() is some(fit) { fits.push(fit) }
-  if @in_batches() is some(fit) { fits.push(fit) }
-  if @one_behind() is some(fit) { fits.push(fit) }
-  fits
+  [@never_collects(), @late(), @in_batches(), @one_behind()].filter_map(fit => fit)
 }
 
 fn Evidence.fit(self, explanation: Explanation, accounts_for: fn(Stay) -> Bool) -> Fit {
@@ -97,8 +93,29 @@ fn Evidence.never_collects(self) -> Fit? {
   @fit(:never_collects(longest_wait), stay => not stay.is_collected())
 }
 
-// Each child is collected the same time after it dies.
+// Almost any history is late if the delay may vary freely, so that would tie with every real
+// pattern. It may vary only if the parent's collections follow no other pattern.
 fn Evidence.late(self) -> Fit? {
+  steady = @late_steadily()
+  if @mostly_batches() or Trigger.all.any(trigger => @mostly_follows(trigger)) { return steady }
+
+  uneven = try @late_unevenly()
+  if steady?.children == uneven.children { steady } else { uneven }
+}
+
+fn Evidence.is_most_collections(self, count: Int) -> Bool { count * 4 >= @collected.size * 3 }
+
+fn Evidence.late_unevenly(self) -> Fit? {
+  patience = try @patience()
+  waits = @collected.map(stay => @wait(stay))
+  @fit(
+    :late_unevenly(try waits.min(), try waits.max()),
+    stay => stay.is_collected() or @wait(stay) <= patience,
+  )
+}
+
+// Each child is collected the same time after it dies.
+fn Evidence.late_steadily(self) -> Fit? {
   patience = try @patience()
   timed = @collected.filter(stay => not stay.was_there_at_start())
   delay = try median(timed.map(stay => @wait(stay)))
@@ -117,7 +134,7 @@ fn Evidence.could_have_waited(self, stay: Stay, delay: Duration) -> Bool {
 // Several children are collected together, and then none for a while.
 fn Evidence.in_batches(self) -> Fit? {
   patience = try @patience()
-  batches = runs_of(@collections).filter(run => run.is_batch())
+  batches = @batches()
   size = try median(batches.map(batch => batch.children))
   gaps = List.filled_by(
     batches.size - 1,
@@ -128,6 +145,12 @@ fn Evidence.in_batches(self) -> Fit? {
   @fit(:in_batches(size, median(gaps)), stay => {
     if stay.is_collected() { batch_looks.has(stay.gone()) } else { @wait(stay) <= patience }
   })
+}
+
+fn Evidence.batches(self) -> List<Run> { runs_of(@collections).filter(run => run.is_batch()) }
+
+fn Evidence.mostly_batches(self) -> Bool {
+  @is_most_collections(@batches().sum(batch => batch.children))
 }
 
 // Looks in a row that each found a child collected.
@@ -153,15 +176,15 @@ fn runs_of(collections: [Look]) -> List<Run> {
 // Each child waits until another starts, or until another finishes. A parent that has missed a
 // SIGCHLD or two is further behind, but still collects one child for each of them.
 fn Evidence.one_behind(self) -> Fit? {
-  scores = Trigger.all.filter_map(trigger => (trigger, try @children_released_by(trigger)))
+  scores = Trigger.all.filter_map(trigger => (trigger, (try @waiting_on(trigger)).size))
   children = try scores.map(score => score.1).max()
   triggers = scores.filter(score => score.1 == children).map(score => score.0)
   Fit { explanation: :one_behind(triggers), children }
 }
 
-// Counts the children that went at a trigger or are still waiting for one, and that didn't sit
+// Returns the children that went at a trigger or are still waiting for one, and that didn't sit
 // through a trigger at which nothing was collected.
-fn Evidence.children_released_by(self, trigger: Trigger) -> Int? {
+fn Evidence.waiting_on(self, trigger: Trigger) -> List<Stay>? {
   triggers = @looks_with(trigger)
 
   // A lone zombie is just what an idle parent that's one behind would have. A larger pile suggests
@@ -169,10 +192,21 @@ fn Evidence.children_released_by(self, trigger: Trigger) -> Int? {
   if @lingered.size > 1 and not @collected.any(stay => @went_at(stay, triggers)) { return none }
 
   ignored = triggers.filter(look => count_near(@collections, look) == 0)
-  @lingered.count(stay => {
+  @lingered.filter(stay => {
     was_passed_over = count_between(ignored, stay.first_seen + 1, stay.last_seen - 1) > 0
     not was_passed_over and (not stay.is_collected() or @went_at(stay, triggers))
   })
+}
+
+// If most looks have a trigger, collections fall next to one by chance, and that shows nothing.
+fn Evidence.mostly_follows(self, trigger: Trigger) -> Bool {
+  fitting = @waiting_on(trigger) else return false
+  busy_looks = Set.of(@looks_with(trigger)).keys().sorted()
+  looks_waited = @collected.sum(stay => stay.last_seen - stay.first_seen)
+  busy_looks_waited =
+    @collected.sum(stay => count_between(busy_looks, stay.first_seen + 1, stay.last_seen))
+  @is_most_collections(fitting.count(stay => stay.is_collected()))
+    and busy_looks_waited * 2 <= looks_waited
 }
 
 fn Evidence.looks_with(self, trigger: Trigger) -> [Look] {

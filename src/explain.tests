@@ -1,6 +1,6 @@
 import ./parents {
-  Life, collect_after, collect_at_finishes, collect_at_starts, collect_every, jobs, jobs_at,
-  watch_lives,
+  Life, collect_after, collect_at_finishes, collect_at_starts, collect_every, collect_in_turn,
+  collect_unevenly, jobs, jobs_at, watch_lives,
 }
 
 fn verdict_on(lives: [Life], length: Int) -> Verdict {
@@ -11,7 +11,7 @@ fn verdict_on(lives: [Life], length: Int) -> Verdict {
 fn kind_of(explanation: Explanation) -> Text {
   match explanation {
     :never_collects(_) => "never"
-    :late(_) => "late"
+    :late(_) | :late_unevenly(_, _) => "late"
     :in_batches(_, _) => "batches"
     :one_behind(_) => "one behind"
   }
@@ -142,4 +142,33 @@ test "a lone zombie that later children overtake isn't one behind" {
 test "counts the looks in a range" (looks: List<Lag>, first: Lag, last: Lag) {
   sorted = looks.map(look => Int(look)).sorted()
   expect count_between(sorted, first, last) == looks.count(look => first <= look <= last)
+}
+
+test "a delay that varies is late, however busy the parent is" (seed: u32, is_busy: Bool) {
+  lives = jobs(seed, 5, if is_busy { 120 } else { 1000 }, 12_000)
+  expect best_kinds(collect_unevenly(lives, seed, 300, 2000), 12_000) == ["late"]
+}
+
+test "a parent that can't keep up is late, and not one that never collects" (seed: u32) {
+  expect best_kinds(collect_in_turn(jobs(seed, 20, 600, 10_000), 900), 10_000) == ["late"]
+}
+
+test "an uneven delay is given as a range" {
+  lives = collect_after(jobs_at([50]), 300) + collect_after(jobs_at([1050]), 2000)
+  expect verdict_on(lives, 4000).best
+    == [Fit { explanation: :late_unevenly(300ms, 2s), children: 2 }]
+}
+
+type Time = Int where 0 <= it <= 1500
+
+test "any history with a lingering child gets an explanation" (drawn: List<(Time, Time, Time?)>) {
+  lives = jobs_at([0]) + drawn.map(((started, ran, waited)) => Life {
+    started,
+    died: started + ran,
+    collected: waited.map(wait => started + ran + wait),
+  })
+
+  verdict = verdict_on(lives, 3000)
+  expect not verdict.best.is_empty()
+  expect verdict.best.all(fit => 1 <= fit.children <= verdict.lingered)
 }

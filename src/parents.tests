@@ -58,3 +58,23 @@ pub fn collect_at_starts(lives: [Life]) -> List<Life> {
     collected: lives.get(at + 1).map(next => next.started - 1),
   })
 }
+
+pub fn collect_unevenly(lives: [Life], seed: u32, shortest: Int, longest: Int) -> List<Life> {
+  var rng = random.new(Int(seed) + 1), collected = List<Life>()
+  for life in lives {
+    collected.push(Life { ..life, collected: life.died + rng.between(shortest, longest) })
+  }
+
+  collected
+}
+
+// The parent takes the children in order, and spends the same time on each.
+pub fn collect_in_turn(lives: [Life], time_for_each: Int) -> List<Life> {
+  var free_at = 0, collected = List<Life>()
+  for life in lives {
+    free_at = max(free_at, life.died) + time_for_each
+    collected.push(Life { ..life, collected: free_at })
+  }
+
+  collected
+}

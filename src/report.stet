@@ -106,7 +106,7 @@ fn describe_verdict(verdict: Verdict) -> Text {
 fn title(explanation: Explanation) -> Text {
   match explanation {
     :never_collects(_) => "never collects"
-    :late(_) => "collects late"
+    :late(_) | :late_unevenly(_, _) => "collects late"
     :in_batches(_, _) => "collects in batches"
     :one_behind(_) => "collects one behind"
   }
@@ -116,6 +116,8 @@ fn describe(explanation: Explanation) -> Text {
   detail = match explanation {
     :never_collects(longest_wait) => "the oldest was left for at least {seconds(longest_wait)}"
     :late(delay) => "about {seconds(delay)} after each child finishes"
+    :late_unevenly(shortest, longest) =>
+      "children were seen waiting from {seconds(shortest)} to {seconds(longest)}"
     :in_batches(size, some(period)) => "about {size} at a time, every {seconds(period)} or so"
     :in_batches(size, none) => "{size} at once, in the only batch seen"
     :one_behind(triggers) =>

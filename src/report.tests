@@ -64,3 +64,6 @@ expect describe(:in_batches(5, none)) == "collects in batches: 5 at once, in the
 
 expect describe(:one_behind([:start, :finish]))
   == "collects one behind: a child waits until another starts or finishes"
+
+expect describe(:late_unevenly(300ms, 2s))
+  == "collects late: children were seen waiting from 0.30s to 2.00s"
