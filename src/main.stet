@@ -1,4 +1,4 @@
-// uncollected [PID...] [--for DURATION] [--every DURATION]
+// uncollected [PID...] [--for DURATION] [--every DURATION] [--history]
 //
 // Looks at /proc again and again, and then reports on each parent that had zombies.
 import cli
@@ -14,6 +14,7 @@ data Options {
   pids: List<Pid>,
   length: Length?,           // how long to watch, such as 30s; otherwise until Ctrl-C
   interval: Length = 100ms,  // the time between looks
+  history: Bool,             // list when each child was first seen dead, and when it went
 }
 
 Options is cli.Cli {
@@ -75,7 +76,7 @@ fn main() -> u8 {
     return io.report(2, "uncollected: {e}")
   }
 
-  io.write_stdout(report.render(watched)) catch e {
+  io.write_stdout(report.render(watched, options.history)) catch e {
     return io.report(3, "uncollected: the report was lost: {e}")
   }
 

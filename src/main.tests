@@ -88,3 +88,19 @@ test "says so if there's no /proc" with scenarios {
       == CommandResult { exit_code: 2, stderr: "uncollected: \"/proc\": no such file or folder\n" }
   })
 }
+
+test "--history lists each child" with scenarios {
+  with_server(() => {
+    put(dead(11, 10))
+    watcher = start_command("--for 2s --every 1s --history")
+    wait(500ms)
+    put(dead(12, 10))
+    wait(1s)
+    remove(11)
+    expect watcher.wait_for_exit(1m) == 0
+    expect watcher.stdout().lines().last_items(2) == [
+      "  History:  job (pid 11): already dead, gone at 2.00s",
+      "            job (pid 12): seen dead at 1.00s, still there",
+    ]
+  })
+}

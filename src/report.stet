@@ -2,9 +2,10 @@
 import printf
 import ./explain { Explanation, Verdict }
 import ./growth { Growth }
+import ./pile { Stay }
 import ./watch { Parent, Watch }
 
-pub fn render(watched: Watch) -> Text {
+pub fn render(watched: Watch, with_history: Bool = false) -> Text {
   length = watched.times.last() else panic("a watch has at least one look")
   var report = "Watched for {seconds(length)}, in {watched.times.size.with_noun("look")}.\n"
   if watched.hidden > 0 {
@@ -20,13 +21,18 @@ pub fn render(watched: Watch) -> Text {
     report.add(section("Zombies", counts(parent)))
     report.add(section("Pile", [describe_growth(growth.measure(parent, watched.times))]))
     report.add(describe_verdict(explain.judge(parent, watched.times)))
+    if with_history {
+      report.add(
+        section("History", parent.pile.stays().map(stay => describe_stay(stay, watched.times)))
+      )
+    }
   }
 
   report
 }
 
 fn heading(parent: Parent, times: [Duration]) -> Text {
-  who = "{printf.replace_control_chars(parent.name)} (pid {parent.id.pid})"
+  who = name_of(parent.name, parent.id.pid)
   if parent.has_exited { "{who}, which exited at {seconds(times[parent.until + 1])}" } else { who }
 }
 
@@ -126,5 +132,25 @@ fn describe(explanation: Explanation) -> Text {
 
   "{title(explanation)}: {detail}"
 }
+
+fn describe_stay(stay: Stay, times: [Duration]) -> Text {
+  child = stay.child.process
+  beginning = if stay.was_there_at_start() {
+    "already dead"
+  } else {
+    "seen dead at {seconds(times[stay.first_seen])}"
+  }
+
+  ending = match stay.outcome {
+    :waiting => "still there"
+    :collected => "gone at {seconds(times[stay.gone()])}"
+    :orphaned => "there until the parent exited"
+  }
+
+  "{name_of(child.name, child.id.pid)}: {beginning}, {ending}"
+}
+
+// A process chooses its own name, so it mustn't reach the terminal as it is.
+fn name_of(name: Str, pid: Int) -> Text { "{printf.replace_control_chars(name)} (pid {pid})" }
 
 fn seconds(time: Duration) -> Text { "{time.float_seconds().to_fixed(2)}s" }

@@ -67,3 +67,8 @@ expect describe(:one_behind([:start, :finish]))
 
 expect describe(:late_unevenly(300ms, 2s))
   == "collects late: children were seen waiting from 0.30s to 2.00s"
+
+test "the history doesn't say that a parent collected what it left behind" {
+  expect render(watch_of([[server], [server, dead(11, 10)], []]), with_history: true)
+    .ends_with("job (pid 11): seen dead at 0.10s, there until the parent exited\n")
+}
