@@ -1,0 +1,108 @@
+#!/usr/bin/env python3
+"""Checks the built program, $PROGRAM, against what only a real kernel does.
+
+This script is the parent that's watched.
+"""
+import ctypes
+import os
+import signal
+import subprocess
+import threading
+import time
+
+LIBC = ctypes.CDLL(None)
+PR_SET_NAME = 15
+
+
+def fork(work=lambda: None):
+    pid = os.fork()
+    if pid == 0:
+        try:
+            work()
+        finally:
+            os._exit(0)
+    return pid
+
+
+def wait_until_shown_as_zombie(pid):
+    deadline = time.monotonic() + 30
+    while True:
+        with open(f"/proc/{pid}/stat", "rb") as stat:
+            if stat.read().rpartition(b")")[2].split()[0] == b"Z":
+                return
+        assert time.monotonic() < deadline, f"{pid} never became a zombie"
+        time.sleep(0.01)
+
+
+def wait_until_finished(pid):
+    os.waitid(os.P_PID, pid, os.WEXITED | os.WNOWAIT)
+
+
+def command(*options):
+    return [os.environ["PROGRAM"], str(os.getpid()), *options]
+
+
+def watch(*options):
+    return subprocess.check_output(command(*options), text=True, timeout=50)
+
+
+def expect(report, text):
+    assert text in report, f"expected {text!r} in:\n{report[:2000]}"
+
+
+def a_child_with_a_running_thread_is_not_counted():
+    def end_main_thread():
+        threading.Thread(target=time.sleep, args=[60]).start()
+        LIBC.pthread_exit(None)
+
+    child = fork(end_main_thread)
+    try:
+        wait_until_shown_as_zombie(child)
+        expect(watch("--for", "300ms"), "No uncollected children were seen.")
+    finally:
+        os.kill(child, signal.SIGKILL)
+
+    wait_until_finished(child)
+    expect(watch("--for", "300ms"), "1 at the start + 0 arrived - 0 departed = 1 at the end")
+    os.waitpid(child, 0)
+
+
+def a_name_cannot_disguise_a_zombie():
+    child = fork(lambda: LIBC.prctl(PR_SET_NAME, b"a) S 1\n\xff(", 0, 0, 0))
+    wait_until_finished(child)
+    expect(watch("--for", "300ms", "--history"), f"a) S 1\ufffd\ufffd( (pid {child}): already dead")
+    os.waitpid(child, 0)
+
+
+def processes_may_vanish_during_a_look():
+    watcher = subprocess.Popen(
+        command("--every", "1ms"), stdout=subprocess.PIPE, stderr=subprocess.PIPE, text=True
+    )
+    try:
+        expect(watcher.stderr.readline(), "Press Ctrl-C")
+        for _ in range(3000):
+            os.waitpid(fork(), 0)
+    finally:
+        watcher.send_signal(signal.SIGINT)
+
+    report, errors = watcher.communicate(timeout=50)
+    assert watcher.returncode == 0, errors
+    expect(report, "Watched for")
+
+
+def a_large_pile_is_counted_exactly():
+    children = [fork() for _ in range(2000)]
+    for child in children:
+        wait_until_finished(child)
+
+    expect(watch("--for", "1s"), "2000 at the start + 0 arrived - 0 departed = 2000 at the end")
+
+    # These would fail if watching had collected any of them.
+    for child in children:
+        os.waitpid(child, 0)
+
+
+a_child_with_a_running_thread_is_not_counted()
+a_name_cannot_disguise_a_zombie()
+processes_may_vanish_during_a_look()
+a_large_pile_is_counted_exactly()
