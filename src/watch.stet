@@ -47,7 +47,7 @@ pub fn Watch.has_lost_its_roots(self, snapshot: Snapshot) -> Bool {
 pub fn Watch.observe(edit self, at: Duration, snapshot: Snapshot) {
   look = @times.size
   @times.push(at)
-  @close_exited_parents(snapshot)
+  just_exited = @close_exited_parents(snapshot)
 
   children = children_by_parent(snapshot)
   var watched = Map<Identity, Look>()
@@ -55,7 +55,7 @@ pub fn Watch.observe(edit self, at: Duration, snapshot: Snapshot) {
     found = snapshot.processes[pid]
     first_seen = @watched.get(found.id) else look
     watched[found.id] = first_seen
-    if not found.is_finished() {
+    if not found.is_finished() and not just_exited.has(found.id) {
       @observe_parent(found, children.get(pid) else [], first_seen, look)
     }
   }
@@ -90,14 +90,26 @@ fn Watch.observe_parent(
   parent.pile.update(look, zombies)
 }
 
-fn Watch.close_exited_parents(edit self, snapshot: Snapshot) {
-  for id in @running.keys() {
-    if is_running(snapshot, id) { continue }
+// Returns the parents that have exited since the previous look.
+fn Watch.close_exited_parents(edit self, snapshot: Snapshot) -> Set<Identity> {
+  ids = @running.filter_map((id, parent) => if has_exited(snapshot, parent) { id } else { none })
+  for id in ids {
     var parent = @running.swap_remove(id) else panic("it's one of the keys")
     parent.has_exited = true
     parent.pile.orphan_all()
     @exited.push(parent)
   }
+
+  Set.of(ids)
+}
+
+// The kernel hands a process's children on just before it shows that process as finished.
+fn has_exited(snapshot: Snapshot, parent: Parent) -> Bool {
+  not is_running(snapshot, parent.id) or parent.pile.waiting.any((child, _) => {
+    snapshot.processes.get(child.pid) is some(found)
+      and found.id == child
+      and found.parent_pid != parent.id.pid
+  })
 }
 
 // A descendant stays in scope after the process between it and its root has exited.

@@ -53,6 +53,15 @@ test "when a parent exits, its zombies leave its pile and join the next one's" {
     == [Counts { pid: 1, arrivals: 2, final: 2 }, Counts { pid: 10, starting: 2, orphaned: 2 }]
 }
 
+test "a parent that's caught handing its zombies on didn't collect them" {
+  watch = watch_of([
+    [init, server, dead(11, 10), dead(12, 10)],
+    [init, server, dead(11, 1), dead(12, 10)],
+  ])
+  expect counts(watch)
+    == [Counts { pid: 1, arrivals: 1, final: 1 }, Counts { pid: 10, starting: 2, orphaned: 2 }]
+}
+
 test "a new parent with an old process ID starts a new history" {
   successor = Process { ..server, id: Identity { pid: 10, started: 900 } }
   watch = watch_of([[server, dead(11, 10)], [successor, dead(12, 10)]])
@@ -106,14 +115,29 @@ fn drawn_process(drawn: Drawn) -> Process {
   }
 }
 
+// A parent is exiting if one of the zombies that it had now belongs to another process.
+fn is_handing_on(before: Watch, id: Identity, now: [Drawn]) -> Bool {
+  before.parents().any(
+    parent => parent.id == id and now.any(drawn => {
+      parent.pile.waiting.has(drawn_process(drawn).id) and drawn.parent_pid != id.pid
+    })
+  )
+}
+
 test "after any looks, each pile is the finished children that the last look found" (
   earlier: List<List<Drawn>>,
   last: List<Drawn>,
 ) {
   watch = watch_of((earlier + [last]).map(look => look.map(drawn => drawn_process(drawn))))
+  before = watch_of(earlier.map(look => look.map(drawn => drawn_process(drawn))))
   table_now = Map.of(last, drawn => (drawn.pid, drawn)).values()
   for pid in 1..=5 {
-    is_alive = table_now.any(drawn => drawn.pid == pid and drawn.life is not :finished)
+    is_alive = table_now.any(drawn => {
+      drawn.pid == pid
+        and drawn.life is not :finished
+        and not is_handing_on(before, drawn_process(drawn).id, table_now)
+    })
+
     expected =
       table_now.count(drawn => is_alive and drawn.parent_pid == pid and drawn.life is :finished)
     piles = counts(watch).filter(pile => pile.pid == pid)

@@ -1,7 +1,7 @@
 #!/usr/bin/env python3
 """Checks the built program, $PROGRAM, against what only a real kernel does.
 
-This script is the parent that's watched.
+This script, or a child of it, is the parent that's watched.
 """
 import ctypes
 import os
@@ -12,6 +12,7 @@ import time
 
 LIBC = ctypes.CDLL(None)
 PR_SET_NAME = 15
+PR_SET_CHILD_SUBREAPER = 36
 
 
 def fork(work=lambda: None):
@@ -38,12 +39,17 @@ def wait_until_finished(pid):
     os.waitid(os.P_PID, pid, os.WEXITED | os.WNOWAIT)
 
 
-def command(*options):
-    return [os.environ["PROGRAM"], str(os.getpid()), *options]
-
-
 def watch(*options):
-    return subprocess.check_output(command(*options), text=True, timeout=50)
+    command = [os.environ["PROGRAM"], str(os.getpid()), *options]
+    return subprocess.check_output(command, text=True, timeout=50)
+
+
+def start_busy_watcher(pid):
+    """Starts a watcher that's nearly always in the middle of a look, and waits for its first."""
+    command = [os.environ["PROGRAM"], str(pid), "--every", "1ms"]
+    watcher = subprocess.Popen(command, stdout=subprocess.PIPE, stderr=subprocess.PIPE, text=True)
+    expect(watcher.stderr.readline(), "Press Ctrl-C")
+    return watcher
 
 
 def expect(report, text):
@@ -75,11 +81,8 @@ def a_name_cannot_disguise_a_zombie():
 
 
 def processes_may_vanish_during_a_look():
-    watcher = subprocess.Popen(
-        command("--every", "1ms"), stdout=subprocess.PIPE, stderr=subprocess.PIPE, text=True
-    )
+    watcher = start_busy_watcher(os.getpid())
     try:
-        expect(watcher.stderr.readline(), "Press Ctrl-C")
         for _ in range(3000):
             os.waitpid(fork(), 0)
     finally:
@@ -102,7 +105,32 @@ def a_large_pile_is_counted_exactly():
         os.waitpid(child, 0)
 
 
+def a_parent_that_exits_during_a_look_collected_nothing():
+    ready, tell_ready = os.pipe()
+
+    def leak():
+        signal.signal(signal.SIGCHLD, signal.SIG_DFL)
+        for child in [fork() for _ in range(500)]:
+            wait_until_finished(child)
+        os.write(tell_ready, b"!")
+        time.sleep(60)
+
+    # The orphans come to this script, and vanish at once.
+    LIBC.prctl(PR_SET_CHILD_SUBREAPER, 1, 0, 0, 0)
+    signal.signal(signal.SIGCHLD, signal.SIG_IGN)
+    parent = fork(leak)
+    try:
+        os.read(ready, 1)
+        watcher = start_busy_watcher(parent)
+        time.sleep(0.1)
+    finally:
+        os.kill(parent, signal.SIGKILL)
+
+    expect(watcher.communicate(timeout=50)[0], "500 of those departed only when the parent exited")
+
+
 a_child_with_a_running_thread_is_not_counted()
 a_name_cannot_disguise_a_zombie()
 processes_may_vanish_during_a_look()
 a_large_pile_is_counted_exactly()
+a_parent_that_exits_during_a_look_collected_nothing()
