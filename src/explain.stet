@@ -48,7 +48,7 @@ pub fn judge(parent: Parent, times: [Duration]) -> Verdict {
     finishes: parent.finishes,
   }
 
-  rank(lingered.size, evidence.fits().filter(fit => fit.children > 0))
+  rank(evidence.lingered.size, evidence.fits().filter(fit => fit.children > 0))
 }
 
 fn rank(lingered: Int, fits: [Fit]) -> Verdict {
@@ -156,8 +156,12 @@ fn Evidence.mostly_batches(self) -> Bool {
 // Looks in a row that each found a child collected.
 data Run { first: Look, last: Look, children: Int }
 
-// A look that comes in the middle of a batch splits it in two. A longer run is a steady stream.
-fn Run.is_batch(self) -> Bool { @children >= 2 and @last - @first <= 1 }
+// A look that comes in the middle of a batch splits it in two. But a lone child at each of two
+// looks is more likely to be chance, and a longer run is a steady stream.
+fn Run.is_batch(self) -> Bool {
+  looks = @last - @first + 1
+  looks <= 2 and @children > looks
+}
 
 fn runs_of(collections: [Look]) -> List<Run> {
   var runs = List<Run>()

@@ -172,3 +172,9 @@ test "any history with a lingering child gets an explanation" (drawn: List<(Time
   expect not verdict.best.is_empty()
   expect verdict.best.all(fit => 1 <= fit.children <= verdict.lingered)
 }
+
+test "uneven collections that fall in pairs by chance aren't batches" {
+  seed: u32 = each(2805, 3240, 5487)
+  lives = collect_unevenly(jobs(seed, 5, 1000, 12_000), seed, 300, 2000)
+  expect best_kinds(lives, 12_000) == ["late"]
+}
