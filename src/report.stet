@@ -49,14 +49,17 @@ fn section(label: Str, lines: [Text]) -> Text {
 
 fn counts(parent: Parent) -> List<Text> {
   pile = parent.pile
-  var lines: List<Text> = [
-    "{pile.starting} at the start + {pile.arrivals} arrived - {pile.departed.size} departed "
-      + "= {pile.waiting.size} at the end",
+  terms = [
+    "{pile.starting.with_commas()} at the start",
+    "+ {pile.arrivals.with_commas()} arrived",
+    "- {pile.departed.size.with_commas()} departed",
+    "= {pile.waiting.size.with_commas()} at the end",
   ]
 
+  var lines: List<Text> = [terms.join(" ")]
   orphaned = pile.departed.size - pile.collected()
   if orphaned > 0 {
-    lines.push("{orphaned} of those departed only when the parent exited")
+    lines.push("{orphaned.with_commas()} of those departed only when the parent exited")
   }
 
   lines
@@ -88,9 +91,10 @@ fn rate(found: Growth) -> Text {
 fn describe_verdict(verdict: Verdict) -> Text {
   top = verdict.best.first() else return section("Verdict", [
     "no mistake seen, since no child was a zombie at two looks in a row",
+    "(a shorter --every would show briefer waits)",
   ])
 
-  share = "{top.children} of the {verdict.lingered.with_noun("child", "children")} that lingered"
+  share = "{top.children.with_commas()} of the {verdict.lingered.with_noun("child", "children")} that lingered"
   summary = if verdict.best.size == 1 {
     "one explanation fits best, accounting for {share}"
   } else {
@@ -102,7 +106,7 @@ fn describe_verdict(verdict: Verdict) -> Text {
   if not verdict.others.is_empty() {
     others = verdict.others.sorted_by(fit => -fit.children)
     text.add(section("Weaker", [
-      others.map(fit => "{title(fit.explanation)} ({fit.children})").join(", "),
+      others.map(fit => "{title(fit.explanation)} ({fit.children.with_commas()})").join(", "),
     ]))
   }
 
@@ -124,8 +128,9 @@ fn describe(explanation: Explanation) -> Text {
     :late(delay) => "about {seconds(delay)} after each child finishes"
     :late_unevenly(shortest, longest) =>
       "children were seen waiting from {seconds(shortest)} to {seconds(longest)}"
-    :in_batches(size, some(period)) => "about {size} at a time, every {seconds(period)} or so"
-    :in_batches(size, none) => "{size} at once, in the only batch seen"
+    :in_batches(size, some(period)) =>
+      "about {size.with_commas()} at a time, every {seconds(period)} or so"
+    :in_batches(size, none) => "{size.with_commas()} at once, in the only batch seen"
     :one_behind(triggers) =>
       "a child waits until another {triggers.map(trigger => trigger.verb).join(" or ")}"
   }

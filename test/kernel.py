@@ -98,7 +98,7 @@ def a_large_pile_is_counted_exactly():
     for child in children:
         wait_until_finished(child)
 
-    expect(watch("--for", "1s"), "2000 at the start + 0 arrived - 0 departed = 2000 at the end")
+    expect(watch("--for", "1s"), "2,000 at the start + 0 arrived - 0 departed = 2,000 at the end")
 
     # These would fail if watching had collected any of them.
     for child in children:
