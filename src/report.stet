@@ -158,4 +158,7 @@ fn describe_stay(stay: Stay, times: [Duration]) -> Text {
 // A process chooses its own name, so it mustn't reach the terminal as it is.
 fn name_of(name: Str, pid: Int) -> Text { "{printf.replace_control_chars(name)} (pid {pid})" }
 
-fn seconds(time: Duration) -> Text { "{time.float_seconds().to_fixed(2)}s" }
+fn seconds(time: Duration) -> Text {
+  places = if 0s < time < 100ms { 3 } else { 2 }
+  "{time.float_seconds().to_fixed(places)}s"
+}

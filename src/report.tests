@@ -72,3 +72,5 @@ test "the history doesn't say that a parent collected what it left behind" {
   expect render(watch_of([[server], [server, dead(11, 10)], []]), with_history: true)
     .ends_with("job (pid 11): seen dead at 0.10s, there until the parent exited\n")
 }
+
+expect describe(:late(4ms)) == "collects late: about 0.004s after each child finishes"
