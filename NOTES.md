@@ -20,6 +20,7 @@
 - A batch is two or more children gone at one look, or three or more over two looks, with none at the looks on either side. So a timer that usually finds just one child is reported as late.
 - "One behind" includes a parent that's several behind and collects as each new child starts or finishes. It's offered only if that was seen to happen, or if just one child lingered.
 - The rate of growth is the net change over the time that the parent was watched, up to its last look before it exited. A pile is called growing only if it ends above its peak in the first half of that time.
+- A parent has exited as soon as all of its threads have begun to exit, though the kernel may show it for longer while it frees memory.
 - A zombie whose parent exits departs from that pile, and arrives in its new parent's if that one is watched.
 - A descendant of a named process stays watched after it's orphaned.
 - Parents are listed by their final pile, largest first. One that was never seen with a zombie isn't listed.

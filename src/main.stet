@@ -36,7 +36,7 @@ fn scope_of(pids: [Pid], snapshot: Snapshot) -> Scope {
   if pids.is_empty() { return :whole_machine }
   :trees(pids.map(pid => {
     found = snapshot.processes.get(pid) else fail NotRunning { pid }
-    if found.is_finished() { fail NotRunning { pid } }
+    if not found.is_running() { fail NotRunning { pid } }
     found.id
   }))
 }

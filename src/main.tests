@@ -1,9 +1,11 @@
 // These tests run the real main on a simulated machine, whose /proc they change as it watches.
 import server/scenarios { CommandResult, remove_file, run_command, start_command, wait, write_file }
 import ./process { Process }
-import ./samples { dead, headless, running, stat_line }
+import ./samples { dead, exiting, headless, running, stat_files }
 
-fn put(found: Process) { write_file("/proc/{found.id.pid}/stat", stat_line(found)) }
+fn put(found: Process) {
+  for (path, contents) in stat_files(found) { write_file(path, contents) }
+}
 
 fn remove(pid: Int) { remove_file("/proc/{pid}/stat") }
 
@@ -67,7 +69,8 @@ test "stops when the last of the named processes exits" with scenarios {
 test "refuses a process that isn't running" with scenarios {
   with_server(() => {
     put(dead(11, 10))
-    pid = each(11, 99)
+    put(exiting(12, 10))
+    pid = each(11, 12, 99)
     expect run_command("10 {pid}") == CommandResult {
       exit_code: 2,
       stderr: "uncollected: can't see a running process with ID {pid}\n",
@@ -102,5 +105,30 @@ test "--history lists each child" with scenarios {
       "  History:  job (pid 11): already dead, gone at 2.00s",
       "            job (pid 12): seen dead at 1.00s, still there",
     ]
+  })
+}
+
+test "a parent that's slow to exit didn't collect the zombies that vanish meanwhile"
+    with scenarios {
+  with_server(() => {
+    for pid in [11, 12] { put(dead(pid, 10)) }
+    watcher = start_command("--for 5s --every 1s")
+    wait(1500ms)
+    put(exiting(10, 1))
+    remove(11)
+    wait(2s)
+    remove(12)
+    expect watcher.wait_for_exit(1m) == 0
+    expect watcher.stdout() == """
+      Watched for 5.00s, in 6 looks.
+
+      server (pid 10), which exited at 2.00s
+        Zombies:  2 at the start + 0 arrived - 2 departed = 0 at the end
+                  2 of those departed only when the parent exited
+        Pile:     not growing
+        Verdict:  one explanation fits best, accounting for 2 of the 2 children that lingered
+                  * never collects: the oldest was left for at least 1.00s
+
+      """
   })
 }

@@ -9,6 +9,8 @@ pub data Process {
   parent_pid: Int,
   state: u8,     // The letter that ps shows. It describes the main thread alone.
   threads: Int,  // This includes a main thread that has ended.
+  // It will run no more of its own code, though the kernel may take a while to finish with it.
+  is_exiting: Bool = false,
 }
 
 // A process that has finished and that its parent could collect.
@@ -18,6 +20,9 @@ pub type Zombie { pub readonly process: Process }
   claim @process.threads <= 1
 
 pub fn Process.is_finished(self) -> Bool { @state == 'Z' and @threads == 1 }
+
+// Only a process that's running can collect a child.
+pub fn Process.is_running(self) -> Bool { not @is_finished() and not @is_exiting }
 
 pub fn Process.as_zombie(self) -> Zombie? {
   claim (result is not none) == (@state == 'Z' and @threads == 1)
@@ -29,7 +34,10 @@ pub fn Process.as_zombie(self) -> Zombie? {
 // For a moment after a process is collected, its file can still be read. It then has no parent.
 pub fn Process.is_being_removed(self) -> Bool { @state == 'X' or @threads == 0 }
 
-// Reads the contents of /proc/PID/stat, whose fields are described in proc(5).
+const exiting_flag = 0x4  // The kernel calls it PF_EXITING.
+
+// Reads the contents of /proc/PID/stat, whose fields are described in proc(5). Such a file only
+// says whether one thread `is_exiting`.
 pub fn parse_stat(stat: [u8]) -> Process? {
   // A process chooses its own name, which may hold parentheses, spaces and line breaks.
   (pid, after_pid) = stat.cut_bytes(" (")
@@ -42,6 +50,7 @@ pub fn parse_stat(stat: [u8]) -> Process? {
   first_field = 3
   [state] = try fields.get(3 - first_field) else return none
   parent_pid = try fields.get(4 - first_field)
+  flags = try fields.get(9 - first_field)
   threads = try fields.get(20 - first_field)
   started = try fields.get(22 - first_field)
 
@@ -51,5 +60,6 @@ pub fn parse_stat(stat: [u8]) -> Process? {
     parent_pid: try parent_pid.to_int(),
     state,
     threads: try threads.to_int(),
+    is_exiting: ((try flags.to_int()) & exiting_flag) != 0,
   }
 }

@@ -5,7 +5,7 @@ test "reads a line that the kernel wrote" {
     + "18446744073709551615 0 0 0 0 0 0 0 16781312 2 1 0 0 17 2 0 0 0 0 0 0 0 0 0 0 0 0 0\n"
   id = Identity { pid: 2210, started: 48211 }
   expect parse_stat(line)
-    == Process { id, name: "python3", parent_pid: 2209, state: 'Z', threads: 1 }
+    == Process { id, name: "python3", parent_pid: 2209, state: 'Z', threads: 1, is_exiting: true }
 }
 
 test "a name can't pass for other fields" {
@@ -13,8 +13,23 @@ test "a name can't pass for other fields" {
   expect parse_stat(stat_line(sample)) == sample
 }
 
-test "any process reads back" (pid: u32, parent_pid: u32, name: Text, threads: u16, started: u32) {
-  sample = Process { id: Identity { pid, started }, name, parent_pid, state: 'R', threads }
+test "any process reads back" (
+  pid: u32,
+  parent_pid: u32,
+  name: Text,
+  threads: u16,
+  started: u32,
+  is_exiting: Bool,
+) {
+  sample = Process {
+    id: Identity { pid, started },
+    name,
+    parent_pid,
+    state: 'R',
+    threads,
+    is_exiting,
+  }
+
   expect parse_stat(stat_line(sample)) == sample
 }
 

@@ -13,9 +13,8 @@ BadStat is Shown {
   fn text(self) -> LogLine { "/proc/{@pid}/stat isn't in the format that Linux uses" }
 }
 
-// Returns none if the process is gone.
-fn read_process(pid: Int) -> Process? {
-  path: Path = "/proc/{pid}/stat"
+// Returns none if the process or thread is gone.
+fn read_stat(pid: Int, path: Path) -> Process? {
   stat = {
     // If the process goes between the open and the read, the error is ESRCH, which comes as :other.
     // A second try tells that from a real failure, since it finds the file missing.
@@ -26,6 +25,36 @@ fn read_process(pid: Int) -> Process? {
 
   found = process.parse_stat(stat) else fail BadStat { pid }
   if found.is_being_removed() { none } else { found }
+}
+
+fn read_process(pid: Int) -> Process? {
+  var found = try read_stat(pid, "/proc/{pid}/stat")
+  if found.is_exiting and found.threads > 1 { found.is_exiting = not has_running_thread(pid) }
+  found
+}
+
+// Once all of a process's threads have begun to exit, its zombies can be handed on. The last thread
+// may then spend a long time freeing memory, while the process looks like one that has only lost
+// its main thread.
+fn has_running_thread(pid: Int) -> Bool {
+  listed = list_threads(pid)
+  if listed.any(thread => is_thread_running(pid, thread)) { return true }
+
+  // Since they were listed, a thread may have started another, or replaced the main one by an exec.
+  list_threads(pid).any(thread => not listed.has(thread) or is_thread_running(pid, thread))
+}
+
+fn list_threads(pid: Int) -> List<Text> {
+  path: Path = "/proc/{pid}/task"
+  {
+    io.list_names(path) catch io.Error { reason: :other, .. } { io.list_names(path) }
+  } catch io.Error { reason: :missing, .. } {
+    []
+  }
+}
+
+fn is_thread_running(pid: Int, thread: Str) -> Bool {
+  read_stat(pid, "/proc/{pid}/task/{thread}/stat") is some(found) and not found.is_exiting
 }
 
 fn Snapshot.read(edit self, pid: Int) {

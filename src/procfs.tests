@@ -1,5 +1,5 @@
 import system { FakeDisk }
-import ./samples { dead, running, stat_line }
+import ./samples { dead, exiting, headless, running, stat_files, stat_line }
 
 fn machine() -> FakeDisk {
   var disk = FakeDisk.new()
@@ -52,4 +52,38 @@ test "a parent that exits during the scan is noticed when it's read again" {
   io.remove("/proc/10/stat")
   snapshot.read_again([10, 11, 12])
   expect snapshot.processes.keys() == [11]
+}
+
+fn put(found: Process) {
+  for (path, contents) in stat_files(found) { Fs.write_file(path, contents) }
+}
+
+test "a process is exiting only once all of its threads are" {
+  sample = each(
+    headless(12, 1),
+    exiting(12, 1),
+    Process { ..exiting(12, 1), state: 'R' },
+    Process { ..exiting(12, 1), state: 'R', threads: 1 },
+  )
+  put(sample)
+  expect take_snapshot().processes.get(12) == sample
+}
+
+test "a process whose threads go while they're read is exiting" {
+  Fs.write_file("/proc/12/stat", stat_line(headless(12, 1)))
+  if each(false, true) { Fs.list.answer_next(:failed(:other)) }
+  expect read_process(12)?.is_exiting == true
+}
+
+test "a thread that was started after the list was read keeps its process running" {
+  put(headless(12, 1))
+  Fs.list.answer_next(:ok(["12", "13"]))
+  expect read_process(12) == headless(12, 1)
+}
+
+test "a thread that takes the main one's place keeps its process running" {
+  put(running(12, 1))
+  Fs.list.answer_next(:ok(["12", "13"]))
+  Fs.read.answer_next(:ok(copy stat_line(headless(12, 1)).bytes))
+  expect has_running_thread(12)
 }

@@ -55,7 +55,7 @@ pub fn Watch.observe(edit self, at: Duration, snapshot: Snapshot) {
     found = snapshot.processes[pid]
     first_seen = @watched.get(found.id) else look
     watched[found.id] = first_seen
-    if not found.is_finished() and not just_exited.has(found.id) {
+    if found.is_running() and not just_exited.has(found.id) {
       @observe_parent(found, children.get(pid) else [], first_seen, look)
     }
   }
@@ -128,7 +128,7 @@ fn Watch.pids_in_scope(self, snapshot: Snapshot, children: Map<Int, List<Process
 }
 
 fn is_running(snapshot: Snapshot, id: Identity) -> Bool {
-  snapshot.processes.get(id.pid) is some(found) and found.id == id and not found.is_finished()
+  snapshot.processes.get(id.pid) is some(found) and found.id == id and found.is_running()
 }
 
 fn children_by_parent(snapshot: Snapshot) -> Map<Int, List<Process>> {

@@ -4,6 +4,7 @@
 This script, or a child of it, is the parent that's watched.
 """
 import ctypes
+import mmap
 import os
 import signal
 import subprocess
@@ -105,13 +106,14 @@ def a_large_pile_is_counted_exactly():
         os.waitpid(child, 0)
 
 
-def a_parent_that_exits_during_a_look_collected_nothing():
+def report_on_killed_parent(zombies, prepare=lambda: None):
     ready, tell_ready = os.pipe()
 
     def leak():
         signal.signal(signal.SIGCHLD, signal.SIG_DFL)
-        for child in [fork() for _ in range(500)]:
+        for child in [fork() for _ in range(zombies)]:
             wait_until_finished(child)
+        _kept = prepare()
         os.write(tell_ready, b"!")
         time.sleep(60)
 
@@ -126,7 +128,22 @@ def a_parent_that_exits_during_a_look_collected_nothing():
     finally:
         os.kill(parent, signal.SIGKILL)
 
-    expect(watcher.communicate(timeout=50)[0], "500 of those departed only when the parent exited")
+    return watcher.communicate(timeout=50)[0]
+
+
+def a_parent_that_exits_during_a_look_collected_nothing():
+    expect(report_on_killed_parent(500), "500 of those departed only when the parent exited")
+
+
+def a_parent_that_is_slow_to_exit_collected_nothing():
+    def grow():
+        for _ in range(4):
+            threading.Thread(target=time.sleep, args=[60]).start()
+        return mmap.mmap(-1, 256 << 20, flags=mmap.MAP_PRIVATE | mmap.MAP_POPULATE)
+
+    # Whether the zombies go before the memory is freed depends on which thread exits last.
+    for _ in range(10):
+        expect(report_on_killed_parent(20, grow), "20 of those departed only when the parent exited")
 
 
 a_child_with_a_running_thread_is_not_counted()
@@ -134,3 +151,4 @@ a_name_cannot_disguise_a_zombie()
 processes_may_vanish_during_a_look()
 a_large_pile_is_counted_exactly()
 a_parent_that_exits_during_a_look_collected_nothing()
+a_parent_that_is_slow_to_exit_collected_nothing()
