@@ -1,6 +1,8 @@
 // These tests run the real main on a simulated machine, whose /proc they change as it watches.
-import server/scenarios { CommandResult, remove_file, run_command, start_command, wait, write_file }
-import ./process { Process }
+import server/scenarios {
+  CommandResult, remove_file, run_command, set_disk_fault, start_command, wait, write_file,
+}
+import ./process { Identity, Process }
 import ./samples { dead, exiting, headless, running, stat_files }
 
 fn put(found: Process) {
@@ -130,5 +132,82 @@ test "a parent that's slow to exit didn't collect the zombies that vanish meanwh
                   * never collects: the oldest was left for at least 1.00s
 
       """
+  })
+}
+
+// Holds the next look just before it reads this process, and changes the machine meanwhile.
+fn during_next_look(before_pid: Int, change: fn()) {
+  set_disk_fault(:stalled("/proc/{before_pid}/stat"))
+  wait(1s)
+  change()
+  set_disk_fault(:ok)
+}
+
+// What a look may find in a parent's place after it has begun to exit.
+type Remains = nothing | a_zombie | exiting_threads | a_new_process
+
+fn end_process(parent: Process, remains: Remains) {
+  match remains {
+    :nothing => remove(parent.id.pid)
+    :a_zombie => put(Process { ..parent, state: 'Z' })
+    :exiting_threads => put(Process { ..parent, state: 'Z', threads: 2, is_exiting: true })
+    :a_new_process =>
+      put(Process { ..parent, name: "other", id: Identity { ..parent.id, started: 900 } })
+  }
+}
+
+// The lines of the report about one parent.
+fn paragraph_on(heading: Str, report: Str) -> List<Text> {
+  paragraphs = report.split_text("\n\n").filter(paragraph => paragraph.starts_with(heading))
+  paragraphs.flat_map(paragraph => paragraph.lines().map(line => "{line}"))
+}
+
+test "a parent that exits at any point in a look gets no credit" with scenarios {
+  with_server(() => {
+    // A look goes in order of name, so it reads one zombie before the parent and three after.
+    zombies = [11, 21, 22, 23]
+    put(running(20, 1, "leaker"))
+    for pid in zombies { put(dead(pid, 20)) }
+    watcher = start_command("--for 5s --every 1s")
+    wait(1500ms)
+
+    remains = each(Remains.all)
+    are_adopted = each(false, true)
+    during_next_look(before_pid: each(11, 20, 21, 22, 23), () => {
+      for pid in zombies {
+        if are_adopted { put(dead(pid, 1)) } else { remove(pid) }
+      }
+
+      end_process(running(20, 1, "leaker"), remains)
+    })
+
+    expect watcher.wait_for_exit(1m) == 0
+    expect paragraph_on("leaker", watcher.stdout()) == [
+      "leaker (pid 20), which exited at 2.00s",
+      "  Zombies:  4 at the start + 0 arrived - 4 departed = 0 at the end",
+      "            4 of those departed only when the parent exited",
+      "  Pile:     not growing",
+      "  Verdict:  one explanation fits best, accounting for 4 of the 4 children that lingered",
+      "            * never collects: the oldest was left for at least 1.00s",
+    ]
+  })
+}
+
+test "a parent that collects during a look, and lives on, does get the credit" with scenarios {
+  with_server(() => {
+    for pid in [11, 12, 13] { put(dead(pid, 10)) }
+    watcher = start_command("10 --for 5s --every 1s")
+    wait(1500ms)
+    during_next_look(
+      before_pid: each(10, 11, 12, 13),
+      () => for pid in [11, 12, 13] { remove(pid) },
+    )
+
+    expect watcher.wait_for_exit(1m) == 0
+    expect paragraph_on("server", watcher.stdout()).first_items(3) == [
+      "server (pid 10)",
+      "  Zombies:  3 at the start + 0 arrived - 3 departed = 0 at the end",
+      "  Pile:     shrinking by 36.0 a minute",
+    ]
   })
 }
