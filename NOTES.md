@@ -22,6 +22,7 @@
 - The rate of growth is the net change over the time that the parent was watched, up to its last look before it exited. A pile is called growing only if it ends above its peak in the first half of that time.
 - A parent has exited as soon as all of its threads have begun to exit, though the kernel may show it for longer while it frees memory.
 - A zombie whose parent exits departs from that pile, and arrives in its new parent's if that one is watched.
+- A child that's older than the process with its parent's ID isn't that process's child.
 - A descendant of a named process stays watched after it's orphaned.
 - Parents are listed by their final pile, largest first. One that was never seen with a zombie isn't listed.
 - The report counts the processes that the last look wasn't allowed to read. For the whole machine, that includes zombies whose parent is out of sight.

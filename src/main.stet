@@ -60,8 +60,7 @@ fn keep_watch(options: Options, signals: sockets.SignalQueue) -> Watch {
     if signals.next(wait: max(pause, 0s)) is not none { break }
 
     at = Clock.monotonic() - began
-    snapshot = procfs.take_snapshot()
-    snapshot.read_again(watched.pids_with_zombies())
+    snapshot = procfs.take_snapshot(watched.pids_with_zombies())
   }
 
   watched

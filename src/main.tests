@@ -2,8 +2,8 @@
 import server/scenarios {
   CommandResult, remove_file, run_command, set_disk_fault, start_command, wait, write_file,
 }
-import ./process { Identity, Process }
-import ./samples { dead, exiting, headless, running, stat_files }
+import ./process { Process }
+import ./samples { dead, exiting, headless, reborn, running, stat_files }
 
 fn put(found: Process) {
   for (path, contents) in stat_files(found) { write_file(path, contents) }
@@ -135,9 +135,9 @@ test "a parent that's slow to exit didn't collect the zombies that vanish meanwh
   })
 }
 
-// Holds the next look just before it reads this process, and changes the machine meanwhile.
-fn during_next_look(before_pid: Int, change: fn()) {
-  set_disk_fault(:stalled("/proc/{before_pid}/stat"))
+// Holds the next look just after it has read this process, and changes the machine meanwhile.
+fn during_next_look(after_pid: Int, change: fn()) {
+  set_disk_fault(:stalled("/proc/{after_pid}/stat"))
   wait(1s)
   change()
   set_disk_fault(:ok)
@@ -151,8 +151,7 @@ fn end_process(parent: Process, remains: Remains) {
     :nothing => remove(parent.id.pid)
     :a_zombie => put(Process { ..parent, state: 'Z' })
     :exiting_threads => put(Process { ..parent, state: 'Z', threads: 2, is_exiting: true })
-    :a_new_process =>
-      put(Process { ..parent, name: "other", id: Identity { ..parent.id, started: 900 } })
+    :a_new_process => put(reborn(Process { ..parent, name: "other" }))
   }
 }
 
@@ -173,7 +172,7 @@ test "a parent that exits at any point in a look gets no credit" with scenarios 
 
     remains = each(Remains.all)
     are_adopted = each(false, true)
-    during_next_look(before_pid: each(11, 20, 21, 22, 23), () => {
+    during_next_look(after_pid: each(10, 11, 20, 21, 22, 23), () => {
       for pid in zombies {
         if are_adopted { put(dead(pid, 1)) } else { remove(pid) }
       }
@@ -199,7 +198,7 @@ test "a parent that collects during a look, and lives on, does get the credit" w
     watcher = start_command("10 --for 5s --every 1s")
     wait(1500ms)
     during_next_look(
-      before_pid: each(10, 11, 12, 13),
+      after_pid: each(1, 10, 11, 12, 13),
       () => for pid in [11, 12, 13] { remove(pid) },
     )
 
@@ -209,5 +208,37 @@ test "a parent that collects during a look, and lives on, does get the credit" w
       "  Zombies:  3 at the start + 0 arrived - 3 departed = 0 at the end",
       "  Pile:     shrinking by 36.0 a minute",
     ]
+  })
+}
+
+test "a process that takes a parent's ID during a look isn't given its zombies" with scenarios {
+  with_server(() => {
+    put(running(20, 1, "leaker"))
+    put(dead(11, 20))
+    watcher = start_command("--for 3s --every 1s")
+    wait(1500ms)
+    during_next_look(after_pid: 11, () => {
+      remove(11)
+      end_process(running(20, 1), :a_new_process)
+    })
+
+    expect watcher.wait_for_exit(1m) == 0
+    expect watcher.stdout().lines().filter(line => line.contains("(pid"))
+      == ["leaker (pid 20), which exited at 2.00s"]
+  })
+}
+
+test "a parent isn't given the zombie of one that takes its ID during a look" with scenarios {
+  with_server(() => {
+    put(running(11, 1))
+    watcher = start_command("--for 3s --every 1s")
+    wait(1500ms)
+    during_next_look(after_pid: 10, () => {
+      end_process(running(10, 1), :a_new_process)
+      put(reborn(dead(11, 10)))
+    })
+
+    expect watcher.wait_for_exit(1m) == 0
+    expect watcher.stdout().lines().filter(line => line.contains("(pid")) == ["other (pid 10)"]
   })
 }

@@ -24,6 +24,12 @@ pub fn Process.is_finished(self) -> Bool { @state == 'Z' and @threads == 1 }
 // Only a process that's running can collect a child.
 pub fn Process.is_running(self) -> Bool { not @is_finished() and not @is_exiting }
 
+// A child only names its parent's process ID, which may have been reused by the time that the
+// parent is read. But no process is older than its parent, even one that has adopted it.
+pub fn Process.is_child_of(self, parent: Identity) -> Bool {
+  @parent_pid == parent.pid and @id.started >= parent.started
+}
+
 pub fn Process.as_zombie(self) -> Zombie? {
   claim (result is not none) == (@state == 'Z' and @threads == 1)
   claim if result is some(zombie) { zombie.process == self }

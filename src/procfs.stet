@@ -66,19 +66,26 @@ fn Snapshot.read(edit self, pid: Int) {
   if found is some(present) { @processes[pid] = present }
 }
 
-pub fn take_snapshot() -> Snapshot {
+// `earlier_parents` are those that had zombies at the previous look.
+pub fn take_snapshot(earlier_parents: [Int] = []) -> Snapshot {
   var snapshot = Snapshot {}
   for name in io.list_names("/proc") {
     if name.parse_digits(10) is some(pid) { snapshot.read(pid) }
   }
 
+  var parents = Set.of(earlier_parents)
+  for _, found in snapshot.processes {
+    if found.is_finished() { parents.add(found.parent_pid) }
+  }
+
+  snapshot.read_again(parents.keys())
   snapshot
 }
 
 // A scan takes time. If a parent exits just after it's read, its zombies vanish from the rest of
-// the scan as though it had collected them. Reading the parents again afterward shows that it
-// exited.
-pub fn Snapshot.read_again(edit self, pids: [Int]) {
+// the scan as though it had collected them, and the zombies of a process that gets its ID seem to
+// be its own. Reading the parents again afterward shows that it exited.
+fn Snapshot.read_again(edit self, pids: [Int]) {
   for pid in pids {
     if @processes.swap_remove(pid) is not none { @read(pid) }
   }

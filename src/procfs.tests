@@ -21,7 +21,7 @@ test "a process that goes during the scan is left out" {
   Fs.write_file("/proc/12/other", "")
   Fs.write_file("/proc/13/stat", stat_line(Process { ..dead(13, 0), threads: 0 }))
   Fs.write_file("/proc/14/stat", stat_line(Process { ..dead(14, 10), state: 'X' }))
-  expect take_snapshot().processes.keys() == [10, 11]
+  expect take_snapshot().processes.keys().sorted() == [10, 11]
 }
 
 test "a process that goes while its file is open is left out" {

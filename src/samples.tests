@@ -21,6 +21,11 @@ pub fn exiting(pid: Int, parent_pid: Int) -> Process {
   Process { ..running(pid, parent_pid), state: 'Z', threads: 2, is_exiting: true }
 }
 
+// A later process that has been given the same process ID.
+pub fn reborn(earlier: Process) -> Process {
+  Process { ..earlier, id: Identity { pid: earlier.id.pid, started: 900 } }
+}
+
 // What the kernel would put in /proc/PID/stat.
 pub fn stat_line(of: Process) -> Text {
   flags = if of.is_exiting or of.state == 'Z' { 4227148 } else { 4194368 }

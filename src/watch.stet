@@ -132,7 +132,13 @@ fn is_running(snapshot: Snapshot, id: Identity) -> Bool {
 }
 
 fn children_by_parent(snapshot: Snapshot) -> Map<Int, List<Process>> {
-  snapshot.processes.values().group_by(found => found.parent_pid)
+  var children = snapshot.processes.values()
+  children.retain(child => has_parent_in(snapshot, child))
+  children.group_by(child => child.parent_pid)
+}
+
+fn has_parent_in(snapshot: Snapshot, child: Process) -> Bool {
+  snapshot.processes.get(child.parent_pid) is some(parent) and child.is_child_of(parent.id)
 }
 
 fn zombies_among(children: [Process]) -> Map<Identity, Zombie> {
@@ -147,6 +153,6 @@ fn zombies_among(children: [Process]) -> Map<Identity, Zombie> {
 // A parent can be out of sight in another container, or hidden by how /proc is mounted.
 fn zombies_of_unseen_parents(snapshot: Snapshot) -> Int {
   snapshot.processes.count((_, found) => {
-    found.is_finished() and not snapshot.processes.has(found.parent_pid)
+    found.is_finished() and not has_parent_in(snapshot, found)
   })
 }

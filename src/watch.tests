@@ -1,4 +1,4 @@
-import ./samples { dead, headless, running, snapshot_of, watch_of }
+import ./samples { dead, headless, reborn, running, snapshot_of, watch_of }
 
 data Counts {
   pid: Int,
@@ -63,8 +63,8 @@ test "a parent that's caught handing its zombies on didn't collect them" {
 }
 
 test "a new parent with an old process ID starts a new history" {
-  successor = Process { ..server, id: Identity { pid: 10, started: 900 } }
-  watch = watch_of([[server, dead(11, 10)], [successor, dead(12, 10)]])
+  successor = reborn(server)
+  watch = watch_of([[server, dead(11, 10)], [successor, dead(11, 10), reborn(dead(12, 10))]])
   expect counts(watch)
     == [Counts { pid: 10, starting: 1, orphaned: 1 }, Counts { pid: 10, arrivals: 1, final: 1 }]
   expect Watch.new(:trees([server.id])).has_lost_its_roots(snapshot_of([successor]))
@@ -138,8 +138,10 @@ test "after any looks, each pile is the finished children that the last look fou
         and not is_handing_on(before, drawn_process(drawn).id, table_now)
     })
 
-    expected =
-      table_now.count(drawn => is_alive and drawn.parent_pid == pid and drawn.life is :finished)
+    // A child from before the ID was reused belongs to the earlier process.
+    is_reused = table_now.any(drawn => drawn.pid == pid and drawn.is_reused)
+    own = table_now.filter(drawn => drawn.parent_pid == pid and (drawn.is_reused or not is_reused))
+    expected = own.count(drawn => is_alive and drawn.life is :finished)
     piles = counts(watch).filter(pile => pile.pid == pid)
     expect piles.sum(pile => pile.final) == expected
     expect piles.sum(pile => pile.starting + pile.arrivals - pile.collected - pile.orphaned)
