@@ -26,26 +26,65 @@ pub type Pile {
   pub readonly waiting: Map<Identity, Stay> = Map(),
 }
   claim @starting + @arrivals - @departed.size == @waiting.size
+  // A stay is filed under its own child's identity, which includes the start time.
+  claim every id, stay in @waiting { stay.child.process.id == id and stay.outcome is :waiting }
 
 pub fn Pile.new() -> Pile { Pile {} }
 
+// Says what each count and each stay means, by comparing a pile with what it was a look earlier.
+pub spec fn Pile.follows(self, before: Pile, look: Look) -> Bool {
+  @counts_newcomers(before, look)
+    and @lists_leavers(before, :collected)
+    and @dates_stays(before, look)
+}
+
+// The same for a parent that has exited: all that were waiting depart, and none of them is
+// collected.
+pub spec fn Pile.is_left_from(self, before: Pile) -> Bool {
+  @waiting.is_empty()
+    and @starting == before.starting
+    and @arrivals == before.arrivals
+    and @lists_leavers(before, :orphaned)
+}
+
+// A child that wasn't there before is counted once: as starting at the first look, or else
+// arriving.
+spec fn Pile.counts_newcomers(self, before: Pile, look: Look) -> Bool {
+  newcomers = @waiting.entry_list().count(entry => not before.waiting.has(entry.key))
+  @starting == before.starting + (if look == 0 { newcomers } else { 0 })
+    and @arrivals == before.arrivals + (if look == 0 { 0 } else { newcomers })
+}
+
+// The departures grow by exactly the children that are no longer there, and earlier ones stand.
+spec fn Pile.lists_leavers(self, before: Pile, outcome: Outcome) -> Bool {
+  leavers = before.waiting.entry_list().filter(entry => not @waiting.has(entry.key))
+  @departed == before.departed + leavers.map(entry => Stay { ..entry.value, outcome })
+}
+
+// Only a child that was there before has an earlier first look, so a reused ID starts a new stay.
+spec fn Pile.dates_stays(self, before: Pile, look: Look) -> Bool {
+  every id, stay in @waiting {
+    stay.last_seen == look and stay.first_seen == (before.waiting.get(id)?.first_seen else look)
+  }
+}
+
 // Records that at this look the parent was running, and had exactly these zombies.
 pub fn Pile.update(edit self, look: Look, zombies: Map<Identity, Zombie>) {
+  proved require every id, zombie in zombies { zombie.process.id == id }
   claim every id: Identity { @waiting.has(id) == zombies.has(id) }
+  claim @follows(old self, look)
 
-  for id in @waiting.keys() {
-    if not zombies.has(id) { @depart(id, :collected) }
-  }
-
-  for id, child in zombies { @see(id, child, look) }
+  @keep_only(zombies, :collected)
+  @see_all(zombies, look)
 }
 
 // Records that the parent has exited, which passes its zombies to another process.
 pub fn Pile.orphan_all(edit self) {
   claim @waiting.is_empty()
   claim @collected() == (old self).collected()
+  claim @is_left_from(old self)
 
-  for id in @waiting.keys() { @depart(id, :orphaned) }
+  @keep_only(Map(), :orphaned)
 }
 
 pub fn Pile.collected(self) -> Int { @departed.count(stay => stay.is_collected()) }
@@ -55,17 +94,52 @@ pub fn Pile.stays(self) -> List<Stay> {
   (@departed + @waiting.values()).sorted_by(stay => (stay.first_seen, stay.child.process.id.pid))
 }
 
-fn Pile.see(edit self, id: Identity, child: Zombie, look: Look) {
-  if edit @waiting.get(id) is some(stay) {
-    stay.last_seen = look
-    return
+// The other children depart, with this outcome.
+fn Pile.keep_only(edit self, zombies: Map<Identity, Zombie>, outcome: Outcome) {
+  claim every id: Identity {
+    @waiting.has(id) == ((old @waiting).has(id) and zombies.has(id))
   }
 
-  @waiting[id] = Stay { child, first_seen: look, last_seen: look, outcome: :waiting }
-  if look == 0 { @starting += 1 } else { @arrivals += 1 }
+  claim every id, stay in @waiting { (old @waiting).get(id) == stay }
+  claim @starting == old @starting and @arrivals == old @arrivals
+  claim @departed
+    == old @departed
+      + (old @waiting).entry_list()
+        .filter(entry => not zombies.has(entry.key))
+        .map(entry => Stay { ..entry.value, outcome })
+
+  proof permutation_partition(
+    @waiting.entry_list(),
+    entry => zombies.has(entry.key),
+    entry => not zombies.has(entry.key),
+  )
+  leavers = @waiting.filter((id, _) => not zombies.has(id)).entry_list()
+  @departed.append(leavers.map(entry => Stay { ..entry.value, outcome }))
+  @waiting.retain((id, _) => zombies.has(id))
 }
 
-fn Pile.depart(edit self, id: Identity, outcome: Outcome) {
-  stay = @waiting.swap_remove(id) else panic("only a waiting child departs")
-  @departed.push(Stay { ..stay, outcome })
+fn Pile.see_all(edit self, zombies: Map<Identity, Zombie>, look: Look) {
+  proved require every id, zombie in zombies { zombie.process.id == id }
+  proved require every id, _ in @waiting { zombies.has(id) }
+  claim every id: Identity { @waiting.has(id) == zombies.has(id) }
+  claim @departed == old @departed
+  claim @counts_newcomers(old self, look)
+  claim @dates_stays(old self, look)
+
+  for id, child in zombies {
+    invariant every other, _ in old @waiting { @waiting.has(other) }
+    invariant @counts_newcomers(old self, look)
+    invariant every other, stay in @waiting {
+      zombies.has(other)
+        and (_rest.has(other) or stay.last_seen == look)
+        and stay.first_seen == ((old @waiting).get(other)?.first_seen else look)
+    }
+
+    if edit @waiting.get(id) is some(stay) {
+      stay.last_seen = look
+    } else {
+      @waiting[id] = Stay { child, first_seen: look, last_seen: look, outcome: :waiting }
+      if look == 0 { @starting += 1 } else { @arrivals += 1 }
+    }
+  }
 }
