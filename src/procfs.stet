@@ -2,10 +2,15 @@
 import io
 import ./process { Process }
 
-pub data Snapshot {
-  processes: Map<Int, Process> = Map(),  // by process ID
-  unreadable: Int = 0,                   // how many this user wasn't allowed to read
+pub type Snapshot {
+  pub readonly processes: Map<Int, Process> = Map(),
+  pub readonly unreadable: Int = 0,  // how many this user wasn't allowed to read
 }
+  claim every pid, found in @processes { found.id.pid == pid }
+
+pub fn Snapshot.new() -> Snapshot { Snapshot {} }
+
+pub fn Snapshot.add(edit self, take found: Process) { @processes[found.id.pid] = found }
 
 pub data BadStat { pid: Int }
 
@@ -63,12 +68,12 @@ fn Snapshot.read(edit self, pid: Int) {
     return
   }
 
-  if found is some(present) { @processes[pid] = present }
+  if found is some(present) { @add(present) }
 }
 
 // `earlier_parents` are those that had zombies at the previous look.
 pub fn take_snapshot(earlier_parents: [Int] = []) -> Snapshot {
-  var snapshot = Snapshot {}
+  var snapshot = Snapshot.new()
   for name in io.list_names("/proc") {
     if name.parse_digits(10) is some(pid) { snapshot.read(pid) }
   }

@@ -46,7 +46,9 @@ pub fn stat_files(of: Process) -> List<(Text, Text)> {
 }
 
 pub fn snapshot_of(processes: [Process]) -> Snapshot {
-  Snapshot { processes: Map.of(processes, found => (found.id.pid, found)) }
+  var snapshot = Snapshot.new()
+  for found in processes { snapshot.add(found) }
+  snapshot
 }
 
 // Watches a machine that has these processes at looks 100 ms apart.

@@ -1,4 +1,6 @@
 // Turns a series of snapshots into a history for each parent.
+part watch_terms
+
 import ./pile { Look, Pile }
 import ./process { Identity, Process, Zombie }
 import ./procfs { Snapshot }
@@ -30,33 +32,87 @@ pub type Watch {
   running: Map<Identity, Parent> = Map(),
   exited: List<Parent> = [],
 }
+  claim every id, parent in @running {
+    parent.id == id and not parent.has_exited and @watched.has(id)
+  }
+  claim every parent in @exited { parent.has_exited and parent.pile.waiting.is_empty() }
 
 pub fn Watch.new(take scope: Scope) -> Watch { Watch { scope } }
 
 pub fn Watch.parents(self) -> List<Parent> { @running.values() + @exited }
 
 pub fn Watch.pids_with_zombies(self) -> List<Int> {
+  claim every id, parent in @running { parent.pile.waiting.is_empty() or result.has(id.pid) }
+
   @running.filter_map((id, parent) => if parent.pile.waiting.is_empty() { none } else { id.pid })
 }
 
 // Returns true once every process that the user named has exited.
 pub fn Watch.has_lost_its_roots(self, snapshot: Snapshot) -> Bool {
+  claim result == (@scope is :trees(roots) and every root in roots { not is_alive(snapshot, root) })
+
   @scope is :trees(roots) and not roots.any(root => is_running(snapshot, root))
 }
 
 pub fn Watch.observe(edit self, at: Duration, snapshot: Snapshot) {
+  claim @times == old @times + [at] and @scope == old @scope
+
+  // Each running parent has exactly its own finished children, and its counts say what changed.
+  claim every id, parent in @running {
+    is_alive(snapshot, id)
+      and is_up_to_date(parent, (old @running).get(id), id, snapshot, (old @times).size)
+  }
+
+  // No watched process's first zombie is missed.
+  claim every id, _ in @watched {
+    if is_alive(snapshot, id) and not (old @running).has(id) and not @running.has(id) {
+      every child: Identity { not is_zombie_of(snapshot, child, id) }
+    }
+  }
+
+  // A parent's history ends when it exits, even if its ID is reused, and it collects nothing more.
+  claim every id, parent in old @running { @running.has(id) == carries_on(snapshot, parent) }
+  claim @has_closed(old self, snapshot)
+
+  // The right processes are watched. One stays so while it lasts, and its ID passes nothing on.
+  claim covers_scope(@watched, @scope, snapshot)
+  claim every id, _ in old @watched { @watched.has(id) == is_present(snapshot, id) }
+  claim keeps_to_scope(@watched, old @watched, @scope, snapshot)
+
   look = @times.size
   @times.push(at)
   just_exited = @close_exited_parents(snapshot)
+  spec earlier = @running
 
   children = children_by_parent(snapshot)
-  var watched = Map<Identity, Look>()
-  for pid in @pids_in_scope(snapshot, children) {
-    found = snapshot.processes[pid]
-    first_seen = @watched.get(found.id) else look
-    watched[found.id] = first_seen
-    if found.is_running() and not just_exited.has(found.id) {
-      @observe_parent(found, children.get(pid) else [], first_seen, look)
+  watched = @processes_in_scope(snapshot, children, look)
+  for id, first_seen in watched {
+    invariant every other, parent in @running {
+      parent.id == other and not parent.has_exited and watched.has(other)
+    }
+
+    invariant every other: Identity {
+      if watched.has(other)
+          and not _rest.has(other)
+          and is_alive(snapshot, other)
+          and not just_exited.has(other) {
+        is_up_to_date(@running.get(other), earlier.get(other), other, snapshot, look)
+      } else {
+        identical(@running.get(other), earlier.get(other))
+      }
+    }
+
+    found = snapshot.processes[id.pid]
+    if found.is_running() and not just_exited.has(id) {
+      observe_parent(
+        edit @running,
+        found,
+        children.get(id.pid) else [],
+        @watched,
+        first_seen,
+        look,
+        proof_only(snapshot),
+      )
     }
   }
 
@@ -65,46 +121,88 @@ pub fn Watch.observe(edit self, at: Duration, snapshot: Snapshot) {
   if @scope is :whole_machine { @hidden += zombies_of_unseen_parents(snapshot) }
 }
 
-fn Watch.observe_parent(
-  edit self,
+fn observe_parent(
+  edit running: Map<Identity, Parent>,
   found: Process,
   children: [Process],
+  known: Map<Identity, Look>,
   first_seen: Look,
   look: Look,
+  snapshot: ProofOnly<Snapshot>,
 ) {
-  zombies = zombies_among(children)
-  if zombies.is_empty() and not @running.has(found.id) { return }
+  proved require lists_children(children, found.id, snapshot)
+  proved require every id, parent in running { parent.id == id and not parent.has_exited }
+  claim every id, parent in running { parent.id == id and not parent.has_exited }
+  claim is_up_to_date(running.get(found.id), (old running).get(found.id), found.id, snapshot, look)
+  claim every other: Identity {
+    other == found.id or identical(running.get(other), (old running).get(other))
+  }
 
-  new_children = children.filter(child => not @watched.has(child.id))
-  running_children =
-    Set.of(children.filter(child => not child.is_finished()).map(child => child.id))
+  zombies = zombies_among(children)
+  prove every child: Identity {
+    zombies.has(child) == is_zombie_of(snapshot, child, found.id)
+  }
+
+  if zombies.is_empty() and not running.has(found.id) { return }
+
   since = max(first_seen - 1, 0)
   edit parent =
-    @running.get_or_insert(found.id, Parent { id: found.id, name: "", since, until: look })
+    running.get_or_insert(found.id, Parent { id: found.id, name: "", since, until: look })
   parent.name = found.name  // It changes at an exec.
   parent.until = look
-  parent.starts.grow_by(new_children.size, look)
-  parent.finishes.grow_by(new_children.count(child => child.is_finished()), look)
-  parent.finishes.grow_by(parent.running_children.difference(running_children).size, look)
-  parent.running_children = running_children
+  parent.note_starts_and_finishes(children, known, look)
   parent.pile.update(look, zombies)
+}
+
+fn Parent.note_starts_and_finishes(
+  edit self,
+  children: [Process],
+  known: Map<Identity, Look>,
+  look: Look,
+) {
+  claim @id == old @id
+    and @until == old @until
+    and @has_exited == old @has_exited
+    and identical(@pile, old @pile)
+
+  new_children = children.filter(child => not known.has(child.id))
+  running_children =
+    Set.of(children.filter(child => not child.is_finished()).map(child => child.id))
+  @starts.grow_by(new_children.size, look)
+  @finishes.grow_by(new_children.count(child => child.is_finished()), look)
+  @finishes.grow_by(@running_children.difference(running_children).size, look)
+  @running_children = running_children
 }
 
 // Returns the parents that have exited since the previous look.
 fn Watch.close_exited_parents(edit self, snapshot: Snapshot) -> Set<Identity> {
-  ids = @running.filter_map((id, parent) => if has_exited(snapshot, parent) { id } else { none })
-  for id in ids {
-    var parent = @running.swap_remove(id) else panic("it's one of the keys")
-    parent.has_exited = true
-    parent.pile.orphan_all()
-    @exited.push(parent)
+  claim @has_closed(old self, snapshot)
+  claim every id, parent in old @running { result.has(id) == not carries_on(snapshot, parent) }
+  claim every id in result { (old @running).has(id) and not @running.has(id) }
+  claim every id: Identity {
+    result.has(id) or identical(@running.get(id), (old @running).get(id))
   }
 
-  Set.of(ids)
+  claim identical(self, Watch { ..old self, running: @running, exited: @exited })
+
+  ended = @running.filter((_, parent) => has_exited(snapshot, parent))
+  @running.retain((id, _) => not ended.has(id))
+  @exited.append(ended.values().map(parent => parent.closed()))
+  Set.of(ended.keys())
+}
+
+fn Parent.closed(self) -> Parent {
+  claim is_closed_from(result, self) and result.has_exited
+
+  var parent = Parent { ..self, has_exited: true }
+  parent.pile.orphan_all()
+  parent
 }
 
 // The kernel hands a process's children on just before it shows that process as finished.
 fn has_exited(snapshot: Snapshot, parent: Parent) -> Bool {
+  claim result == not carries_on(snapshot, parent)
+
   not is_running(snapshot, parent.id) or parent.pile.waiting.any((child, _) => {
     snapshot.processes.get(child.pid) is some(found)
       and found.id == child
@@ -112,29 +210,115 @@ fn has_exited(snapshot: Snapshot, parent: Parent) -> Bool {
   })
 }
 
-// A descendant stays in scope after the process between it and its root has exited.
-fn Watch.pids_in_scope(self, snapshot: Snapshot, children: Map<Int, List<Process>>) -> Set<Int> {
-  :trees(roots) = @scope else return Set.of(snapshot.processes.keys())
+// Returns when each process that's in scope was first seen. A descendant stays in scope after the
+// process between it and its root has exited.
+fn Watch.processes_in_scope(
+  self,
+  snapshot: Snapshot,
+  children: Map<Int, List<Process>>,
+  look: Look,
+) -> Map<Identity, Look> {
+  proved require groups_children(children, snapshot)
+  claim every id, _ in result { is_present(snapshot, id) }
+  claim every id, _ in @watched { result.has(id) == is_present(snapshot, id) }
+  claim covers_scope(result, @scope, snapshot)
+  claim keeps_to_scope(result, @watched, @scope, snapshot)
 
-  var pids = Set<Int>()
-  var to_visit = (roots + @watched.keys()).filter(id => snapshot.processes.get(id.pid)?.id == id)
-  while to_visit.pop() is some(id) {
-    if pids.has(id.pid) { continue }
-    pids.add(id.pid)
-    for child in children.get(id.pid) else [] { to_visit.push(child.id) }
+  var to_visit = match @scope {
+    :whole_machine => snapshot.processes.map((_, found) => found.id)
+    :trees(roots) =>
+      (roots + @watched.keys()).filter(id => snapshot.processes.get(id.pid)?.id == id)
   }
 
-  pids
+  var in_scope = Map<Identity, Look>()
+  while to_visit.pop() is some(id) {
+    invariant every other in to_visit { is_present(snapshot, other) }
+    invariant every other, _ in in_scope { is_present(snapshot, other) }
+    invariant every other, _ in @watched {
+      not is_present(snapshot, other) or in_scope.has(other) or to_visit.has(other)
+    }
+
+    invariant if @scope is :whole_machine {
+      every _, found in snapshot.processes { in_scope.has(found.id) or to_visit.has(found.id) }
+    }
+
+    invariant if @scope is :trees(roots) {
+      every root in roots {
+        not is_present(snapshot, root) or in_scope.has(root) or to_visit.has(root)
+      }
+    }
+
+    invariant every parent, _ in in_scope {
+      every _, found in snapshot.processes {
+        not is_child(snapshot, found.id, parent) or in_scope.has(found.id) or to_visit.has(found.id)
+      }
+    }
+
+    invariant every other in to_visit { belongs(other, in_scope, @watched, @scope, snapshot) }
+    invariant keeps_to_scope(in_scope, @watched, @scope, snapshot)
+
+    if in_scope.has(id) { continue }
+    in_scope[id] = @watched.get(id) else look
+    own = child_ids(children, id, proof_only(snapshot))
+    spec waiting = to_visit
+    to_visit.extend(own)
+    prove every other: Identity {
+      to_visit.has(other) == (waiting.has(other) or own.has(other))
+    }
+
+    prove every other in own { belongs(other, in_scope, @watched, @scope, snapshot) }
+    prove every other in waiting { belongs(other, in_scope, @watched, @scope, snapshot) }
+  }
+
+  in_scope
+}
+
+fn child_ids(
+  children: Map<Int, List<Process>>,
+  parent: Identity,
+  snapshot: ProofOnly<Snapshot>,
+) -> List<Identity> {
+  proved require groups_children(children, snapshot) and is_present(snapshot, parent)
+  claim every id in result { is_child(snapshot, id, parent) }
+  claim every _, found in snapshot.processes {
+    not is_child(snapshot, found.id, parent) or result.has(found.id)
+  }
+
+  own = children.get(parent.pid) else []
+  prove lists_children(own, parent, snapshot)
+  own.map(child => child.id)
 }
 
 fn is_running(snapshot: Snapshot, id: Identity) -> Bool {
+  claim result == is_alive(snapshot, id)
+
   snapshot.processes.get(id.pid) is some(found) and found.id == id and found.is_running()
 }
 
 fn children_by_parent(snapshot: Snapshot) -> Map<Int, List<Process>> {
+  claim groups_children(result, snapshot)
+
   var children = snapshot.processes.values()
   children.retain(child => has_parent_in(snapshot, child))
-  children.group_by(child => child.parent_pid)
+  prove every child in children {
+    snapshot.processes.get(child.id.pid) == child and has_parent_in(snapshot, child)
+  }
+
+  prove every _, found in snapshot.processes {
+    not has_parent_in(snapshot, found) or children.has(found)
+  }
+
+  groups = children.group_by(child => child.parent_pid)
+  prove every pid, group in groups { group == children.filter(child => child.parent_pid == pid) }
+  prove every pid, group in groups {
+    every child in group { children.has(child) and child.parent_pid == pid }
+  }
+
+  prove every child in children {
+    groups.get(child.parent_pid) is some(group) and group.has(child)
+  }
+
+  groups
 }
 
 fn has_parent_in(snapshot: Snapshot, child: Process) -> Bool {
@@ -142,6 +326,14 @@ fn has_parent_in(snapshot: Snapshot, child: Process) -> Bool {
 }
 
 fn zombies_among(children: [Process]) -> Map<Identity, Zombie> {
+  claim every id, zombie in result {
+    zombie.process.id == id and children.has(zombie.process) and zombie.process.threads == 1
+  }
+
+  claim every child in children {
+    if child.state == 'Z' and child.threads == 1 { result.has(child.id) }
+  }
+
   var zombies = Map<Identity, Zombie>()
   for child in children {
     if child.as_zombie() is some(zombie) { zombies[child.id] = zombie }
