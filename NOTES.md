@@ -15,10 +15,11 @@
 ## Other rules
 - Only children that lingered are judged, so a few leaks aren't outvoted by many prompt collections. "Never collects" is about those children, and the parent may collect others promptly.
 - "Late" and "in batches" account for a child that's still waiting until it has waited twice as long as any that was collected.
-- A steady delay is the median wait. A child fits it to within a look at each end, plus a tenth of the delay.
+- A steady delay is the median wait of the collected children that died during the watch. A child fits it to within a look at each end, plus a tenth of the delay. "Late" is given as a steady delay if an uneven one would account for no more children.
 - "Late" may have an uneven delay only if fewer than three quarters of the collections are in batches, and fewer than three quarters are one behind. One behind doesn't count for this if other children start, or finish, at most looks, since the match could be chance.
 - A batch is two or more children gone at one look, or three or more over two looks, with none at the looks on either side. So a timer that usually finds just one child is reported as late.
 - "One behind" includes a parent that's several behind and collects as each new child starts or finishes. It's offered only if that was seen to happen, or if just one child lingered.
+- "One behind" accounts for a child that's still waiting, or that went within a look of as many starts (or finishes) as there were collections at its look. It doesn't if the child sat through one at which nothing was collected within a look.
 - The rate of growth is the net change over the time that the parent was watched, up to its last look before it exited. A pile is called growing only if it ends above its peak in the first half of that time.
 - A parent has exited as soon as all of its threads have begun to exit, though the kernel may show it for longer while it frees memory.
 - A zombie whose parent exits departs from that pile, and arrives in its new parent's if that one is watched.

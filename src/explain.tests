@@ -1,3 +1,5 @@
+import ./histories { History }
+import ./model
 import ./parents {
   Life, collect_after, collect_at_finishes, collect_at_starts, collect_every, collect_in_turn,
   collect_unevenly, jobs, jobs_at, watch_lives,
@@ -177,4 +179,37 @@ test "uneven collections that fall in pairs by chance aren't batches" {
   seed: u32 = each(2805, 3240, 5487)
   lives = collect_unevenly(jobs(seed, 5, 1000, 12_000), seed, 300, 2000)
   expect best_kinds(lives, 12_000) == ["late"]
+}
+
+// Returns the best explanations.
+fn compare_with_model(history: History) -> List<Fit> {
+  watched = history.watch()
+  expect watched.parents().size == min(model.seen_dead(history).size, 1)
+  [parent] = watched.parents() else return []
+
+  fits = model.fits(history)
+  best = fits.filter(fit => not fits.any(other => other.children > fit.children))
+  others = fits.filter(fit => not best.has(fit))
+  expect judge(parent, watched.times)
+    == Verdict { lingered: model.lingering(history).size, best, others }
+  best
+}
+
+test "every score and measurement is the plain model's" (seed: u32) {
+  _ = compare_with_model(histories.draw(seed))
+}
+
+test "the model agrees where each explanation wins, and where any two tie" {
+  set_time_limit(120s)
+  var outcomes = Set<Text>()
+  for seed in 0..10_000 {
+    best = compare_with_model(histories.draw(u32(seed)))
+    outcomes.add(best.map(fit => kind_of(fit.explanation)).join(" = "))
+  }
+
+  kinds = ["never", "late", "batches", "one behind"]
+  for at, kind in kinds {
+    expect outcomes.has(kind)
+    for other in kinds[at + 1..] { expect outcomes.has("{kind} = {other}") }
+  }
 }

@@ -1,0 +1,84 @@
+// Drawn histories of one parent. Their events are given as the numbers of looks.
+import random
+import ./process { Process }
+import ./samples { dead, running, snapshot_of }
+import ./watch { Watch }
+
+// It's running from `started`, a zombie from `died`, and no longer there from `gone`.
+pub data Child { started: Int, died: Int, gone: Int }
+
+pub data History {
+  times: List<Duration>,
+  children: List<Child>,
+  until: Int,  // The last look that finds the parent running. Its children go when it does.
+}
+
+pub fn History.watch(self) -> Watch {
+  var watched = Watch.new(:whole_machine)
+  for look, time in @times { watched.observe(time, snapshot_of(@processes_at(look))) }
+  watched
+}
+
+fn History.processes_at(self, look: Int) -> List<Process> {
+  if look > @until { return [] }
+
+  var processes: List<Process> = [running(10, 1)]
+  for index, child in @children {
+    if not (child.started <= look < child.gone) { continue }
+    processes.push(if look < child.died { running(11 + index, 10) } else { dead(11 + index, 10) })
+  }
+
+  processes
+}
+
+type Habit =
+  | never_waits
+  | is_prompt
+  | delays
+  | dawdles
+  | uses_timer
+  | waits_at_start
+  | waits_at_finish
+
+// The parent mostly keeps to one habit, and the history is short, so that close scores are common.
+pub fn draw(seed: u32) -> History {
+  var rng = random.new(seed), times: List<Duration> = [0s]
+  is_steady = rng.below(2) == 0
+  for look in 0..rng.between(2, 40) {
+    times.push(times[look] + if is_steady { 100ms } else { 10ms * rng.between(5, 20) })
+  }
+
+  longest_run = rng.below(5)
+  unplanned = List
+    .filled_by(rng.between(1, 12), _ => {
+      started = max(rng.between(-2, times.size), 0)
+      Child { started, died: started + rng.between(0, longest_run), gone: 1000 }
+    })
+    .sorted_by(child => child.started)
+
+  usual = Habit.all[rng.below(Habit.all.size)]
+  period = rng.between(2, 14)
+  stops_at = if rng.below(3) == 0 { rng.below(times.size) } else { times.size }
+  var children = List<Child>()
+  for at, child in unplanned {
+    habit = if rng.below(5) == 0 { Habit.all[rng.below(Habit.all.size)] } else { usual }
+    next = unplanned.get(at + 1)
+    gone = match habit {
+      :never_waits => child.gone
+      :is_prompt => child.died
+      :delays => child.died + period
+      :dawdles => child.died + rng.between(1, 12)
+      :uses_timer => (child.died + 1).round_up(period)
+      :waits_at_start => next?.started else child.gone
+      :waits_at_finish => next?.died else child.gone
+    }
+
+    slip = if rng.below(4) == 0 { rng.between(-2, 2) } else { 0 }
+    children.push(
+      if gone > stops_at { child } else { Child { ..child, gone: max(gone + slip, child.died) } }
+    )
+  }
+
+  until = if rng.below(4) == 0 { rng.below(times.size) } else { times.size - 1 }
+  History { times, children, until }
+}

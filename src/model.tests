@@ -1,0 +1,138 @@
+// A slow, plain version of the scoring rules in NOTES.md. It works from what happened to each
+// child, and calls nothing in the program, so keep it apart from explain.stet however alike they
+// look.
+import ./explain { Fit, Trigger }
+import ./histories { Child, History }
+
+// Returns each explanation that's offered and that accounts for some child.
+pub fn fits(history: History) -> List<Fit> {
+  offered = [history.never_fit(), history.late_fit(), history.batch_fit(), history.behind_fit()]
+  offered.filter_map(fit => fit).filter(fit => fit.children > 0)
+}
+
+pub fn seen_dead(history: History) -> List<Child> {
+  history.children.filter(child => history.looks_dead(child).size >= 1)
+}
+
+pub fn lingering(history: History) -> List<Child> {
+  history.children.filter(child => history.looks_dead(child).size >= 2)
+}
+
+fn History.looks(self) -> List<Int> { List.filled_by(@until + 1, look => look) }
+
+fn History.looks_dead(self, child: Child) -> List<Int> {
+  @looks().filter(look => child.died <= look < child.gone)
+}
+
+fn History.collected(self) -> List<Child> { lingering(self).filter(child => child.gone <= @until) }
+
+fn History.left(self) -> List<Child> { lingering(self).filter(child => child.gone > @until) }
+
+fn History.wait(self, child: Child) -> Duration {
+  @times[min(child.gone, @until)] - @times[child.died]
+}
+
+fn History.collections_at(self, look: Int) -> Int {
+  @collected().count(child => child.gone == look)
+}
+
+// Counts the uncollected children that "late" and "in batches" still expect to go.
+fn History.still_expected(self) -> Int {
+  @left().count(child => @collected().any(other => @wait(child) <= @wait(other) * 2))
+}
+
+fn History.is_three_quarters(self, count: Int) -> Bool {
+  F64(count) >= 0.75 * F64(@collected().size)
+}
+
+// Of two in the middle, it's the greater.
+fn middle<T: Ordered + Copy>(values: [T]) -> T? {
+  values.filter(value => values.count(other => other < value) <= values.size / 2).max()
+}
+
+fn History.never_fit(self) -> Fit? {
+  oldest = try @left().min_by(child => child.died)
+  Fit { explanation: :never_collects(@wait(oldest)), children: @left().size }
+}
+
+fn History.late_fit(self) -> Fit? {
+  waits = @collected().map(child => @wait(child))
+  uneven = Fit {
+    explanation: :late_unevenly(try waits.min(), try waits.max()),
+    children: waits.size + @still_expected(),
+  }
+
+  steady = @steady_fit()
+  has_pattern = @is_three_quarters(@batched()) or Trigger.all.any(trigger => @follows(trigger))
+  if has_pattern or steady?.children == uneven.children { steady } else { uneven }
+}
+
+fn History.steady_fit(self) -> Fit? {
+  delay = try middle(@collected().filter(child => child.died > 0).map(child => @wait(child)))
+  on_time = @collected().count(child => {
+    at_least = @times[child.gone - 1] - @times[child.died]
+    at_most = if child.died == 0 { 24h } else { @times[child.gone] - @times[child.died - 1] }
+    at_least * 10 <= delay * 11 and at_most * 10 >= delay * 9
+  })
+
+  Fit { explanation: :late(delay), children: on_time + @still_expected() }
+}
+
+// Returns the size of the batch that begins at this look, if one does.
+fn History.batch_at(self, look: Int) -> Int? {
+  match [-1, 0, 1, 2].map(offset => @collections_at(look + offset)) {
+    [0, only, 0, _] if only >= 2 => only
+    [0, first, second, 0] if first > 0 and second > 0 and first + second >= 3 => first + second
+    else => none
+  }
+}
+
+fn History.batched(self) -> Int { @looks().filter_map(look => @batch_at(look)).sum() }
+
+fn History.batch_fit(self) -> Fit? {
+  size = try middle(@looks().filter_map(look => @batch_at(look)))
+  begins = @looks().filter(look => @batch_at(look) is not none).map(look => @times[look])
+  period = middle(List.filled_by(begins.size - 1, at => begins[at + 1] - begins[at]))
+  Fit { explanation: :in_batches(size, period), children: @batched() + @still_expected() }
+}
+
+// A child that comes and goes between two looks can't be known about.
+fn History.triggers_at(self, trigger: Trigger, look: Int) -> Int {
+  @children.count(child => {
+    at = if trigger is :start { child.started } else { child.died }
+    at == look and look <= @until and child.started < child.gone
+  })
+}
+
+fn History.went_on(self, trigger: Trigger, child: Child) -> Bool {
+  [-1, 0, 1].sum(offset => @triggers_at(trigger, child.gone + offset))
+    >= @collections_at(child.gone)
+}
+
+// A trigger at its first or last look as a zombie may have come before its death, or have ended it.
+fn History.was_passed_over(self, trigger: Trigger, child: Child) -> Bool {
+  looks = @looks_dead(child)
+  looks[1..looks.size - 1].any(look => {
+    @triggers_at(trigger, look) > 0 and @collected().all(other => (other.gone - look).abs() > 1)
+  })
+}
+
+fn History.behind(self, trigger: Trigger) -> List<Child>? {
+  went = @collected().filter(child => @went_on(trigger, child))
+  if went.is_empty() and lingering(self).size != 1 { return none }
+  (went + @left()).filter(child => not @was_passed_over(trigger, child))
+}
+
+fn History.follows(self, trigger: Trigger) -> Bool {
+  behind = @behind(trigger) else return false
+  waiting_looks = @collected().flat_map(child => copy @looks_dead(child)[1..])
+  busy = waiting_looks.count(look => @triggers_at(trigger, look) > 0)
+  @is_three_quarters(behind.count(child => child.gone <= @until))
+    and busy <= waiting_looks.size - busy
+}
+
+fn History.behind_fit(self) -> Fit? {
+  children = try Trigger.all.filter_map(trigger => @behind(trigger)?.size).max()
+  triggers = Trigger.all.filter(trigger => @behind(trigger)?.size == children)
+  Fit { explanation: :one_behind(triggers), children }
+}
