@@ -1,3 +1,5 @@
+import ./histories { History }
+import ./model
 import ./samples { dead, running, watch_of }
 
 const server = running(10, 1)
@@ -74,3 +76,86 @@ test "the history doesn't say that a parent collected what it left behind" {
 }
 
 expect describe(:late(4ms)) == "collects late: about 0.004s after each child finishes"
+
+// The lines that a report has beside this label, without their margin.
+fn lines_under(label: Str, report: Str) -> List<Text> {
+  var lines = List<Text>(), is_inside = false
+  for line in report.lines().filter(line => line.starts_with("  ")) {
+    margin = line[..12].trim()
+    if not margin.is_empty() { is_inside = margin == "{label}:" }
+    if is_inside { lines.push(line[12..]) }
+  }
+
+  lines
+}
+
+fn expected_title(fit: explain.Fit) -> Text {
+  match fit.explanation {
+    :never_collects(_) => "never collects"
+    :late(_) | :late_unevenly(_, _) => "collects late"
+    :in_batches(_, _) => "collects in batches"
+    :one_behind(_) => "collects one behind"
+  }
+}
+
+fn expect_counts(history: History, report: Str) {
+  seen = model.seen_dead(history)
+  starting = seen.count(child => child.died == 0)
+  left = seen.count(child => child.gone > history.until)
+  orphaned = if history.until + 1 < history.times.size { left } else { 0 }
+  departed = seen.count(child => child.gone <= history.until) + orphaned
+  var lines: List<Text> = [
+    "{starting} at the start + {seen.size - starting} arrived - {departed} departed = {left - orphaned} at the end",
+  ]
+
+  if orphaned > 0 {
+    lines.push("{orphaned} of those departed only when the parent exited")
+  }
+
+  expect lines_under("Zombies", report) == lines
+  expect lines_under("History", report).size == seen.size
+  expect lines_under("History", report).count(line => line.contains(", gone at "))
+    == departed - orphaned
+}
+
+fn expect_verdict(history: History, report: Str) {
+  verdict = lines_under("Verdict", report)
+  lingered = model.lingering(history).size
+  expect verdict[0].starts_with("no mistake seen") == (lingered == 0)
+  if lingered == 0 { return }
+
+  fits = model.fits(history)
+  most = fits.map(fit => fit.children).max() else panic("a lingering child gets an explanation")
+  best = fits.filter(fit => fit.children == most)
+  opening = if best.size == 1 {
+    "one explanation fits best,"
+  } else {
+    "{best.size} explanations fit equally well,"
+  }
+
+  expect verdict[0].starts_with(opening)
+  expect verdict[0].contains(" accounting for {most} of the {lingered} child")
+  expect verdict[1..].map(line => "{line.cut(':').0}") == best.map(fit => "* {expected_title(fit)}")
+
+  weaker = fits.filter(fit => fit.children < most).sorted_by(fit => -fit.children)
+  expect lines_under("Weaker", report).join("")
+    == weaker.map(fit => "{expected_title(fit)} ({fit.children})").join(", ")
+}
+
+fn expect_true_report(history: History) {
+  report = render(history.watch(), with_history: true)
+  expect report.contains("No uncollected children") == model.seen_dead(history).is_empty()
+  if model.seen_dead(history).is_empty() { return }
+
+  expect_counts(history, report)
+  expect_verdict(history, report)
+}
+
+test "the report shows every best explanation, and counts that are what happened" (seed: u32) {
+  expect_true_report(histories.draw(seed))
+}
+
+test "the same, on the histories that are known to include every tie" {
+  set_time_limit(120s)
+  for seed in 0..10_000 { expect_true_report(histories.draw(u32(seed))) }
+}
