@@ -8,6 +8,10 @@ import ./procfs { Snapshot }
 import ./report
 import ./watch { Scope, Watch }
 
+// The watcher only looks: it writes no file, and starts, signals or collects no process.
+claim never uses files except [files.read]
+claim never uses programs
+
 // Watches zombie processes come and go, and reports how each parent collects them.
 // It watches each PID and its descendants, or with no PID, the whole machine.
 data Options {
