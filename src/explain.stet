@@ -34,10 +34,49 @@ type Evidence {
   starts: [Look],
   finishes: [Look],
 }
+  claim @collected == @lingered.filter(stay => stay.is_collected())
+
+// The number of a parent's children that were zombies at two looks or more, and that pass the test.
+spec fn count_lingering(parent: Parent, passes: fn(Stay) -> Bool) -> Int {
+  (parent.pile.departed + parent.pile.waiting.values()).count(
+    stay => stay.last_seen > stay.first_seen and passes(stay)
+  )
+}
 
 pub fn judge(parent: Parent, times: [Duration]) -> Verdict {
+  spec uncollected = count_lingering(parent, stay => stay.outcome is not :collected)
+  spec offered = result.best + result.others
+  claim result.lingered == count_lingering(parent, _ => true)
+  claim every fit in offered { 1 <= fit.children <= result.lingered }
+  claim every fit in result.best {
+    every other in offered { other.children <= fit.children }
+  }
+
+  claim every fit in result.others {
+    any other in result.best { other.children > fit.children }
+  }
+
+  // A leak is never hidden: "never collects" is offered, and scores exactly the children left.
+  claim (uncollected > 0) == any fit in offered { fit.explanation is :never_collects(_) }
+  claim every fit in offered {
+    if fit.explanation is :never_collects(_) { fit.children == uncollected }
+  }
+
+  // A parent that collected nothing, even one that has exited, is never said to be late or in
+  // batches.
+  claim if uncollected == result.lingered {
+    every fit in offered { fit.explanation is :never_collects(_) | :one_behind(_) }
+  }
+
   lingered = parent.pile.stays().filter(stay => stay.last_seen > stay.first_seen)
+  spec stays = parent.pile.stays()
+  prove lingered.size == stays.count(stay => stay.last_seen > stay.first_seen)
+  prove lingered.size == count_lingering(parent, _ => true)
+  prove lingered.count(stay => not stay.is_collected())
+    == stays.count(stay => stay.last_seen > stay.first_seen and stay.outcome is not :collected)
+  prove lingered.count(stay => not stay.is_collected()) == uncollected
   collected = lingered.filter(stay => stay.is_collected())
+  prove collected.size + uncollected == lingered.size
   collections = collected.map(stay => stay.gone()).sorted()
   evidence = Evidence {
     times,
@@ -48,7 +87,12 @@ pub fn judge(parent: Parent, times: [Duration]) -> Verdict {
     finishes: parent.finishes,
   }
 
-  rank(evidence.lingered.size, evidence.fits().filter(fit => fit.children > 0))
+  fits = evidence.fits().filter(fit => fit.children > 0)
+  prove (uncollected > 0) == any fit in fits { fit.explanation is :never_collects(_) }
+  verdict = rank(evidence.lingered.size, fits)
+  prove every fit in fits { (verdict.best + verdict.others).has(fit) }
+  prove every fit in verdict.best + verdict.others { fits.has(fit) }
+  verdict
 }
 
 fn rank(lingered: Int, fits: [Fit]) -> Verdict {
@@ -58,7 +102,13 @@ fn rank(lingered: Int, fits: [Fit]) -> Verdict {
   }
 
   // Nothing is made up or dropped.
+  claim result.lingered == lingered
   claim every fit in result.best { fits.has(fit) }
+  claim every fit in result.others { fits.has(fit) }
+  claim every fit in result.others {
+    any other in result.best { other.children > fit.children }
+  }
+
   claim every fit in fits { result.best.has(fit) != result.others.has(fit) }
 
   most = fits.max_by(fit => fit.children)?.children else 0
@@ -70,7 +120,23 @@ fn rank(lingered: Int, fits: [Fit]) -> Verdict {
 }
 
 fn Evidence.fits(self) -> List<Fit> {
+  spec uncollected = @lingered.count(stay => not stay.is_collected())
+  claim every fit in result { fit.children <= @lingered.size }
+  claim uncollected == 0 or any fit in result { fit.explanation is :never_collects(_) }
+  claim every fit in result {
+    match fit.explanation {
+      :never_collects(_) => fit.children == uncollected
+      :one_behind(_) => true
+      else => not @collected.is_empty()
+    }
+  }
+
   [@never_collects(), @late(), @in_batches(), @one_behind()].filter_map(fit => fit)
+}
+
+// A collection was seen, and the fit counts no more children than there are.
+spec fn Evidence.is_backed(self, fit: Fit) -> Bool {
+  not @collected.is_empty() and fit.children <= @lingered.size
 }
 
 fn Evidence.fit(self, explanation: Explanation, accounts_for: fn(Stay) -> Bool) -> Fit {
@@ -88,6 +154,12 @@ fn Evidence.wait(self, stay: Stay) -> Duration {
 fn Evidence.patience(self) -> Duration? { (try @collected.map(stay => @wait(stay)).max()) * 2 }
 
 fn Evidence.never_collects(self) -> Fit? {
+  spec uncollected = @lingered.count(stay => not stay.is_collected())
+  claim (result is none) == (uncollected == 0)
+  claim if result is some(fit) {
+    fit.explanation is :never_collects(_) and fit.children == uncollected
+  }
+
   longest_wait =
     try @lingered.filter(stay => not stay.is_collected()).map(stay => @wait(stay)).max()
   @fit(:never_collects(longest_wait), stay => not stay.is_collected())
@@ -96,6 +168,10 @@ fn Evidence.never_collects(self) -> Fit? {
 // Almost any history is late if the delay may vary freely, so that would tie with every real
 // pattern. It may vary only if the parent's collections follow no other pattern.
 fn Evidence.late(self) -> Fit? {
+  claim if result is some(fit) {
+    fit.explanation is :late(_) | :late_unevenly(_, _) and @is_backed(fit)
+  }
+
   steady = @late_steadily()
   if @mostly_batches() or Trigger.all.any(trigger => @mostly_follows(trigger)) { return steady }
 
@@ -106,6 +182,8 @@ fn Evidence.late(self) -> Fit? {
 fn Evidence.is_most_collections(self, count: Int) -> Bool { count * 4 >= @collected.size * 3 }
 
 fn Evidence.late_unevenly(self) -> Fit? {
+  claim if result is some(fit) { fit.explanation is :late_unevenly(_, _) and @is_backed(fit) }
+
   patience = try @patience()
   waits = @collected.map(stay => @wait(stay))
   @fit(
@@ -116,6 +194,8 @@ fn Evidence.late_unevenly(self) -> Fit? {
 
 // Each child is collected the same time after it dies.
 fn Evidence.late_steadily(self) -> Fit? {
+  claim if result is some(fit) { fit.explanation is :late(_) and @is_backed(fit) }
+
   patience = try @patience()
   timed = @collected.filter(stay => not stay.was_there_at_start())
   delay = try median(timed.map(stay => @wait(stay)))
@@ -133,6 +213,8 @@ fn Evidence.could_have_waited(self, stay: Stay, delay: Duration) -> Bool {
 
 // Several children are collected together, and then none for a while.
 fn Evidence.in_batches(self) -> Fit? {
+  claim if result is some(fit) { fit.explanation is :in_batches(_, _) and @is_backed(fit) }
+
   patience = try @patience()
   batches = @batches()
   size = try median(batches.map(batch => batch.children))
@@ -180,6 +262,10 @@ fn runs_of(collections: [Look]) -> List<Run> {
 // Each child waits until another starts, or until another finishes. A parent that has missed a
 // SIGCHLD or two is further behind, but still collects one child for each of them.
 fn Evidence.one_behind(self) -> Fit? {
+  claim if result is some(fit) {
+    fit.explanation is :one_behind(_) and fit.children <= @lingered.size
+  }
+
   scores = Trigger.all.filter_map(trigger => (trigger, (try @waiting_on(trigger)).size))
   children = try scores.map(score => score.1).max()
   triggers = scores.filter(score => score.1 == children).map(score => score.0)
@@ -189,6 +275,8 @@ fn Evidence.one_behind(self) -> Fit? {
 // Returns the children that went at a trigger or are still waiting for one, and that didn't sit
 // through a trigger at which nothing was collected.
 fn Evidence.waiting_on(self, trigger: Trigger) -> List<Stay>? {
+  claim if result is some(stays) { stays.size <= @lingered.size }
+
   triggers = @looks_with(trigger)
 
   // A lone zombie is just what an idle parent that's one behind would have. A larger pile suggests

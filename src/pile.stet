@@ -91,6 +91,8 @@ pub fn Pile.collected(self) -> Int { @departed.count(stay => stay.is_collected()
 
 // Returns every child's stay, in the order that they were first seen dead.
 pub fn Pile.stays(self) -> List<Stay> {
+  claim is_permutation(result, @departed + @waiting.values())
+
   (@departed + @waiting.values()).sorted_by(stay => (stay.first_seen, stay.child.process.id.pid))
 }
 
