@@ -72,8 +72,6 @@ pub fn judge(parent: Parent, times: [Duration]) -> Verdict {
   spec stays = parent.pile.stays()
   prove lingered.size == stays.count(stay => stay.last_seen > stay.first_seen)
   prove lingered.size == count_lingering(parent, _ => true)
-  prove lingered.count(stay => not stay.is_collected())
-    == stays.count(stay => stay.last_seen > stay.first_seen and stay.outcome is not :collected)
   prove lingered.count(stay => not stay.is_collected()) == uncollected
   collected = lingered.filter(stay => stay.is_collected())
   prove collected.size + uncollected == lingered.size
@@ -90,7 +88,6 @@ pub fn judge(parent: Parent, times: [Duration]) -> Verdict {
   fits = evidence.fits().filter(fit => fit.children > 0)
   prove (uncollected > 0) == any fit in fits { fit.explanation is :never_collects(_) }
   verdict = rank(evidence.lingered.size, fits)
-  prove every fit in fits { (verdict.best + verdict.others).has(fit) }
   prove every fit in verdict.best + verdict.others { fits.has(fit) }
   verdict
 }

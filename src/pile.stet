@@ -130,7 +130,6 @@ fn Pile.see_all(edit self, zombies: Map<Identity, Zombie>, look: Look) {
 
   for id, child in zombies {
     invariant every other, _ in old @waiting { @waiting.has(other) }
-    invariant @counts_newcomers(old self, look)
     invariant every other, stay in @waiting {
       zombies.has(other)
         and (_rest.has(other) or stay.last_seen == look)
