@@ -26,6 +26,11 @@ test "covers only the time that the parent was running" {
     == Growth { change: 2, over: 200ms, trend: :growing }
 }
 
+test "the first half is half of the parent's time, and not of the whole watch" {
+  expect growth_of_looks([[], [], [], [], look_with(2), look_with(2), look_with(2)])
+    == Growth { change: 2, over: 300ms, trend: :level }
+}
+
 type SmallSize = Int where 0 <= it <= 4
 
 test "agrees with the pile's size at each look" (

@@ -1,6 +1,7 @@
 // These tests run the real main on a simulated machine, whose /proc they change as it watches.
 import server/scenarios {
-  CommandResult, remove_file, run_command, set_disk_fault, start_command, wait, write_file,
+  CommandResult, main_host, remove_file, run_command, set_disk_fault, start_command, wait,
+  write_file,
 }
 import ./process { Process }
 import ./samples { dead, exiting, headless, reborn, running, stat_files }
@@ -163,8 +164,9 @@ fn paragraph_on(heading: Str, report: Str) -> List<Text> {
 
 test "a parent that exits at any point in a look gets no credit" with scenarios {
   with_server(() => {
-    // A look goes in order of name, so it reads one zombie before the parent and three after.
-    zombies = [11, 21, 22, 23]
+    // A look goes in order of name, so it may see a zombie before the parent, or none at all.
+    zombies = [each(11, 24), 21, 22, 23]
+    put(running(15, 1))
     put(running(20, 1, "leaker"))
     for pid in zombies { put(dead(pid, 20)) }
     watcher = start_command("--for 5s --every 1s")
@@ -172,7 +174,7 @@ test "a parent that exits at any point in a look gets no credit" with scenarios 
 
     remains = each(Remains.all)
     are_adopted = each(false, true)
-    during_next_look(after_pid: each(10, 11, 20, 21, 22, 23), () => {
+    during_next_look(after_pid: each(10, 15, 20, 21, 22, 23), () => {
       for pid in zombies {
         if are_adopted { put(dead(pid, 1)) } else { remove(pid) }
       }
@@ -240,5 +242,14 @@ test "a parent isn't given the zombie of one that takes its ID during a look" wi
 
     expect watcher.wait_for_exit(1m) == 0
     expect watcher.stdout().lines().filter(line => line.contains("(pid")) == ["other (pid 10)"]
+  })
+}
+
+test "says how many processes it wasn't allowed to read" with scenarios {
+  with_server(() => {
+    put(dead(11, 10))
+    main_host().edit_disk(disk => disk.denied = ["/proc/11/stat"])
+    expect run_command(each("--for 1s", "10 --for 1s")).stdout.lines()[1]
+      == "Left out 1 process that couldn't be read or had no visible parent."
   })
 }

@@ -81,6 +81,13 @@ test "a thread that was started after the list was read keeps its process runnin
   expect read_process(12) == headless(12, 1)
 }
 
+test "a thread that came and went between the reads may have started another" {
+  put(exiting(12, 1))
+  Fs.list.answer_next(:ok(["12"]))
+  Fs.list.answer_next(:ok(["12", "13"]))
+  expect has_running_thread(12)
+}
+
 test "a thread that takes the main one's place keeps its process running" {
   put(running(12, 1))
   Fs.list.answer_next(:ok(["12", "13"]))

@@ -96,6 +96,13 @@ test "records when a parent starts children, and how long it was watched" {
 
 test "a zombie whose parent is out of sight is counted as hidden" {
   expect watch_of([[init, dead(11, 0), dead(12, 1)]]).hidden == 1
+  expect watch_of([[init, reborn(server), dead(11, 10)]]).hidden == 1
+  expect watch_of([[init, server, dead(11, 0)]], :trees([server.id])).hidden == 0
+}
+
+test "a parent goes by its latest name" {
+  watch = watch_of([[running(10, 1, "sh"), dead(11, 10)], [server, dead(11, 10)]])
+  expect watch.parents().map(parent => parent.name) == ["server"]
 }
 
 type SmallPid = Int where 1 <= it <= 5

@@ -106,6 +106,14 @@ def a_large_pile_is_counted_exactly():
         os.waitpid(child, 0)
 
 
+def a_lost_report_is_a_failure():
+    with open("/dev/full", "w") as full:
+        command = [os.environ["PROGRAM"], "--for", "1ms"]
+        ended = subprocess.run(command, stdout=full, stderr=subprocess.PIPE, text=True, timeout=50)
+    assert ended.returncode == 3, ended
+    expect(ended.stderr, "the report was lost")
+
+
 def report_on_killed_parent(zombies, prepare=lambda: None):
     ready, tell_ready = os.pipe()
 
@@ -150,5 +158,6 @@ a_child_with_a_running_thread_is_not_counted()
 a_name_cannot_disguise_a_zombie()
 processes_may_vanish_during_a_look()
 a_large_pile_is_counted_exactly()
+a_lost_report_is_a_failure()
 a_parent_that_exits_during_a_look_collected_nothing()
 a_parent_that_is_slow_to_exit_collected_nothing()
