@@ -5,8 +5,8 @@ import ./parents {
   collect_unevenly, jobs, jobs_at, watch_lives,
 }
 
-fn verdict_on(lives: [Life], length: Int) -> Verdict {
-  watched = watch_lives(lives, length)
+fn verdict_on(lives: [Life], length: Int, from: Int = 0) -> Verdict {
+  watched = watch_lives(lives, length, from)
   judge(watched.parents()[0], watched.times)
 }
 
@@ -19,8 +19,8 @@ fn kind_of(explanation: Explanation) -> Text {
   }
 }
 
-fn best_kinds(lives: [Life], length: Int) -> List<Text> {
-  verdict_on(lives, length).best.map(fit => kind_of(fit.explanation))
+fn best_kinds(lives: [Life], length: Int, from: Int = 0) -> List<Text> {
+  verdict_on(lives, length, from).best.map(fit => kind_of(fit.explanation))
 }
 
 test "a parent that never collects" (seed: u32) {
@@ -129,6 +129,14 @@ test "signals that merge leave a parent further behind" {
 test "under regular traffic, one behind can't be told from late" {
   lives = collect_at_finishes(jobs(0, 500, 500, 5000))
   expect best_kinds(lives, 5000) == ["late", "one behind"]
+}
+
+test "late still ties when the watch is shorter than the delay" {
+  regular = collect_after(jobs(0, 1000, 1000, 14_000), 6000)
+  expect best_kinds(regular, 5000, from: 6500) == ["late", "one behind"]
+
+  together = collect_after(jobs_at([150, 150, 150]), 6000)
+  expect best_kinds(together, 5000, from: 3000) == ["late", "batches"]
 }
 
 test "a lone zombie of an idle parent is never collected, or one behind" {

@@ -7,9 +7,9 @@ import ./watch { Watch }
 // A child that's never collected has no time for that.
 pub data Life { started: Int, died: Int, collected: Int? = none }
 
-// Watches a parent with these children, with a look every 100 ms from 0 to `length`.
-pub fn watch_lives(lives: [Life], length: Int) -> Watch {
-  watch_of(List.filled_by(length / 100 + 1, look => processes_at(lives, look * 100)))
+// Watches a parent with these children, with a look every 100 ms for `length`.
+pub fn watch_lives(lives: [Life], length: Int, from: Int = 0) -> Watch {
+  watch_of(List.filled_by(length / 100 + 1, look => processes_at(lives, from + look * 100)))
 }
 
 fn processes_at(lives: [Life], now: Int) -> List<Process> {
