@@ -1,8 +1,8 @@
 import ./histories { History }
 import ./model
 import ./parents {
-  Life, collect_after, collect_at_finishes, collect_at_starts, collect_every, collect_in_turn,
-  collect_unevenly, jobs, jobs_at, watch_lives,
+  Life, Traffic, collect_after, collect_at_finishes, collect_at_starts, collect_every,
+  collect_in_turn, collect_unevenly, jobs, jobs_at, jobs_of, watch_lives,
 }
 
 fn verdict_on(lives: [Life], length: Int, from: Int = 0) -> Verdict {
@@ -187,6 +187,30 @@ test "uneven collections that fall in pairs by chance aren't batches" {
   seed: u32 = each(2805, 3240, 5487)
   lives = collect_unevenly(jobs(seed, 5, 1000, 12_000), seed, 300, 2000)
   expect best_kinds(lives, 12_000) == ["late"]
+}
+
+// The tests below ask that a parent's real mistake is among the best, whatever else is. Each watch
+// begins at some moment in the parent's work, as a user's would.
+type Millis = Int where 500 <= it <= 6000
+
+test "a steady delay is among the best, whenever and however briefly it's watched" (
+  seed: u32,
+  delay: Millis,
+  from: Millis,
+  length: Millis,
+) {
+  lives = collect_after(jobs_of(each(Traffic.all), seed, 12_000), delay)
+  watched = watch_lives(lives, length, from)
+  [parent] = watched.parents() else return
+
+  // A child that has waited far longer than any that was seen to go may fairly be called a leak.
+  looks_waited = parent.pile.departed.map(stay => stay.last_seen - stay.first_seen).max() else 0
+  if looks_waited == 0 { return }
+  if parent.pile.waiting.any((_, stay) => stay.last_seen - stay.first_seen > looks_waited * 2) {
+    return
+  }
+
+  expect best_kinds(lives, length, from).has("late")
 }
 
 // Returns the best explanations.

@@ -37,6 +37,18 @@ pub fn jobs(seed: u32, shortest_gap: Int, longest_gap: Int, length: Int) -> List
   jobs_at(times)
 }
 
+pub type Traffic = regular | uneven | busy | in_bursts
+
+pub fn jobs_of(traffic: Traffic, seed: u32, length: Int) -> List<Life> {
+  gap = 200 + Int(seed) % 1300
+  match traffic {
+    :regular => jobs(seed, gap, gap, length)
+    :uneven => jobs(seed, 20, gap, length)
+    :busy => jobs(seed, 20, 150, length)
+    :in_bursts => jobs(seed, gap, gap * 2, length).flat_map(life => List.filled(3, life))
+  }
+}
+
 pub fn collect_after(lives: [Life], delay: Int) -> List<Life> {
   lives.map(life => Life { ..life, collected: life.died + delay })
 }
