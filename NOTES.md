@@ -17,6 +17,7 @@
 - "Late" and "in batches" account for a child that's still waiting until it has waited twice as long as any that was collected.
 - A steady delay is the median wait of the collected children that died during the watch. A child fits it to within a look at each end, plus a tenth of the delay. "Late" is given as a steady delay if an uneven one would account for no more children.
 - "Late" may have an uneven delay only if fewer than three quarters of the collections are in batches, and fewer than three quarters are one behind. One behind doesn't count for this if other children start, or finish, at most looks, since the match could be chance.
+- If every collected child was already dead at the start, no delay can be measured or ruled out. "Late" then accounts for all of them, whatever pattern they went in, and gives the range of waits that were seen.
 - A batch is two or more children gone at one look, or three or more over two looks, with none at the looks on either side. So a timer that usually finds just one child is reported as late.
 - "One behind" includes a parent that's several behind and collects as each new child starts or finishes. It's offered only if that was seen to happen, or if just one child lingered.
 - "One behind" accounts for a child that's still waiting, or that went within a look of as many starts (or finishes) as there were collections at its look. It doesn't if the child sat through one at which nothing was collected within a look.

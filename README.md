@@ -59,7 +59,7 @@ The proofs begin with what a look has read, and end with each parent's counts an
 The compiler checks that the program writes no file, and starts or signals no process. That it reads nothing outside /proc is checked at run time.
 
 ## What's only tested
-- Every score and measurement in a verdict is compared with a plain model's (src/model.tests) on over 10,000 drawn histories, which include a tie between each pair of explanations. So are the printed counts, best explanations and weaker ones. The model follows NOTES.md, so it can't show that those rules are good ones. For that, they're tried on simulated parents with known mistakes and random traffic.
+- Every score and measurement in a verdict is compared with a plain model's (src/model.tests) on over 10,000 histories, nearly all drawn, which include a tie between each pair of explanations. So are the printed counts, best explanations and weaker ones. The model follows NOTES.md, so it can't show that those rules are good ones. For that, they're tried on simulated parents with known mistakes and random traffic.
 - The rate of growth is compared with the pile's size at each look.
 - The whole command runs on a simulated /proc. There a look is held after each of several files in turn, while a parent exits, collects or has its ID reused.
 - The scripts in test/ use real processes: a server for each mistake, a child that outlives its main thread, 2,000 zombies, a parent that's killed during a look, and one whose threads are slow to exit.

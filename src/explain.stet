@@ -163,14 +163,16 @@ fn Evidence.never_collects(self) -> Fit? {
 }
 
 // Almost any history is late if the delay may vary freely, so that would tie with every real
-// pattern. It may vary only if the parent's collections follow no other pattern.
+// pattern. It may vary only if the parent's collections follow no other pattern, or if no delay
+// could be measured, since then they all fit a steady one that's longer than the watch.
 fn Evidence.late(self) -> Fit? {
   claim if result is some(fit) {
     fit.explanation is :late(_) | :late_unevenly(_, _) and @is_backed(fit)
   }
 
   steady = @late_steadily()
-  if @mostly_batches() or Trigger.all.any(trigger => @mostly_follows(trigger)) { return steady }
+  has_pattern = @mostly_batches() or Trigger.all.any(trigger => @mostly_follows(trigger))
+  if has_pattern and steady is not none { return steady }
 
   uneven = try @late_unevenly()
   if steady?.children == uneven.children { steady } else { uneven }

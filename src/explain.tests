@@ -234,8 +234,8 @@ test "every score and measurement is the plain model's" (seed: u32) {
 test "the model agrees where each explanation wins, and where any two tie" {
   set_time_limit(120s)
   var outcomes = Set<Text>()
-  for seed in 0..10_000 {
-    best = compare_with_model(histories.draw(u32(seed)))
+  for history in histories.with_every_tie() {
+    best = compare_with_model(history)
     outcomes.add(best.map(fit => kind_of(fit.explanation)).join(" = "))
   }
 

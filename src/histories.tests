@@ -82,3 +82,21 @@ pub fn draw(seed: u32) -> History {
   until = if rng.below(4) == 0 { rng.below(times.size) } else { times.size - 1 }
   History { times, children, until }
 }
+
+// These include a win for each explanation, and a tie between each pair.
+pub fn with_every_tie() -> List<History> {
+  // The draws miss two ties, of "in batches" with "never" and with "one behind".
+  batch: List<Child> = [
+    Child { started: 0, died: 1, gone: 7 },
+    Child { started: 0, died: 5, gone: 7 },
+  ]
+  leaked = Child { started: 0, died: 0, gone: 1000 }
+  started_then = Child { started: 7, died: 1000, gone: 1000 }
+  rare = [leaked, started_then].map(other => History {
+    times: List.filled_by(21, look => 100ms * look),
+    children: batch + [other, other],
+    until: 20,
+  })
+
+  List.filled_by(10_000, seed => draw(u32(seed))) + rare
+}

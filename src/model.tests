@@ -64,6 +64,7 @@ fn History.late_fit(self) -> Fit? {
 
   steady = @steady_fit()
   has_pattern = @is_three_quarters(@batched()) or Trigger.all.any(trigger => @follows(trigger))
+  if @collected().all(child => child.died == 0) { return uneven }
   if has_pattern or steady?.children == uneven.children { steady } else { uneven }
 }
 

@@ -157,5 +157,5 @@ test "the report shows every best explanation, and counts that are what happened
 
 test "the same, on the histories that are known to include every tie" {
   set_time_limit(120s)
-  for seed in 0..10_000 { expect_true_report(histories.draw(u32(seed))) }
+  for history in histories.with_every_tie() { expect_true_report(history) }
 }
