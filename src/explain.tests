@@ -139,6 +139,11 @@ test "late still ties when the watch is shorter than the delay" {
   expect best_kinds(together, 5000, from: 3000) == ["late", "batches"]
 }
 
+test "one behind still ties when a child is collected just after the first look" {
+  lives = collect_at_finishes(jobs(0, 500, 500, 8000), 2)
+  expect best_kinds(lives, 5000, from: each(1400, 1500)) == ["late", "one behind"]
+}
+
 test "a lone zombie of an idle parent is never collected, or one behind" {
   expect best_kinds(jobs_at([0]), 3000) == ["never", "one behind"]
   expect best_kinds(jobs_at([0, 0]), 3000) == ["never"]
