@@ -218,6 +218,20 @@ test "a steady delay is among the best, whenever and however briefly it's watche
   expect best_kinds(lives, length, from).has("late")
 }
 
+test "being behind is among the best, whenever and however briefly it's watched" (
+  seed: u32,
+  lag: Lag,
+  after: Millis,
+  length: Millis,
+) {
+  lives = collect_at_finishes(jobs_of(each(Traffic.all), seed, 20_000), lag)
+  from = lives[lag].died + after  // Before that, it's still falling behind.
+  [parent] = watch_lives(lives, length, from).parents() else return
+  if parent.pile.departed.all(stay => stay.last_seen == stay.first_seen) { return }
+
+  expect best_kinds(lives, length, from).has("one behind")
+}
+
 // Returns the best explanations.
 fn compare_with_model(history: History) -> List<Fit> {
   watched = history.watch()
