@@ -20,7 +20,7 @@
 - If every collected child was already dead at the start, no delay can be measured or ruled out. "Late" then accounts for all of them, whatever pattern they went in, and gives the range of waits that were seen.
 - A batch is two or more children gone at one look, or three or more over two looks, with none at the looks on either side. So a timer that usually finds just one child is reported as late.
 - "One behind" includes a parent that's several behind and collects as each new child starts or finishes. It's offered only if that was seen to happen, or if just one child lingered.
-- "One behind" accounts for a child that's still waiting, or that went within a look of as many starts (or finishes) as there were collections at its look. It doesn't if the child sat through one at which nothing was collected within a look.
+- "One behind" accounts for a child that's still waiting, or that went within a look of as many starts (or finishes) as there were collections at its look. It doesn't if the child sat through one at which nothing was collected within a look. A child that didn't linger counts as such a collection only if it was seen dead no later than this one.
 - The rate of growth is the net change over the time that the parent was watched, up to its last look before it exited. A pile is called growing only if it ends above its peak in the first half of that time.
 - A parent has exited as soon as all of its threads have begun to exit, though the kernel may show it for longer while it frees memory.
 - A zombie whose parent exits departs from that pile, and arrives in its new parent's if that one is watched.

@@ -29,8 +29,9 @@ pub data Verdict {
 type Evidence {
   times: [Duration],
   lingered: List<Stay>,
-  collected: List<Stay>,    // Those of `lingered` that the parent collected.
-  collections: List<Look>,  // When it collected them. The lists of looks are all sorted.
+  collected: List<Stay>,      // Those of `lingered` that the parent collected.
+  collections: List<Look>,    // When it collected them. The lists of looks are all sorted.
+  brief_collections: [Look],  // When it collected a child that was seen dead just once.
   starts: [Look],
   finishes: [Look],
 }
@@ -76,11 +77,16 @@ pub fn judge(parent: Parent, times: [Duration]) -> Verdict {
   collected = lingered.filter(stay => stay.is_collected())
   prove collected.size + uncollected == lingered.size
   collections = collected.map(stay => stay.gone()).sorted()
+  brief_collections = parent.pile.departed
+    .filter(stay => stay.is_collected() and stay.last_seen == stay.first_seen)
+    .map(stay => stay.gone())
+    .sorted()
   evidence = Evidence {
     times,
     lingered,
     collected,
     collections,
+    brief_collections,
     starts: parent.starts,
     finishes: parent.finishes,
   }
@@ -284,9 +290,17 @@ fn Evidence.waiting_on(self, trigger: Trigger) -> List<Stay>? {
 
   ignored = triggers.filter(look => count_near(@collections, look) == 0)
   @lingered.filter(stay => {
-    was_passed_over = count_between(ignored, stay.first_seen + 1, stay.last_seen - 1) > 0
+    was_passed_over = count_between(ignored, @first_chance(stay), stay.last_seen - 1) > 0
     not was_passed_over and (not stay.is_collected() or @went_at(stay, triggers))
   })
+}
+
+// Returns the first look whose trigger could have been this child's turn. An earlier one may have
+// gone to a child that didn't linger, but was dead no later and so was ahead of it.
+fn Evidence.first_chance(self, stay: Stay) -> Look {
+  next = stay.first_seen + 1
+  ahead = @brief_collections[..@brief_collections.partition_point(look => look <= next)]
+  if ahead.last() is some(gone) { max(next, gone + 2) } else { next }
 }
 
 // If most looks have a trigger, collections fall next to one by chance, and that shows nothing.

@@ -154,6 +154,11 @@ test "a lone zombie that later children overtake isn't one behind" {
   expect best_kinds(lives, 3000) == ["never"]
 }
 
+test "nor is one that later children overtake, when a look catches each of them dead" {
+  lives = jobs_at([0]) + collect_after(jobs_at([590, 1190]), 20)
+  expect best_kinds(lives, 3000) == ["never"]
+}
+
 test "counts the looks in a range" (looks: List<Lag>, first: Lag, last: Lag) {
   sorted = looks.map(look => Int(look)).sorted()
   expect count_between(sorted, first, last) == looks.count(look => first <= look <= last)

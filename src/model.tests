@@ -113,8 +113,10 @@ fn History.went_on(self, trigger: Trigger, child: Child) -> Bool {
 // A trigger at its first or last look as a zombie may have come before its death, or have ended it.
 fn History.was_passed_over(self, trigger: Trigger, child: Child) -> Bool {
   looks = @looks_dead(child)
+  ahead = seen_dead(self).filter(other => other.died <= child.died and other.gone <= @until)
   looks[1..looks.size - 1].any(look => {
-    @triggers_at(trigger, look) > 0 and @collected().all(other => (other.gone - look).abs() > 1)
+    @triggers_at(trigger, look) > 0
+      and (@collected() + ahead).all(other => (other.gone - look).abs() > 1)
   })
 }
 
