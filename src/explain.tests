@@ -1,5 +1,6 @@
 import ./histories { History }
 import ./model
+import ./samples { dead, running, watch_of }
 import ./parents {
   Life, Traffic, collect_after, collect_at_finishes, collect_at_starts, collect_every,
   collect_in_turn, collect_unevenly, jobs, jobs_at, jobs_of, watch_lives,
@@ -114,6 +115,21 @@ test "tells collecting at the next start from collecting at the next finish" (se
     == [:one_behind([:start])]
   expect verdict_on(collect_at_finishes(lives), 25_000).best.map(fit => fit.explanation)
     == [:one_behind([:finish])]
+}
+
+test "a parent that collects one child for each zombie that it adopts is one behind" {
+  // Each helper dies under a worker, and passes to process 10 when that worker exits.
+  adoptions = [0, 5, 17, 21, 30]
+  watched = watch_of(List.filled_by(35, look => {
+    adopted = adoptions.count(at => at <= look)
+    worker = 20 + adopted
+    [running(10, 1), dead(99 + adopted, 10), running(11, 10)]
+      + [running(worker, 11), dead(100 + adopted, worker)]
+  }))
+
+  adopter = watched.parents().first_where(parent => parent.id.pid == 10) else panic("it has a pile")
+  expect judge(adopter, watched.times).best
+    == [Fit { explanation: :one_behind([:finish]), children: 5 }]
 }
 
 test "signals that merge leave a parent further behind" {
