@@ -165,3 +165,14 @@ test "records when a child finishes, even if it's never seen dead" {
   ]).parents() else panic("there's one parent")
   expect parent.finishes == [0, 1, 2, 3]
 }
+
+test "every zombie that joins a pile is a finish for that parent, wherever it came from" (
+  looks: List<List<Drawn>>,
+) {
+  for parent in watch_of(looks.map(look => look.map(drawn => drawn_process(drawn)))).parents() {
+    for look in 0..looks.size {
+      expect parent.finishes.count(finish => finish == look)
+        >= parent.pile.stays().count(stay => stay.first_seen == look)
+    }
+  }
+}
