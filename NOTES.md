@@ -23,7 +23,7 @@
 - "One behind" accounts for a child that's still waiting, or that went within a look of as many starts (or finishes) as there were collections at its look. It doesn't if the child sat through one at which nothing was collected within a look. A child that didn't linger counts as such a collection only if it was seen dead no later than this one.
 - The rate of growth is the net change over the time that the parent was watched, up to its last look before it exited. A pile is called growing only if it ends above its peak in the first half of that time.
 - A parent has exited as soon as all of its threads have begun to exit, though the kernel may show it for longer while it frees memory.
-- A zombie whose parent exits departs from that pile, and arrives in its new parent's if that one is watched.
+- A zombie whose parent exits departs from that pile, and arrives in its new parent's if that one is watched. For the new parent, that counts as a child finishing.
 - A child that's older than the process with its parent's ID isn't that process's child.
 - A descendant of a named process stays watched after it's orphaned.
 - Parents are listed by their final pile, largest first. One that was never seen with a zombie isn't listed.

@@ -154,6 +154,7 @@ fn observe_parent(
   parent.pile.update(look, zombies)
 }
 
+// The pile has to be as the previous look left it.
 fn Parent.note_starts_and_finishes(
   edit self,
   children: [Process],
@@ -165,13 +166,13 @@ fn Parent.note_starts_and_finishes(
     and @has_exited == old @has_exited
     and identical(@pile, old @pile)
 
-  new_children = children.filter(child => not known.has(child.id))
-  running_children =
+  // A zombie that's adopted finishes for its new parent too, which gets a SIGCHLD for it.
+  newly_dead = children.count(child => child.is_finished() and not @pile.waiting.has(child.id))
+  never_seen_dead = @running_children.difference(Set.of(children.map(child => child.id))).size
+  @starts.grow_by(children.count(child => not known.has(child.id)), look)
+  @finishes.grow_by(newly_dead + never_seen_dead, look)
+  @running_children =
     Set.of(children.filter(child => not child.is_finished()).map(child => child.id))
-  @starts.grow_by(new_children.size, look)
-  @finishes.grow_by(new_children.count(child => child.is_finished()), look)
-  @finishes.grow_by(@running_children.difference(running_children).size, look)
-  @running_children = running_children
 }
 
 // Returns the parents that have exited since the previous look.
