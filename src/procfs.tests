@@ -94,3 +94,17 @@ test "a thread that takes the main one's place keeps its process running" {
   Fs.read.answer_next(:ok(copy stat_line(headless(12, 1)).bytes))
   expect has_running_thread(12)
 }
+
+test "a process that's read just as another thread replaces the main one hasn't gone" {
+  put(running(12, 1))
+  old_main_thread = Process { ..dead(12, 0), state: each('X', 'Z'), threads: 0 }
+  Fs.read.answer_next(:ok(copy stat_line(old_main_thread).bytes))
+  expect read_process(12) == running(12, 1)
+}
+
+test "a running thread that's missing from the lists keeps its process running" {
+  // The kernel ends a list early if the thread that it has reached goes.
+  put(headless(12, 1))
+  for _ in 0..2 { Fs.list.answer_next(:ok(["12", "13"])) }
+  expect read_process(12) == headless(12, 1)
+}
