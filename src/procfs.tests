@@ -1,5 +1,6 @@
 import system { FakeDisk }
 import ./samples { dead, exiting, headless, running, stat_files, stat_line }
+import ./threads
 
 fn machine() -> FakeDisk {
   var disk = FakeDisk.new()
@@ -107,4 +108,20 @@ test "a running thread that's missing from the lists keeps its process running" 
   put(headless(12, 1))
   for _ in 0..2 { Fs.list.answer_next(:ok(["12", "13"])) }
   expect read_process(12) == headless(12, 1)
+}
+
+fn is_read_as_running(seed: u32, are_all_exiting: Bool) -> Bool {
+  with Fs = threads.Kernel.new(seed, are_all_exiting) {
+    read_process(threads.pid)?.is_running() == true
+  }
+}
+
+test "a process with a running thread is read as running, however its threads come and go" {
+  for seed in 0..5000 { expect is_read_as_running(u32(seed), are_all_exiting: false) }
+}
+
+test "a process whose threads are all exiting isn't, however they go" {
+  for seed in 0..5000 {
+    expect not is_read_as_running(u32(seed), are_all_exiting: true)
+  }
 }
