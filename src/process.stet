@@ -40,6 +40,11 @@ pub fn Process.as_zombie(self) -> Zombie? {
 // For a moment after a process is collected, its file can still be read. It then has no parent.
 pub fn Process.is_being_removed(self) -> Bool { @state == 'X' or @threads == 0 }
 
+// It's going or has gone, by a file that shows no other thread that could carry on.
+pub fn Process.seems_to_be_ending(self) -> Bool {
+  @is_being_removed() or @is_exiting and @threads == 1 and not @is_finished()
+}
+
 const exiting_flag = 0x4  // The kernel calls it PF_EXITING.
 
 // Reads the contents of /proc/PID/stat, whose fields are described in proc(5). Such a file only

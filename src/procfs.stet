@@ -28,25 +28,54 @@ fn read_stat(pid: Int, path: Path) -> Process? {
     return none
   }
 
-  found = process.parse_stat(stat) else fail BadStat { pid }
-  if found.is_being_removed() { none } else { found }
+  process.parse_stat(stat) else fail BadStat { pid }
 }
 
-fn read_process(pid: Int) -> Process? {
-  var found = try read_stat(pid, "/proc/{pid}/stat")
-  if found.is_exiting and found.threads > 1 { found.is_exiting = not has_running_thread(pid) }
-  found
+// A file's fields aren't all from one moment. So while another thread starts, or replaces the main
+// one by an exec, a process can seem to be ending. That's believed once two reads agree.
+fn read_main_thread(pid: Int) -> Process? {
+  path: Path = "/proc/{pid}/stat"
+  var found = try read_stat(pid, path)
+  while found.seems_to_be_ending() {
+    again = try read_stat(pid, path)
+    if again == found { break }
+    found = again
+  }
+
+  if found.is_being_removed() { none } else { found }
 }
 
 // Once all of a process's threads have begun to exit, its zombies can be handed on. The last thread
 // may then spend a long time freeing memory, while the process looks like one that has only lost
 // its main thread.
-fn has_running_thread(pid: Int) -> Bool {
-  listed = list_threads(pid)
-  if listed.any(thread => is_thread_running(pid, thread)) { return true }
+fn read_process(pid: Int) -> Process? {
+  var found = try read_main_thread(pid)
+  while found.is_exiting and found.threads > 1 {
+    match survey_threads(pid) {
+      :all_exiting => break
+      :one_running => found.is_exiting = false
+      :changing => {
+        // If there are no fewer than before, then one was started, and it took a running one.
+        later = try read_main_thread(pid)
+        found = Process { ..later, is_exiting: later.is_exiting and later.threads < found.threads }
+      }
+    }
+  }
 
-  // Since they were listed, a thread may have started another, or replaced the main one by an exec.
-  list_threads(pid).any(thread => not listed.has(thread) or is_thread_running(pid, thread))
+  found
+}
+
+type Survey = all_exiting | one_running | changing
+
+// A list of threads may be cut short if one goes meanwhile, so it's checked against the kernel's
+// count. Those that were exiting both before and after the count have to make up all of it.
+fn survey_threads(pid: Int) -> Survey {
+  listed = list_threads(pid)
+  if listed.any(thread => is_thread_exiting(pid, thread) == false) { return :one_running }
+
+  counted = read_main_thread(pid) else return :changing
+  exiting = listed.count(thread => is_thread_exiting(pid, thread) == true)
+  if counted.is_exiting and exiting >= counted.threads { :all_exiting } else { :changing }
 }
 
 fn list_threads(pid: Int) -> List<Text> {
@@ -58,8 +87,10 @@ fn list_threads(pid: Int) -> List<Text> {
   }
 }
 
-fn is_thread_running(pid: Int, thread: Str) -> Bool {
-  read_stat(pid, "/proc/{pid}/task/{thread}/stat") is some(found) and not found.is_exiting
+// Returns none if the thread is gone.
+fn is_thread_exiting(pid: Int, thread: Str) -> Bool? {
+  found = try read_stat(pid, "/proc/{pid}/task/{thread}/stat")
+  if found.threads == 0 { none } else { found.is_exiting }
 }
 
 fn Snapshot.read(edit self, pid: Int) {

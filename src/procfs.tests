@@ -70,10 +70,10 @@ test "a process is exiting only once all of its threads are" {
   expect take_snapshot().processes.get(12) == sample
 }
 
-test "a process whose threads go while they're read is exiting" {
-  Fs.write_file("/proc/12/stat", stat_line(headless(12, 1)))
+test "a process whose threads go while they're read has gone" {
+  Fs.read.answer_next(:ok(copy stat_line(headless(12, 1)).bytes))
   if each(false, true) { Fs.list.answer_next(:failed(:other)) }
-  expect read_process(12)?.is_exiting == true
+  expect read_process(12) is none
 }
 
 test "a thread that was started after the list was read keeps its process running" {
@@ -84,16 +84,18 @@ test "a thread that was started after the list was read keeps its process runnin
 
 test "a thread that came and went between the reads may have started another" {
   put(exiting(12, 1))
-  Fs.list.answer_next(:ok(["12"]))
   Fs.list.answer_next(:ok(["12", "13"]))
-  expect has_running_thread(12)
+  expect read_process(12)?.is_running() == true
 }
 
 test "a thread that takes the main one's place keeps its process running" {
   put(running(12, 1))
   Fs.list.answer_next(:ok(["12", "13"]))
-  Fs.read.answer_next(:ok(copy stat_line(headless(12, 1)).bytes))
-  expect has_running_thread(12)
+  for _ in 0..2 {
+    Fs.read.answer_next(:ok(copy stat_line(headless(12, 1)).bytes))
+  }
+
+  expect read_process(12) == running(12, 1)
 }
 
 test "a process that's read just as another thread replaces the main one hasn't gone" {
@@ -106,7 +108,7 @@ test "a process that's read just as another thread replaces the main one hasn't 
 test "a running thread that's missing from the lists keeps its process running" {
   // The kernel ends a list early if the thread that it has reached goes.
   put(headless(12, 1))
-  for _ in 0..2 { Fs.list.answer_next(:ok(["12", "13"])) }
+  io.remove_tree("/proc/12/task/1201")
   expect read_process(12) == headless(12, 1)
 }
 

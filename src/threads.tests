@@ -53,7 +53,8 @@ fn Kernel.step(edit self) {
   }
 }
 
-// The kernel finds the thread, and reads its state, the count and its flags, each at its own moment.
+// The kernel finds the thread, and reads its state, the count and its flags, each at its own
+// moment.
 fn Kernel.stat(edit self, id: Int) -> Process? {
   @let_time_pass()
   found = copy try @threads.first_where(thread => thread.id == id)
