@@ -253,3 +253,20 @@ test "says how many processes it wasn't allowed to read" with scenarios {
       == "Left out 1 process that couldn't be read or had no visible parent."
   })
 }
+
+test "a prompt parent isn't accused because a look was held up" with scenarios {
+  with_server(() => {
+    put(running(11, 10))
+    watcher = start_command("10 --for 6s --every 1s")
+    wait(1500ms)
+    during_next_look(after_pid: 10, () => {
+      wait(1s)
+      put(dead(11, 10))
+    })
+
+    wait(900ms)
+    remove(11)
+    expect watcher.wait_for_exit(1m) == 0
+    expect watcher.stdout().contains("no mistake seen")
+  })
+}
