@@ -270,3 +270,25 @@ test "a prompt parent isn't accused because a look was held up" with scenarios {
     expect watcher.stdout().contains("no mistake seen")
   })
 }
+
+test "no child that goes within the interval lingers, wherever and however long a look is held"
+    with scenarios {
+  with_server(() => {
+    for pid in 11..=19 { put(running(pid, 10)) }
+    watcher = start_command("10 --for 10s --every 1s")
+    wait(50ms)
+    set_disk_fault(:stalled("/proc/{each(1, 10, 19)}/stat"))
+
+    // One child after another is a zombie for 0.9s.
+    held_until = each(13..=17)
+    for pid in 11..=18 {
+      if pid == held_until { set_disk_fault(:ok) }
+      put(dead(pid, 10))
+      wait(900ms)
+      remove(pid)
+    }
+
+    expect watcher.wait_for_exit(1m) == 0
+    expect watcher.stdout().contains("no mistake seen")
+  })
+}
