@@ -11,6 +11,7 @@
 4. A parent gets no credit for collecting the children that it left behind when it exited.
 5. A new process that reuses a process ID is never taken for the old one.
 6. The watcher only looks. It never signals, collects or changes a process.
+7. A parent that collects each child within the `--every` interval is accused of nothing, however slow a look is.
 
 ## Other rules
 - Only children that lingered are judged, so a few leaks aren't outvoted by many prompt collections. "Never collects" is about those children, and the parent may collect others promptly.
@@ -26,5 +27,6 @@
 - A zombie whose parent exits departs from that pile, and arrives in its new parent's if that one is watched. For the new parent, that counts as a child finishing.
 - A child that's older than the process with its parent's ID isn't that process's child.
 - A descendant of a named process stays watched after it's orphaned.
+- Each time in the report is when a look began. If the watcher is held up during a look, the waits that begin or end in it can be out by that long.
 - Parents are listed by their final pile, largest first. One that was never seen with a zombie isn't listed.
 - The report counts the processes that the last look wasn't allowed to read. For the whole machine, that includes zombies whose parent is out of sight.

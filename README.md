@@ -9,13 +9,13 @@ Build it with `stet release -o out/uncollected`. Then try it on the sample serve
     out/uncollected $!
 
 ```text
-Watched for 11.28s, in 114 looks.
+Watched for 11.26s, in 111 looks.
 
-python3 (pid 8009), which exited at 11.28s
+python3 (pid 8009), which exited at 11.26s
   Zombies:  0 at the start + 12 arrived - 12 departed = 0 at the end
   Pile:     not growing
   Verdict:  one explanation fits best, accounting for 12 of the 12 children that lingered
-            * collects in batches: about 4 at a time, every 3.09s or so
+            * collects in batches: about 4 at a time, every 3.18s or so
   Weaker:   collects late (4)
 ```
 
@@ -27,7 +27,7 @@ The sample's other modes are `late`, `one-behind`, `never` and `prompt`.
 |-|-|
 | `PID...` | Watch these processes and their descendants. With none, watch the whole machine. |
 | `--for 30s` | Stop after this long. It also stops at Ctrl-C or SIGTERM, or when every PID has exited. |
-| `--every 20ms` | The time between looks, which is 100ms by default. |
+| `--every 20ms` | The time from the end of one look to the start of the next, which is 100ms by default. |
 | `--history` | List when each child was first seen dead, and when it went. |
 
 It exits with 0 after a report, whatever that says, with 2 for a wrong option, a PID that isn't running or an unreadable /proc, and with 3 if the report couldn't be written.

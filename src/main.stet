@@ -59,9 +59,9 @@ fn keep_watch(options: Options, signals: sockets.SignalQueue) -> Watch {
     // It ends with the look that's nearest to the time that was asked for.
     if options.length is some(length) and at + options.interval / 2 >= length { break }
 
-    // It never hurries to catch up. Two looks close together would make a prompt parent seem slow.
-    pause = began + at + options.interval - Clock.monotonic()
-    if signals.next(wait: max(pause, 0s)) is not none { break }
+    // The pause is whole, however long the look took. Two reads of a child that were close together
+    // would make a prompt parent seem slow.
+    if signals.next(wait: options.interval) is not none { break }
 
     at = Clock.monotonic() - began
     snapshot = procfs.take_snapshot(watched.pids_with_zombies())

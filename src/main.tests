@@ -1,4 +1,5 @@
 // These tests run the real main on a simulated machine, whose /proc they change as it watches.
+import sim
 import server/scenarios {
   CommandResult, main_host, remove_file, run_command, set_disk_fault, start_command, wait,
   write_file,
@@ -20,8 +21,14 @@ fn with_server(scene: fn()) {
   })
 }
 
+// For a test of exact times. Reads take none, so the looks are just an interval apart.
+fn with_instant_server(scene: fn()) {
+  sim.set_max_delay(0ms)
+  with_server(scene)
+}
+
 test "reports on the named process when the time is up" with scenarios {
-  with_server(() => {
+  with_instant_server(() => {
     put(dead(11, 10))
     put(headless(12, 10))
     put(dead(20, 1))
@@ -96,7 +103,7 @@ test "says so if there's no /proc" with scenarios {
 }
 
 test "--history lists each child" with scenarios {
-  with_server(() => {
+  with_instant_server(() => {
     put(dead(11, 10))
     watcher = start_command("--for 2s --every 1s --history")
     wait(500ms)
@@ -113,7 +120,7 @@ test "--history lists each child" with scenarios {
 
 test "a parent that's slow to exit didn't collect the zombies that vanish meanwhile"
     with scenarios {
-  with_server(() => {
+  with_instant_server(() => {
     for pid in [11, 12] { put(dead(pid, 10)) }
     watcher = start_command("--for 5s --every 1s")
     wait(1500ms)
@@ -163,7 +170,7 @@ fn paragraph_on(heading: Str, report: Str) -> List<Text> {
 }
 
 test "a parent that exits at any point in a look gets no credit" with scenarios {
-  with_server(() => {
+  with_instant_server(() => {
     // A look goes in order of name, so it may see a zombie before the parent, or none at all.
     zombies = [each(11, 24), 21, 22, 23]
     put(running(15, 1))
@@ -195,7 +202,7 @@ test "a parent that exits at any point in a look gets no credit" with scenarios 
 }
 
 test "a parent that collects during a look, and lives on, does get the credit" with scenarios {
-  with_server(() => {
+  with_instant_server(() => {
     for pid in [11, 12, 13] { put(dead(pid, 10)) }
     watcher = start_command("10 --for 5s --every 1s")
     wait(1500ms)
@@ -208,13 +215,13 @@ test "a parent that collects during a look, and lives on, does get the credit" w
     expect paragraph_on("server", watcher.stdout()).first_items(3) == [
       "server (pid 10)",
       "  Zombies:  3 at the start + 0 arrived - 3 departed = 0 at the end",
-      "  Pile:     shrinking by 36.0 a minute",
+      "  Pile:     shrinking by 38.9 a minute",  // The held look puts the last one at 4.63s.
     ]
   })
 }
 
 test "a process that takes a parent's ID during a look isn't given its zombies" with scenarios {
-  with_server(() => {
+  with_instant_server(() => {
     put(running(20, 1, "leaker"))
     put(dead(11, 20))
     watcher = start_command("--for 3s --every 1s")
