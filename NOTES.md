@@ -2,7 +2,11 @@
 
 ## Open questions
 - **When do two explanations "fit equally well"?** SPEC.md doesn't say. Here it's when they account for the same number of children. The others' counts are printed too, so a near tie is visible.
-- **No watch can tell "never" from "later than the watch lasted".** Here "late" and "in batches" are offered only once the parent has been seen to collect, and "never" says how long the oldest child has waited.
+- **No watch can tell "never" from "later than the watch lasted".** Here "late" and "in batches" are offered only once the parent has been seen to collect, and "never" says how long the oldest child has waited. A late parent can still be called "never" if the only children that it was seen to collect went early in the watch.
+- **Should a timer that usually finds one child be called "in batches"?** Here it's "late", since nothing goes together. The alternative is to look for collections at a regular beat.
+- **What should happen to a process that can no longer be read?** Here it's taken to have gone, so a parent is said to have exited, and its zombies, if they're the ones hidden, to have been collected. The only warning is the count of processes left out. The alternative is a third fate, "lost from sight", which the spec's sum has no term for.
+- **Should a zombie that a debugger holds count against its parent?** The parent can't collect it until the debugger has. Here it counts, so a parent that's waiting for it can be called "never collects". The alternative is to leave it out, at the cost of another file to read for each zombie.
+- **Do IDs that are reused very quickly matter?** README.md has two such cases that are taken wrongly. Each needs the IDs to wrap around within a tick or a look, or a privileged program that picks its own. Here they're left, since /proc has no finer name for a process.
 
 ## Rules that must always hold
 1. A process whose main thread has ended while other threads still run is never counted as an uncollected child.

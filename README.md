@@ -54,17 +54,19 @@ The proofs begin with what a look has read, and end with each parent's counts an
 - **The counts.** A child that joins a pile is counted once, as "at the start" at the first look and as "arrived" after that. The departed are exactly those that were in the pile at one look and not at the next. Start plus arrived minus departed equals the final count.
 - **Reused IDs.** A process with an old ID and another start time inherits no pile, no time as a zombie and no place in the watch. Nor is it given a child that's older than itself.
 - **Exits.** When a look shows that a parent is gone, replaced, finished, exiting or handing its zombies on, none of the children that it left count as collected. That a look does show this when the parent exits in the middle of it is only tested.
-- **The verdict.** Of the explanations that are offered, the best are exactly those that no other outscores, so no tie is dropped. "Never collects" is offered whenever a child lingered and wasn't collected, and scores exactly those children. A parent that collected none of its lingering children isn't called late or in batches. The other three scores are proved only to be from 1 to the number that lingered. Their values, and when they're offered, are only tested.
+- **The verdict.** Of the explanations that are offered, the best are exactly those that no other outscores, so no tie between them is dropped. "Never collects" is offered whenever a child lingered and wasn't collected, and scores exactly those children. A parent that collected none of its lingering children isn't called late or in batches. The other three scores are proved only to be from 1 to the number that lingered. Their values, and when they're offered, are only tested.
 
 The compiler checks that the program writes no file, and starts or signals no process. That it reads nothing outside /proc is checked at run time.
 
 ## What's only tested
-- Every score and measurement in a verdict is compared with a plain model's (src/model.tests) on over 10,000 histories, nearly all drawn, which include a tie between each pair of explanations. So are the printed counts, best explanations and weaker ones. The model follows NOTES.md, so it can't show that those rules are good ones. For that, they're tried on simulated parents with known mistakes and random traffic.
+- Every score and measurement in a verdict is compared with a plain model's (src/model.tests) on over 10,000 histories, nearly all drawn, which include a tie between each pair of explanations. So are the printed counts, best explanations and weaker ones. The model follows NOTES.md, so it can't show that those rules are good ones. For that, they're tried on simulated parents with known mistakes and random traffic. For a steady delay and for being behind, that includes watches that begin at any moment and are cut short.
 - The rate of growth is compared with the pile's size at each look.
-- The whole command runs on a simulated /proc. There a look is held after each of several files in turn, while a parent exits, collects or has its ID reused.
+- The whole command runs on a simulated /proc. There a look is held after each of several files in turn, while a parent exits, collects or has its ID reused, or for longer than the interval.
+- Whether a process is still running is tried on a simulated one whose threads start, exit and exec in the middle of every read.
 - The scripts in test/ use real processes: a server for each mistake, a child that outlives its main thread, 2,000 zombies, a parent that's killed during a look, and one whose threads are slow to exit.
 
 ## What it can't see
 - Linux gives a start time in ticks of 10 ms, so two processes that get one ID within a tick look the same.
 - If a watched process's ID and another are both reused during one look, a running child of the newcomer can be taken for a descendant, and be watched too.
 - A process that can no longer be read looks as if it has gone: a parent as if it exited, and a zombie as if it was collected. That takes a /proc that's mounted with `hidepid`, or a security policy.
+- A zombie that a debugger or a tracer is holding looks like one that its parent hasn't collected.
