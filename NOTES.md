@@ -1,12 +1,7 @@
 # Notes
 
 ## Open questions
-- **When do two explanations "fit equally well"?** SPEC.md doesn't say. Here it's when they account for the same number of children. The others' counts are printed too, so a near tie is visible.
-- **No watch can tell "never" from "later than the watch lasted".** Here "late" and "in batches" are offered only once the parent has been seen to collect, and "never" says how long the oldest child has waited. A late parent can still be called "never" if the only children that it was seen to collect went early in the watch.
-- **Should a timer that usually finds one child be called "in batches"?** Here it's "late", since nothing goes together. The alternative is to look for collections at a regular beat.
-- **What should happen to a process that can no longer be read?** Here it's taken to have gone, so a parent is said to have exited, and its zombies, if they're the ones hidden, to have been collected. The only warning is the count of processes left out. The alternative is a third fate, "lost from sight", which the spec's sum has no term for.
-- **Should a zombie that a debugger holds count against its parent?** The parent can't collect it until the debugger has. Here it counts, so a parent that's waiting for it can be called "never collects". The alternative is to leave it out, at the cost of another file to read for each zombie.
-- **Do IDs that are reused very quickly matter?** README.md has two such cases that are taken wrongly. Each needs the IDs to wrap around within a tick or a look, or a privileged program that picks its own. Here they're left, since /proc has no finer name for a process.
+None.
 
 ## Rules that must always hold
 1. A process whose main thread has ended while other threads still run is never counted as an uncollected child.
@@ -16,6 +11,9 @@
 5. A new process that reuses a process ID is never taken for the old one.
 6. The watcher only looks. It never signals, collects or changes a process.
 7. A parent that collects each child within the `--every` interval is accused of nothing, however slow a look is.
+8. For each parent, the commands' starting zombies, arrivals, departures, final counts and leaks add up to the parent's own, and each command's sum balances.
+9. A child is counted as leaked exactly when its parent left it uncollected past the limit, whatever the verdict says.
+10. Explanations that fit a command equally well are all shown.
 
 ## Other rules
 - Only children that lingered are judged, so a few leaks aren't outvoted by many prompt collections. "Never collects" is about those children, and the parent may collect others promptly.
@@ -32,5 +30,12 @@
 - A child that's older than the process with its parent's ID isn't that process's child.
 - A descendant of a named process stays watched after it's orphaned.
 - Each time in the report is when a look began. If the watcher is held up during a look, the waits that begin or end in it can be out by that long.
-- Parents are listed by their final pile, largest first. One that was never seen with a zombie isn't listed.
-- The report counts the processes that the last look wasn't allowed to read. For the whole machine, that includes zombies whose parent is out of sight.
+- Parents are listed by most leaks, then largest final pile, then process ID. One that was never seen with a zombie isn't listed.
+- The report counts the processes that the last look wasn't allowed to read, below the line about leaks. For the whole machine, that includes zombies whose parent is out of sight.
+- A parent's limit for leaks is 5s, or twice the longest wait of any child that it collected if that's longer, unless `--leak-after` replaces it. That includes a child that didn't linger, whose wait is the time from one look to the next.
+- An adopted zombie's wait begins again with its new parent.
+- Names that print the same, since they differ only in characters that can't be shown, are one command. Names are ordered by their bytes as printed.
+- A command's "one behind" is scored by starts or by finishes, whichever the parent's was. If those tied for the parent, the command gets the better of its two scores.
+- Where explanations tie for a command, the parent's best come before its weaker ones.
+- "None lingered" and "no explanation fits" are the whole line, with no "fits best:" before them.
+- An eleventh command isn't named even if it's the last. It's "1 other command".

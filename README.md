@@ -42,7 +42,7 @@ A child *lingered* if it was a zombie at two looks in a row. Each explanation is
 | collects in batches | Several go together. | A timer or a threshold runs the cleanup |
 | collects one behind | One goes when another starts or finishes. | It waits for the previous child, or calls `wait` just once for each SIGCHLD |
 
-A tie means that the history can't tell them apart. For example, with a job every second, "one behind" looks just like "a second late". Uneven traffic, a longer watch or a shorter `--every` usually settles it. A zombie that comes and goes between two looks isn't counted.
+A tie means that they account for the same number of children, though perhaps not the same ones. The weaker scores are printed too, so a near tie is visible. For example, with a job every second, "one behind" looks just like "a second late". Uneven traffic, a longer watch or a shorter `--every` usually settles it. A zombie that comes and goes between two looks isn't counted.
 
 A look takes about 15 µs for each process on the machine. The history stays in memory, and 160,000 zombies took 100 MB.
 
@@ -66,7 +66,10 @@ The compiler checks that the program writes no file, and starts or signals no pr
 - The scripts in test/ use real processes: a server for each mistake, a child that outlives its main thread, 2,000 zombies, a parent that's killed during a look, and one whose threads are slow to exit.
 
 ## What it can't see
+- Explanations are compared only by how many children they account for, so it can't choose between those that tie.
+- No watch can tell "never" from "later than the watch lasted". "Late" and "in batches" are offered only once the parent has been seen to collect, and "never" says how long the oldest child has waited. A late parent can still be called "never" if the only children that it was seen to collect went early in the watch.
+- A timer that usually finds one child is called "late" and not "in batches", since nothing goes together.
 - Linux gives a start time in ticks of 10 ms, so two processes that get one ID within a tick look the same.
-- If a watched process's ID and another are both reused during one look, a running child of the newcomer can be taken for a descendant, and be watched too.
-- A process that can no longer be read looks as if it has gone: a parent as if it exited, and a zombie as if it was collected. That takes a /proc that's mounted with `hidepid`, or a security policy.
-- A zombie that a debugger or a tracer is holding looks like one that its parent hasn't collected.
+- If a watched process's ID and another are both reused during one look, a running child of the newcomer can be taken for a descendant, and be watched too. Both cases need the IDs to wrap around that quickly, or a privileged program that picks its own.
+- A process that can no longer be read looks as if it has gone: a parent as if it exited, and a zombie as if it was collected. The only warning is the count of processes left out. That takes a /proc that's mounted with `hidepid`, or a security policy.
+- A zombie that a debugger or a tracer is holding looks like one that its parent hasn't collected. It counts against the parent, which can't collect it until the debugger has.
