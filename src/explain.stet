@@ -146,11 +146,7 @@ fn Evidence.fit(self, explanation: Explanation, accounts_for: fn(Stay) -> Bool) 
   Fit { explanation, children: @lingered.count(accounts_for) }
 }
 
-// How long a child waited to be collected, or has waited so far.
-fn Evidence.wait(self, stay: Stay) -> Duration {
-  end = if stay.is_collected() { stay.gone() } else { stay.last_seen }
-  @times[end] - @times[stay.first_seen]
-}
+fn Evidence.wait(self, stay: Stay) -> Duration { stay.wait(@times) }
 
 // An explanation that expects a child to be collected has to give up on it at some point, or it
 // would account for every leak too. Returns none if the parent was never seen to collect.

@@ -19,6 +19,11 @@ pub fn History.watch(self) -> Watch {
   watched
 }
 
+// A drawn history lasts a few seconds, so few of its children leak unless it's slowed.
+pub fn History.slowed(self, factor: Int) -> History {
+  History { ..self, times: @times.map(time => time * factor) }
+}
+
 fn History.processes_at(self, look: Int) -> List<Process> {
   if look > @until { return [] }
 

@@ -38,6 +38,7 @@ test "reports on the named process when the time is up" with scenarios {
     expect watcher.wait_for_exit(1m) == 0
     expect watcher.stdout() == """
       Watched for 3.00s, in 4 looks.
+      No leaks seen.
 
       server (pid 10)
         Zombies:  1 at the start + 1 arrived - 0 departed = 2 at the end
@@ -131,6 +132,7 @@ test "a parent that's slow to exit didn't collect the zombies that vanish meanwh
     expect watcher.wait_for_exit(1m) == 0
     expect watcher.stdout() == """
       Watched for 5.00s, in 6 looks.
+      No leaks seen.
 
       server (pid 10), which exited at 2.00s
         Zombies:  2 at the start + 0 arrived - 2 departed = 0 at the end
@@ -256,8 +258,8 @@ test "says how many processes it wasn't allowed to read" with scenarios {
   with_server(() => {
     put(dead(11, 10))
     main_host().edit_disk(disk => disk.denied = ["/proc/11/stat"])
-    expect run_command(each("--for 1s", "10 --for 1s")).stdout.lines()[1]
-      == "Left out 1 process that couldn't be read or had no visible parent."
+    expect run_command(each("--for 1s", "10 --for 1s")).stdout.lines()[1..3]
+      == ["No leaks seen.", "Left out 1 process that couldn't be read or had no visible parent."]
   })
 }
 

@@ -1,6 +1,6 @@
-// A slow, plain version of the scoring rules in NOTES.md. It works from what happened to each
-// child, and calls nothing in the program, so keep it apart from explain.stet however alike they
-// look.
+// A slow, plain version of the rules for scores and leaks. It works from what happened to each
+// child, and calls nothing in the program, so keep it apart from explain.stet and leaks.stet
+// however alike they look.
 import ./explain { Fit, Trigger }
 import ./histories { Child, History }
 
@@ -16,6 +16,15 @@ pub fn seen_dead(history: History) -> List<Child> {
 
 pub fn lingering(history: History) -> List<Child> {
   history.children.filter(child => history.looks_dead(child).size >= 2)
+}
+
+pub fn leak_limit(history: History) -> Duration {
+  collected = seen_dead(history).filter(child => child.gone <= history.until)
+  collected.map(child => history.wait(child) * 2).filter(limit => limit > 5s).max() else 5s
+}
+
+pub fn leaked(history: History, limit: Duration) -> List<Child> {
+  seen_dead(history).filter(child => child.gone > history.until and history.wait(child) > limit)
 }
 
 fn History.looks(self) -> List<Int> { List.filled_by(@until + 1, look => look) }

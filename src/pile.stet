@@ -16,6 +16,12 @@ pub fn Stay.gone(self) -> Look { @last_seen + 1 }
 
 pub fn Stay.is_collected(self) -> Bool { @outcome is :collected }
 
+// How long a child waited to be collected, or had waited when it was last seen.
+pub fn Stay.wait(self, times: [Duration]) -> Duration {
+  end = if @is_collected() { @gone() } else { @last_seen }
+  times[end] - times[@first_seen]
+}
+
 // A child that was there when the watch began may have died at any time before.
 pub fn Stay.was_there_at_start(self) -> Bool { @first_seen == 0 }
 

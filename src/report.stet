@@ -2,25 +2,27 @@
 import printf
 import ./explain { Explanation, Verdict }
 import ./growth { Growth }
+import ./leaks { Leaks }
 import ./pile { Stay }
 import ./watch { Parent, Watch }
 
 pub fn render(watched: Watch, with_history: Bool = false) -> Text {
   length = watched.times.last() else panic("a watch has at least one look")
   var report = "Watched for {seconds(length)}, in {watched.times.size.with_noun("look")}.\n"
+  parents = watched.parents()
+  report.add("{describe_total(leaks.total(parents, watched.times))}\n")
   if watched.hidden > 0 {
     report.add("Left out {watched.hidden.with_noun("process", "processes")} ")
     report.add("that couldn't be read or had no visible parent.\n")
   }
 
-  // The largest pile comes first.
-  parents = watched.parents().sorted_by(parent => (-parent.pile.waiting.size, parent.id.pid))
   if parents.is_empty() { report.add("\nNo uncollected children were seen.\n") }
-  for parent in parents {
+  for (parent, leaked) in worst_first(parents, watched.times) {
     report.add("\n{heading(parent, watched.times)}\n")
     report.add(section("Zombies", counts(parent)))
     report.add(section("Pile", [describe_growth(growth.measure(parent, watched.times))]))
     report.add(describe_verdict(explain.judge(parent, watched.times)))
+    report.add(describe_leaks(leaked))
     if with_history {
       report.add(
         section("History", parent.pile.stays().map(stay => describe_stay(stay, watched.times)))
@@ -29,6 +31,31 @@ pub fn render(watched: Watch, with_history: Bool = false) -> Text {
   }
 
   report
+}
+
+fn worst_first(take parents: List<Parent>, times: [Duration]) -> List<(Parent, Leaks)> {
+  var listed = List<(Parent, Leaks)>()
+  for parent in take parents {
+    leaked = leaks.find(parent.pile, times)
+    listed.push((parent, leaked))
+  }
+
+  listed.sort_by(
+    ((parent, leaked)) => (-leaked.children.size, -parent.pile.waiting.size, parent.id.pid)
+  )
+  listed
+}
+
+fn describe_total(total: leaks.Total) -> Text {
+  if total.children == 0 { return "No leaks seen." }
+  "Leaks: {total.children.with_noun("child", "children")}, by {total.parents.with_noun("parent")}."
+}
+
+fn describe_leaks(leaked: Leaks) -> Text {
+  if leaked.children.is_empty() { return "" }
+
+  children = leaked.children.size.with_noun("child", "children")
+  section("Leaked", ["{children}, each left for more than {seconds(leaked.limit)}"])
 }
 
 fn heading(parent: Parent, times: [Duration]) -> Text {

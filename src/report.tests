@@ -1,5 +1,6 @@
 import ./histories { History }
 import ./model
+import ./process { Process }
 import ./samples { dead, running, watch_of }
 
 const server = running(10, 1)
@@ -10,6 +11,20 @@ test "the largest pile comes first" {
   expect report.lines().filter(line => line.contains("(pid"))
     == ["worker (pid 20)", "server (pid 10)"]
 }
+
+test "more leaks come before a larger pile" {
+  early: List<Process> = [server, running(20, 10, "worker"), dead(21, 20)]
+  report = render(watch_of([early, early + [dead(11, 10), dead(12, 10)]], interval: 6s))
+  expect report.lines().filter(line => line.contains("(pid") or line.contains("Leak")) == [
+    "Leaks: 1 child, by 1 parent.",
+    "worker (pid 20)",
+    "  Leaked:   1 child, each left for more than 5.00s",
+    "server (pid 10)",
+  ]
+}
+
+expect describe_total(leaks.Total { children: 1200, parents: 2 })
+  == "Leaks: 1,200 children, by 2 parents."
 
 test "says when a parent exited, and what it left behind" {
   report = render(watch_of([[server, dead(11, 10), dead(12, 10)], [server, dead(12, 10)], []]))
@@ -26,6 +41,7 @@ test "a process's name can't forge a line or control the terminal" {
 test "says what it couldn't see" {
   expect render(watch_of([[dead(11, 0)]])) == """
     Watched for 0.00s, in 1 look.
+    No leaks seen.
     Left out 1 process that couldn't be read or had no visible parent.
 
     No uncollected children were seen.
@@ -142,6 +158,20 @@ fn expect_verdict(history: History, report: Str) {
     == weaker.map(fit => "{expected_title(fit)} ({fit.children})").join(", ")
 }
 
+fn expect_leaks(history: History, report: Str) {
+  limit = model.leak_limit(history)
+  count = model.leaked(history, limit).size
+  if count == 0 {
+    expect report.lines()[1] == "No leaks seen." and not report.contains("Leaked")
+    return
+  }
+
+  children = if count == 1 { "1 child" } else { "{count} children" }
+  expect report.lines()[1] == "Leaks: {children}, by 1 parent."
+  expect lines_under("Leaked", report)
+    == ["{children}, each left for more than {limit.float_seconds().to_fixed(2)}s"]
+}
+
 fn expect_true_report(history: History) {
   report = render(history.watch(), with_history: true)
   expect report.contains("No uncollected children") == model.seen_dead(history).is_empty()
@@ -149,10 +179,11 @@ fn expect_true_report(history: History) {
 
   expect_counts(history, report)
   expect_verdict(history, report)
+  expect_leaks(history, report)
 }
 
 test "the report shows every best explanation, and counts that are what happened" (seed: u32) {
-  expect_true_report(histories.draw(seed))
+  expect_true_report(histories.draw(seed).slowed(each(1, 10)))
 }
 
 test "the same, on the histories that are known to include every tie" {

@@ -51,9 +51,13 @@ pub fn snapshot_of(processes: [Process]) -> Snapshot {
   snapshot
 }
 
-// Watches a machine that has these processes at looks 100 ms apart.
-pub fn watch_of(looks: [List<Process>], scope: Scope = :whole_machine) -> Watch {
+// Watches a machine that has these processes at looks an interval apart.
+pub fn watch_of(
+  looks: [List<Process>],
+  scope: Scope = :whole_machine,
+  interval: Duration = 100ms,
+) -> Watch {
   var result = Watch.new(scope)
-  for look, processes in looks { result.observe(100ms * look, snapshot_of(processes)) }
+  for look, processes in looks { result.observe(interval * look, snapshot_of(processes)) }
   result
 }

@@ -1,0 +1,75 @@
+import ./histories
+import ./model
+import ./parents { Life, Traffic, collect_after, jobs_at, jobs_of, watch_lives }
+import ./process { Process }
+import ./samples { dead, reborn, running, watch_of }
+import ./watch { Watch }
+
+const server = running(10, 1)
+const worker = running(20, 10, "worker")
+
+// Returns the limit of the only parent, and the process IDs of the children that it leaked.
+fn leaks_in(watched: Watch) -> (Duration, List<Int>) {
+  [parent] = watched.parents() else panic("there's one parent")
+  found = find(parent.pile, watched.times)
+  (found.limit, found.children.map(child => child.pid).sorted())
+}
+
+fn total_of(looks: [List<Process>]) -> Total {
+  watched = watch_of(looks, interval: 6s)
+  total(watched.parents(), watched.times)
+}
+
+test "a child has leaked only once it has waited more than 5s" {
+  expect leaks_in(watch_lives(jobs_at([1000]), 6000)) == (5s, [])
+  expect leaks_in(watch_lives(jobs_at([1000]), 6100)) == (5s, [11])
+}
+
+test "a slow collection raises the limit to twice its wait" {
+  lives = collect_after(jobs_at([1000]), 4000) + jobs_at([3000])
+  expect leaks_in(watch_lives(lives, 11_000)) == (8s, [])
+  expect leaks_in(watch_lives(lives, 11_100)) == (8s, [12])
+}
+
+test "so does a child that was seen dead just once, if the looks are far apart" {
+  left: List<Process> = [server, dead(11, 10)]
+  expect leaks_in(watch_of([left + [dead(12, 10)], left, left], interval: 4s)) == (8s, [])
+}
+
+test "what a parent leaves when it exits can have leaked, and doesn't raise the limit" {
+  older: List<Process> = [server, dead(11, 10)]
+  both = older + [dead(12, 10)]
+  expect leaks_in(watch_of([older, both, both, [], []], interval: 3s)) == (5s, [11])
+}
+
+test "a zombie that two parents leak in turn is one child" {
+  before: List<Process> = [server, worker, dead(21, 20)]
+  after: List<Process> = [server, dead(21, 10)]
+  expect total_of([before, before, after]) == Total { children: 1, parents: 1 }
+  expect total_of([before, before, after, after]) == Total { children: 1, parents: 2 }
+}
+
+test "two leaks with one process ID are two children" {
+  before: List<Process> = [server, worker, dead(21, 20)]
+  after: List<Process> = [server, reborn(dead(21, 10))]
+  expect total_of([before, before, after, after]) == Total { children: 2, parents: 2 }
+}
+
+type Delay = Int where 0 <= it <= 3000
+
+test "of a late parent's children, just the one that it forgot has leaked" (
+  seed: u32,
+  delay: Delay,
+) {
+  lives = jobs_at([2000]) + collect_after(jobs_of(each(Traffic.all), seed, 10_000), delay)
+  expect leaks_in(watch_lives(lives, 10_000)).1 == [11]
+}
+
+test "the limit and the leaks are the plain model's" (seed: u32) {
+  history = histories.draw(seed).slowed(each(1, 5, 10, 30))
+  if model.seen_dead(history).is_empty() { return }
+
+  (limit, pids) = leaks_in(history.watch())
+  expect limit == model.leak_limit(history)
+  expect pids.map(pid => history.children[pid - 11]) == model.leaked(history, limit)
+}
