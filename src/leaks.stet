@@ -7,8 +7,8 @@ const shortest_limit = 5s
 
 pub data Leaks { limit: Duration, children: List<Identity> }
 
-pub fn find(pile: Pile, times: [Duration]) -> Leaks {
-  limit = usual_limit(pile, times)
+pub fn find(pile: Pile, times: [Duration], leak_after: Duration?) -> Leaks {
+  limit = leak_after else usual_limit(pile, times)
   leaked = pile.stays().filter(stay => has_leaked(stay, times, limit))
   Leaks { limit, children: leaked.map(stay => stay.child.process.id) }
 }
@@ -30,8 +30,8 @@ fn usual_limit(pile: Pile, times: [Duration]) -> Duration {
 pub data Total { children: Int, parents: Int }
 
 // A zombie that two parents leak in turn is one child.
-pub fn total(parents: [Parent], times: [Duration]) -> Total {
-  leaked = parents.map(parent => find(parent.pile, times).children)
+pub fn total(parents: [Parent], times: [Duration], leak_after: Duration?) -> Total {
+  leaked = parents.map(parent => find(parent.pile, times, leak_after).children)
   Total {
     children: Set.of(leaked.flat_map(children => children)).size,
     parents: leaked.count(children => not children.is_empty()),

@@ -9,15 +9,15 @@ const server = running(10, 1)
 const worker = running(20, 10, "worker")
 
 // Returns the limit of the only parent, and the process IDs of the children that it leaked.
-fn leaks_in(watched: Watch) -> (Duration, List<Int>) {
+fn leaks_in(watched: Watch, leak_after: Duration? = none) -> (Duration, List<Int>) {
   [parent] = watched.parents() else panic("there's one parent")
-  found = find(parent.pile, watched.times)
+  found = find(parent.pile, watched.times, leak_after)
   (found.limit, found.children.map(child => child.pid).sorted())
 }
 
 fn total_of(looks: [List<Process>]) -> Total {
   watched = watch_of(looks, interval: 6s)
-  total(watched.parents(), watched.times)
+  total(watched.parents(), watched.times, none)
 }
 
 test "a child has leaked only once it has waited more than 5s" {
@@ -40,6 +40,17 @@ test "what a parent leaves when it exits can have leaked, and doesn't raise the 
   older: List<Process> = [server, dead(11, 10)]
   both = older + [dead(12, 10)]
   expect leaks_in(watch_of([older, both, both, [], []], interval: 3s)) == (5s, [11])
+}
+
+test "a chosen limit replaces the usual one, and a collected child hasn't leaked however late" {
+  watched = watch_lives(collect_after(jobs_at([1000]), 4000) + jobs_at([3000]), 12_000)
+  expect leaks_in(watched, leak_after: 2s) == (2s, [12])
+  expect leaks_in(watched, leak_after: 9s) == (9s, [])
+}
+
+test "a prompt parent leaks nothing, however short the limit is" (seed: u32) {
+  lives = collect_after(jobs_of(:busy, seed, 3000) + jobs_at([3000]), 99)
+  expect leaks_in(watch_lives(lives, 3000), leak_after: 1us).1 == []
 }
 
 test "a zombie that two parents leak in turn is one child" {
@@ -69,7 +80,8 @@ test "the limit and the leaks are the plain model's" (seed: u32) {
   history = histories.draw(seed).slowed(each(1, 5, 10, 30))
   if model.seen_dead(history).is_empty() { return }
 
-  (limit, pids) = leaks_in(history.watch())
-  expect limit == model.leak_limit(history)
+  leak_after: Duration? = each(none, 1s)
+  (limit, pids) = leaks_in(history.watch(), leak_after)
+  expect limit == (leak_after else model.leak_limit(history))
   expect pids.map(pid => history.children[pid - 11]) == model.leaked(history, limit)
 }

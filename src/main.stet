@@ -1,9 +1,11 @@
 // uncollected [PID...] [--for DURATION] [--every DURATION] [--history]
+//             [--leak-after DURATION] [--fail-on-leak]
 //
 // Looks at /proc again and again, and then reports on each parent that had zombies.
 import cli
 import io
 import sockets
+import ./leaks
 import ./procfs { Snapshot }
 import ./report
 import ./watch { Scope, Watch }
@@ -19,12 +21,15 @@ data Options {
   length: Length?,           // how long to watch, such as 30s; otherwise until Ctrl-C
   interval: Length = 100ms,  // the time between looks
   history: Bool,             // list when each child was first seen dead, and when it went
+  leak_after: Length?,       // call a child leaked if it's left for longer than this
+  fail_on_leak: Bool,        // exit with 1 if anything leaked
 }
 
 Options is cli.Cli {
   pids as "PID"
   length as "--for DURATION"
   interval as "--every DURATION"
+  leak_after as "--leak-after DURATION"
 }
 
 type Pid = Int where it > 0, "must be a process ID"
@@ -79,9 +84,11 @@ fn main() -> u8 {
     return io.report(2, "uncollected: {e}")
   }
 
-  io.write_stdout(report.render(watched, options.history)) catch e {
+  io.write_stdout(report.render(watched, options.history, options.leak_after)) catch e {
     return io.report(3, "uncollected: the report was lost: {e}")
   }
 
-  0
+  if not options.fail_on_leak { return 0 }
+  leaked = leaks.total(watched.parents(), watched.times, options.leak_after)
+  if leaked.children > 0 { 1 } else { 0 }
 }

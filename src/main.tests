@@ -301,3 +301,156 @@ test "no child that goes within the interval lingers, wherever and however long 
     expect watcher.stdout().contains("no mistake seen")
   })
 }
+
+// Watches from 0s, while the scene changes the machine. The scene begins 50 ms before the look at
+// 1s, so that none of its changes races with a look.
+fn watch_scene(command_line: Str, scene: fn()) -> CommandResult {
+  watcher = start_command(command_line)
+  wait(950ms)
+  scene()
+  exit_code = watcher.wait_for_exit(1m) else panic("the watch ends")
+  CommandResult { exit_code, stdout: watcher.stdout(), stderr: watcher.stderr() }
+}
+
+// A job finishes each second. The three that fail are forgotten, and the rest are collected late.
+fn forget_failed_jobs() {
+  for pid in 11..=19 {
+    has_failed = pid <= 13
+    put(dead(pid, 10, if has_failed { "false" } else { "true" }))
+    wait(400ms)
+    if not has_failed { remove(pid) }
+    wait(600ms)
+  }
+}
+
+test "a late parent's leaks are reported, and change the status only with --fail-on-leak"
+    with scenarios {
+  with_instant_server(() => {
+    (command_line, status) = each(("10 --for 10s", 0), ("10 --for 10s --fail-on-leak", 1))
+    result = watch_scene(command_line, forget_failed_jobs)
+    expect result.exit_code == status and result.stderr == ""
+    expect result.stdout == """
+      Watched for 10.00s, in 101 looks.
+      Leaks: 3 children, by 1 parent.
+
+      server (pid 10)
+        Zombies:  0 at the start + 9 arrived - 6 departed = 3 at the end
+        Pile:     up by 18.0 a minute overall, but no higher than in the first half of the watch
+        Verdict:  one explanation fits best, accounting for 6 of the 9 children that lingered
+                  * collects late: about 0.40s after each child finishes
+        Weaker:   never collects (3)
+        Leaked:   3 children, each left for more than 5.00s
+
+      """
+  })
+}
+
+fn collect_one_slowly_and_leave_another() {
+  put(dead(11, 10))
+  wait(2s)
+  put(dead(12, 10))
+  wait(2s)
+  remove(11)
+}
+
+test "a slow parent has twice its longest wait before a child has leaked" with scenarios {
+  with_instant_server(() => {
+    result = watch_scene("10 --for 10s --fail-on-leak", collect_one_slowly_and_leave_another)
+    expect result.exit_code == 0
+    expect result.stdout.lines()[1] == "No leaks seen." and not result.stdout.contains("Leaked")
+  })
+}
+
+test "--leak-after replaces that limit" with scenarios {
+  with_instant_server(() => {
+    result = watch_scene(
+      "10 --for 10s --fail-on-leak --leak-after 2s",
+      collect_one_slowly_and_leave_another,
+    )
+    expect result.exit_code == 1
+    expect result.stdout.lines()[1] == "Leaks: 1 child, by 1 parent."
+    expect result.stdout.contains("  Leaked:   1 child, each left for more than 2.00s\n")
+  })
+}
+
+test "a child that's already dead has leaked at 6s, and not at 5s" with scenarios {
+  with_instant_server(() => {
+    put(dead(11, 10, "sh"))
+    (length, total) = each((5s, "No leaks seen."), (6s, "Leaks: 1 child, by 1 parent."))
+    report = run_command("10 --every 1s --for {length}").stdout
+    expect report.lines()[1] == total
+  })
+}
+
+fn report_on_adopted_zombie(length: Duration) -> Text {
+  put(running(20, 10, "worker"))
+  result = watch_scene("10 --for {length}", () => {
+    put(dead(21, 20))
+    wait(7s)
+    remove(20)
+    put(dead(21, 10))
+  })
+
+  result.stdout
+}
+
+fn parents_and_leaks(report: Str) -> List<Str> {
+  report.lines().filter(line => line.contains("(pid") or line.contains("Leak"))
+}
+
+test "a worker's leak still counts after it has exited" with scenarios {
+  with_instant_server(() => {
+    report = report_on_adopted_zombie(10s)
+    expect parents_and_leaks(report) == [
+      "Leaks: 1 child, by 1 parent.",
+      "worker (pid 20), which exited at 8.00s",
+      "  Leaked:   1 child, each left for more than 5.00s",
+      "server (pid 10)",
+    ]
+    expect paragraph_on("worker", report)[1]
+      == "  Zombies:  0 at the start + 1 arrived - 1 departed = 0 at the end"
+  })
+}
+
+test "a server that adopts a leaked zombie can leak it too" with scenarios {
+  with_instant_server(() => {
+    report = report_on_adopted_zombie(15s)
+    expect parents_and_leaks(report) == [
+      "Leaks: 1 child, by 2 parents.",
+      "server (pid 10)",
+      "  Leaked:   1 child, each left for more than 5.00s",
+      "worker (pid 20), which exited at 8.00s",
+      "  Leaked:   1 child, each left for more than 5.00s",
+    ]
+  })
+}
+
+test "a child with a running thread never leaks" with scenarios {
+  with_instant_server(() => {
+    put(headless(11, 10))
+    expect run_command("10 --for 3s --leak-after 1s --fail-on-leak") == CommandResult {
+      exit_code: 0,
+      stdout: "Watched for 3.00s, in 31 looks.\nNo leaks seen.\n\nNo uncollected children were seen.\n",
+    }
+  })
+}
+
+test "refuses a wrong --leak-after" with scenarios {
+  with_server(() => {
+    put(dead(11, 10))
+    result = run_command("--for 6s --fail-on-leak --leak-after {each("0s", "-1s", "soon")}")
+    expect result.exit_code == 2 and result.stdout == ""
+    expect result.stderr.contains("--leak-after")
+  })
+}
+
+test "losing sight of /proc outranks a leak" with scenarios {
+  with_instant_server(() => {
+    put(dead(11, 10))
+    result = watch_scene("--for 3s --leak-after 100ms --fail-on-leak", () => {
+      main_host().edit_disk(disk => disk.denied = ["/proc"])
+    })
+
+    expect result.exit_code == 2 and result.stdout == ""
+  })
+}

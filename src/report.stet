@@ -6,18 +6,18 @@ import ./leaks { Leaks }
 import ./pile { Stay }
 import ./watch { Parent, Watch }
 
-pub fn render(watched: Watch, with_history: Bool = false) -> Text {
+pub fn render(watched: Watch, with_history: Bool = false, leak_after: Duration? = none) -> Text {
   length = watched.times.last() else panic("a watch has at least one look")
   var report = "Watched for {seconds(length)}, in {watched.times.size.with_noun("look")}.\n"
   parents = watched.parents()
-  report.add("{describe_total(leaks.total(parents, watched.times))}\n")
+  report.add("{describe_total(leaks.total(parents, watched.times, leak_after))}\n")
   if watched.hidden > 0 {
     report.add("Left out {watched.hidden.with_noun("process", "processes")} ")
     report.add("that couldn't be read or had no visible parent.\n")
   }
 
   if parents.is_empty() { report.add("\nNo uncollected children were seen.\n") }
-  for (parent, leaked) in worst_first(parents, watched.times) {
+  for (parent, leaked) in worst_first(parents, watched.times, leak_after) {
     report.add("\n{heading(parent, watched.times)}\n")
     report.add(section("Zombies", counts(parent)))
     report.add(section("Pile", [describe_growth(growth.measure(parent, watched.times))]))
@@ -33,10 +33,14 @@ pub fn render(watched: Watch, with_history: Bool = false) -> Text {
   report
 }
 
-fn worst_first(take parents: List<Parent>, times: [Duration]) -> List<(Parent, Leaks)> {
+fn worst_first(
+  take parents: List<Parent>,
+  times: [Duration],
+  leak_after: Duration?,
+) -> List<(Parent, Leaks)> {
   var listed = List<(Parent, Leaks)>()
   for parent in take parents {
-    leaked = leaks.find(parent.pile, times)
+    leaked = leaks.find(parent.pile, times, leak_after)
     listed.push((parent, leaked))
   }
 

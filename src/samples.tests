@@ -7,8 +7,8 @@ pub fn running(pid: Int, parent_pid: Int, name: Str = "server") -> Process {
   Process { id: Identity { pid, started: 500 }, name, parent_pid, state: 'S', threads: 1 }
 }
 
-pub fn dead(pid: Int, parent_pid: Int) -> Process {
-  Process { ..running(pid, parent_pid, "job"), state: 'Z', is_exiting: true }
+pub fn dead(pid: Int, parent_pid: Int, name: Str = "job") -> Process {
+  Process { ..running(pid, parent_pid, name), state: 'Z', is_exiting: true }
 }
 
 // Its main thread has ended, and another is still running.

@@ -114,6 +114,25 @@ def a_lost_report_is_a_failure():
     expect(ended.stderr, "the report was lost")
 
 
+def a_script_can_check_a_fix():
+    command = [os.environ["PROGRAM"], str(os.getpid())]
+    command += ["--for", "500ms", "--leak-after", "100ms", "--fail-on-leak"]
+    child = os.posix_spawnp("false", ["false"], os.environ)
+    wait_until_finished(child)
+
+    leaking = subprocess.run(command, capture_output=True, text=True, timeout=50)
+    assert leaking.returncode == 1, leaking
+    expect(leaking.stdout, "Leaks: 1 child, by 1 parent.")
+
+    # A lost report outranks the leak.
+    with open("/dev/full", "w") as full:
+        lost = subprocess.run(command, stdout=full, stderr=subprocess.PIPE, timeout=50)
+    assert lost.returncode == 3, lost
+
+    os.waitpid(child, 0)
+    expect(subprocess.check_output(command, text=True, timeout=50), "No leaks seen.")
+
+
 def report_on_killed_parent(zombies, prepare=lambda: None):
     ready, tell_ready = os.pipe()
 
@@ -159,5 +178,6 @@ a_name_cannot_disguise_a_zombie()
 processes_may_vanish_during_a_look()
 a_large_pile_is_counted_exactly()
 a_lost_report_is_a_failure()
+a_script_can_check_a_fix()
 a_parent_that_exits_during_a_look_collected_nothing()
 a_parent_that_is_slow_to_exit_collected_nothing()
