@@ -1,4 +1,4 @@
-// How quickly a parent's pile is growing.
+// How quickly a parent's pile, or a part of it, is growing.
 import ./pile { Look, Stay }
 import ./watch { Parent }
 
@@ -10,15 +10,18 @@ pub type Trend =
 
 pub data Growth { change: Int, over: Duration, trend: Trend }
 
+pub fn measure(parent: Parent, times: [Duration]) -> Growth? {
+  measure_part(parent.pile.stays(), parent, times)
+}
+
 // Measures up to the last look at which the parent was running, since its exit empties the pile
 // without mending anything. Returns none if no time passed.
-pub fn measure(parent: Parent, times: [Duration]) -> Growth? {
+pub fn measure_part(stays: [Stay], parent: Parent, times: [Duration]) -> Growth? {
   over = times[parent.until] - times[parent.since]
   if over <= 0s { return none }
 
-  stays = parent.pile.stays()
   size = stays.count(stay => stay.last_seen == parent.until)
-  change = size - parent.pile.starting
+  change = size - stays.count(stay => stay.was_there_at_start())
   halfway = parent.since + (parent.until - parent.since) / 2
   Growth { change, over, trend: trend_of(change, size > peak_until(stays, halfway)) }
 }

@@ -31,6 +31,18 @@ test "the first half is half of the parent's time, and not of the whole watch" {
     == Growth { change: 2, over: 300ms, trend: :level }
 }
 
+test "a part of the pile is measured over all of the parent's time" {
+  watched = watch_of([2, 1, 1, 1, 2].map(size => look_with(size)))
+  parent = watched.parents()[0]
+  [kept, went, came] = parent.pile.stays() else panic("there were three")
+  expect measure_part([kept], parent, watched.times)
+    == Growth { change: 0, over: 400ms, trend: :unchanged }
+  expect measure_part([went], parent, watched.times)
+    == Growth { change: -1, over: 400ms, trend: :shrinking }
+  expect measure_part([came], parent, watched.times)
+    == Growth { change: 1, over: 400ms, trend: :growing }
+}
+
 type SmallSize = Int where 0 <= it <= 4
 
 test "agrees with the pile's size at each look" (

@@ -45,6 +45,8 @@ test "reports on the named process when the time is up" with scenarios {
         Pile:     growing by 20.0 a minute
         Verdict:  one explanation fits best, accounting for 2 of the 2 children that lingered
                   * never collects: the oldest was left for at least 3.00s
+        Commands: job: 1 at the start + 1 arrived - 0 departed = 2 at the end
+                    0 leaked; growing by 20.0 a minute
 
       """
   })
@@ -140,6 +142,8 @@ test "a parent that's slow to exit didn't collect the zombies that vanish meanwh
         Pile:     not growing
         Verdict:  one explanation fits best, accounting for 2 of the 2 children that lingered
                   * never collects: the oldest was left for at least 1.00s
+        Commands: job: 2 at the start + 0 arrived - 2 departed = 0 at the end
+                    0 leaked; not growing
 
       """
   })
@@ -199,6 +203,8 @@ test "a parent that exits at any point in a look gets no credit" with scenarios 
       "  Pile:     not growing",
       "  Verdict:  one explanation fits best, accounting for 4 of the 4 children that lingered",
       "            * never collects: the oldest was left for at least 1.00s",
+      "  Commands: job: 4 at the start + 0 arrived - 4 departed = 0 at the end",
+      "              0 leaked; not growing",
     ]
   })
 }
@@ -340,6 +346,10 @@ test "a late parent's leaks are reported, and change the status only with --fail
                   * collects late: about 0.40s after each child finishes
         Weaker:   never collects (3)
         Leaked:   3 children, each left for more than 5.00s
+        Commands: false: 0 at the start + 3 arrived - 0 departed = 3 at the end
+                    3 leaked; up by 18.0 a minute overall, but no higher than in the first half of the watch
+                  true: 0 at the start + 6 arrived - 6 departed = 0 at the end
+                    0 leaked; not growing
 
       """
   })
@@ -452,5 +462,35 @@ test "losing sight of /proc outranks a leak" with scenarios {
     })
 
     expect result.exit_code == 2 and result.stdout == ""
+  })
+}
+
+test "commands after the tenth share one entry" with scenarios {
+  with_instant_server(() => {
+    for number in 1..=12 { put(dead(30 - number, 10, "c{number.zero_pad(2)}")) }
+    lines = run_command("10 --for 6s").stdout.lines().map(line => "{line.trim()}")
+    counts = "1 at the start + 0 arrived - 0 departed = 1 at the end"
+    expect lines
+        .filter_map(line => line.trim_prefix("Commands: ").strip_suffix(": {counts}"))
+        .join(" ")
+      == "c01 c02 c03 c04 c05 c06 c07 c08 c09 c10"
+    expect lines.last_items(2)
+      == ["2 other commands: 2 at the start + 0 arrived - 0 departed = 2 at the end", "2 leaked"]
+  })
+}
+
+test "a child's command is its name once it's dead" with scenarios {
+  with_instant_server(() => {
+    put(running(11, 10, "python3"))
+    result = watch_scene("10 --for 10s", () => {
+      put(running(11, 10, "sleep"))
+      wait(1s)
+      put(dead(11, 10, "sleep"))
+    })
+
+    expect result.stdout.lines().last_items(2) == [
+      "  Commands: sleep: 0 at the start + 1 arrived - 0 departed = 1 at the end",
+      "              1 leaked; up by 6.0 a minute overall, but no higher than in the first half of the watch",
+    ]
   })
 }

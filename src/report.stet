@@ -1,5 +1,6 @@
 // Puts what was seen into words.
 import printf
+import ./commands { Breakdown, Tally }
 import ./explain { Explanation, Verdict }
 import ./growth { Growth }
 import ./leaks { Leaks }
@@ -23,6 +24,8 @@ pub fn render(watched: Watch, with_history: Bool = false, leak_after: Duration? 
     report.add(section("Pile", [describe_growth(growth.measure(parent, watched.times))]))
     report.add(describe_verdict(explain.judge(parent, watched.times)))
     report.add(describe_leaks(leaked))
+    breakdown = commands.break_down(parent.pile, watched.times, leaked.limit)
+    report.add(describe_commands(breakdown, parent, watched.times))
     if with_history {
       report.add(
         section("History", parent.pile.stays().map(stay => describe_stay(stay, watched.times)))
@@ -80,20 +83,46 @@ fn section(label: Str, lines: [Text]) -> Text {
 
 fn counts(parent: Parent) -> List<Text> {
   pile = parent.pile
-  terms = [
-    "{pile.starting.with_commas()} at the start",
-    "+ {pile.arrivals.with_commas()} arrived",
-    "- {pile.departed.size.with_commas()} departed",
-    "= {pile.waiting.size.with_commas()} at the end",
+  var lines: List<Text> = [
+    equation(pile.starting, pile.arrivals, pile.departed.size, pile.waiting.size),
   ]
-
-  var lines: List<Text> = [terms.join(" ")]
   orphaned = pile.departed.size - pile.collected()
   if orphaned > 0 {
     lines.push("{orphaned.with_commas()} of those departed only when the parent exited")
   }
 
   lines
+}
+
+fn equation(starting: Int, arrivals: Int, departures: Int, final: Int) -> Text {
+  terms = [
+    "{starting.with_commas()} at the start",
+    "+ {arrivals.with_commas()} arrived",
+    "- {departures.with_commas()} departed",
+    "= {final.with_commas()} at the end",
+  ]
+
+  terms.join(" ")
+}
+
+fn describe_commands(breakdown: Breakdown, parent: Parent, times: [Duration]) -> Text {
+  var lines = List<Text>()
+  for command in breakdown.named {
+    trend = describe_growth(growth.measure_part(command.stays, parent, times))
+    lines.push(describe_tally(command.name, command.tally))
+    lines.push("  {command.tally.leaks.with_commas()} leaked; {trend}")
+  }
+
+  if breakdown.others > 0 {
+    lines.push(describe_tally(breakdown.others.with_noun("other command"), breakdown.rest))
+    lines.push("  {breakdown.rest.leaks.with_commas()} leaked")
+  }
+
+  section("Commands", lines)
+}
+
+fn describe_tally(name: Str, tally: Tally) -> Text {
+  "{name}: {equation(tally.starting, tally.arrivals, tally.departures, tally.final)}"
 }
 
 fn describe_growth(measured: Growth?) -> Text {

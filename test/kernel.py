@@ -123,6 +123,7 @@ def a_script_can_check_a_fix():
     leaking = subprocess.run(command, capture_output=True, text=True, timeout=50)
     assert leaking.returncode == 1, leaking
     expect(leaking.stdout, "Leaks: 1 child, by 1 parent.")
+    expect(leaking.stdout, "Commands: false: 1 at the start + 0 arrived - 0 departed = 1 at the end")
 
     # A lost report outranks the leak.
     with open("/dev/full", "w") as full:
