@@ -142,8 +142,39 @@ spec fn Evidence.is_backed(self, fit: Fit) -> Bool {
   not @collected.is_empty() and fit.children <= @lingered.size
 }
 
-fn Evidence.fit(self, explanation: Explanation, accounts_for: fn(Stay) -> Bool) -> Fit {
-  Fit { explanation, children: @lingered.count(accounts_for) }
+fn Evidence.fit(self, explanation: Explanation) -> Fit {
+  Fit { explanation, children: @score(explanation, @lingered) }
+}
+
+// Counts the `stays` that an explanation accounts for. They're some or all of those that lingered.
+fn Evidence.score(self, explanation: Explanation, stays: [Stay]) -> Int {
+  claim result <= stays.size
+  claim if explanation is :never_collects(_) {
+    result == stays.count(stay => not stay.is_collected())
+  }
+
+  match explanation {
+    :never_collects(_) => stays.count(stay => not stay.is_collected())
+    :late(delay) => @count_expected(stays, stay => @could_have_waited(stay, delay))
+    :late_unevenly(_, _) => @count_expected(stays, _ => true)
+    :in_batches(_, _) => {
+      batches = @batches()
+      batch_looks = Set.of(batches.map(batch => batch.first) + batches.map(batch => batch.last))
+      @count_expected(stays, stay => batch_looks.has(stay.gone()))
+    }
+    :one_behind(triggers) => {
+      scores = triggers.filter_map(trigger => @waiting_on(trigger, stays)?.size)
+      scores.max() else panic("it was offered for some trigger")
+    }
+  }
+}
+
+// Counts the children that went as expected, and those that still may.
+fn Evidence.count_expected(self, stays: [Stay], went_as_expected: fn(Stay) -> Bool) -> Int {
+  patience = @patience() else panic("it was offered because a child was collected")
+  stays.count(stay => {
+    if stay.is_collected() { went_as_expected(stay) } else { @wait(stay) <= patience }
+  })
 }
 
 fn Evidence.wait(self, stay: Stay) -> Duration { stay.wait(@times) }
@@ -161,7 +192,7 @@ fn Evidence.never_collects(self) -> Fit? {
 
   longest_wait =
     try @lingered.filter(stay => not stay.is_collected()).map(stay => @wait(stay)).max()
-  @fit(:never_collects(longest_wait), stay => not stay.is_collected())
+  @fit(:never_collects(longest_wait))
 }
 
 // Almost any history is late if the delay may vary freely, so that would tie with every real
@@ -185,24 +216,17 @@ fn Evidence.is_most_collections(self, count: Int) -> Bool { count * 4 >= @collec
 fn Evidence.late_unevenly(self) -> Fit? {
   claim if result is some(fit) { fit.explanation is :late_unevenly(_, _) and @is_backed(fit) }
 
-  patience = try @patience()
   waits = @collected.map(stay => @wait(stay))
-  @fit(
-    :late_unevenly(try waits.min(), try waits.max()),
-    stay => stay.is_collected() or @wait(stay) <= patience,
-  )
+  @fit(:late_unevenly(try waits.min(), try waits.max()))
 }
 
 // Each child is collected the same time after it dies.
 fn Evidence.late_steadily(self) -> Fit? {
   claim if result is some(fit) { fit.explanation is :late(_) and @is_backed(fit) }
 
-  patience = try @patience()
   timed = @collected.filter(stay => not stay.was_there_at_start())
   delay = try median(timed.map(stay => @wait(stay)))
-  @fit(:late(delay), stay => {
-    if stay.is_collected() { @could_have_waited(stay, delay) } else { @wait(stay) <= patience }
-  })
+  @fit(:late(delay))
 }
 
 // A child died, and was collected, somewhere between two looks. Timers aren't exact either.
@@ -216,7 +240,6 @@ fn Evidence.could_have_waited(self, stay: Stay, delay: Duration) -> Bool {
 fn Evidence.in_batches(self) -> Fit? {
   claim if result is some(fit) { fit.explanation is :in_batches(_, _) and @is_backed(fit) }
 
-  patience = try @patience()
   batches = @batches()
   size = try median(batches.map(batch => batch.children))
   gaps = List.filled_by(
@@ -224,10 +247,7 @@ fn Evidence.in_batches(self) -> Fit? {
     at => @times[batches[at + 1].first] - @times[batches[at].first],
   )
 
-  batch_looks = Set.of(batches.map(batch => batch.first) + batches.map(batch => batch.last))
-  @fit(:in_batches(size, median(gaps)), stay => {
-    if stay.is_collected() { batch_looks.has(stay.gone()) } else { @wait(stay) <= patience }
-  })
+  @fit(:in_batches(size, median(gaps)))
 }
 
 fn Evidence.batches(self) -> List<Run> { runs_of(@collections).filter(run => run.is_batch()) }
@@ -267,16 +287,16 @@ fn Evidence.one_behind(self) -> Fit? {
     fit.explanation is :one_behind(_) and fit.children <= @lingered.size
   }
 
-  scores = Trigger.all.filter_map(trigger => (trigger, (try @waiting_on(trigger)).size))
+  scores = Trigger.all.filter_map(trigger => (trigger, (try @waiting_on(trigger, @lingered)).size))
   children = try scores.map(score => score.1).max()
   triggers = scores.filter(score => score.1 == children).map(score => score.0)
   Fit { explanation: :one_behind(triggers), children }
 }
 
-// Returns the children that went at a trigger or are still waiting for one, and that didn't sit
+// Returns the `stays` that went at a trigger or are still waiting for one, and that didn't sit
 // through a trigger at which nothing was collected.
-fn Evidence.waiting_on(self, trigger: Trigger) -> List<Stay>? {
-  claim if result is some(stays) { stays.size <= @lingered.size }
+fn Evidence.waiting_on(self, trigger: Trigger, stays: [Stay]) -> List<Stay>? {
+  claim if result is some(fitting) { fitting.size <= stays.size }
 
   triggers = @looks_with(trigger)
 
@@ -285,7 +305,7 @@ fn Evidence.waiting_on(self, trigger: Trigger) -> List<Stay>? {
   if @lingered.size > 1 and not @collected.any(stay => @went_at(stay, triggers)) { return none }
 
   ignored = triggers.filter(look => count_near(@collections, look) == 0)
-  @lingered.filter(stay => {
+  stays.filter(stay => {
     was_passed_over = count_between(ignored, @first_chance(stay), stay.last_seen - 1) > 0
     not was_passed_over and (not stay.is_collected() or @went_at(stay, triggers))
   })
@@ -301,7 +321,7 @@ fn Evidence.first_chance(self, stay: Stay) -> Look {
 
 // If most looks have a trigger, collections fall next to one by chance, and that shows nothing.
 fn Evidence.mostly_follows(self, trigger: Trigger) -> Bool {
-  fitting = @waiting_on(trigger) else return false
+  fitting = @waiting_on(trigger, @lingered) else return false
   busy_looks = Set.of(@looks_with(trigger)).keys().sorted()
   looks_waited = @collected.sum(stay => stay.last_seen - stay.first_seen)
   busy_looks_waited =
