@@ -26,12 +26,12 @@ pub data Verdict {
 
 // A look can catch any parent's child between its death and its collection. So only the children
 // that lingered are judged, and a crowd of promptly collected ones can't outvote a leak.
-type Evidence {
+pub type Evidence {
   times: [Duration],
   lingered: List<Stay>,
-  collected: List<Stay>,      // Those of `lingered` that the parent collected.
-  collections: List<Look>,    // When it collected them. The lists of looks are all sorted.
-  brief_collections: [Look],  // When it collected a child that was seen dead just once.
+  collected: List<Stay>,          // Those of `lingered` that the parent collected.
+  collections: List<Look>,        // When it collected them. The lists of looks are all sorted.
+  brief_collections: List<Look>,  // When it collected a child that was seen dead just once.
   starts: [Look],
   finishes: [Look],
 }
@@ -69,19 +69,42 @@ pub fn judge(parent: Parent, times: [Duration]) -> Verdict {
     every fit in offered { fit.explanation is :never_collects(_) | :one_behind(_) }
   }
 
+  evidence = gather(parent, times)
+  prove evidence.collected.size + uncollected == evidence.lingered.size
+  fits = evidence.fits().filter(fit => fit.children > 0)
+  prove (uncollected > 0) == any fit in fits { fit.explanation is :never_collects(_) }
+  verdict = rank(evidence.lingered.size, fits)
+  prove every fit in verdict.best + verdict.others { fits.has(fit) }
+  verdict
+}
+
+// Judges some of a parent's children, such as one command's, by the explanations in the parent's
+// own verdict. Delays, batches, starts and finishes are still the whole parent's.
+pub fn Evidence.judge_part(self, stays: [Stay], whole: Verdict) -> Verdict {
+  lingered = stays.filter(stay => stay.last_seen > stay.first_seen)
+  fits = (whole.best + whole.others).map(fit => Fit {
+    ..fit,
+    children: @score(fit.explanation, lingered),
+  })
+
+  rank(lingered.size, fits.filter(fit => fit.children > 0))
+}
+
+pub fn gather(parent: Parent, times: [Duration]) -> Evidence {
+  claim result.lingered.size == count_lingering(parent, _ => true)
+  claim result.lingered.count(stay => not stay.is_collected())
+    == count_lingering(parent, stay => stay.outcome is not :collected)
+
   lingered = parent.pile.stays().filter(stay => stay.last_seen > stay.first_seen)
   spec stays = parent.pile.stays()
   prove lingered.size == stays.count(stay => stay.last_seen > stay.first_seen)
-  prove lingered.size == count_lingering(parent, _ => true)
-  prove lingered.count(stay => not stay.is_collected()) == uncollected
   collected = lingered.filter(stay => stay.is_collected())
-  prove collected.size + uncollected == lingered.size
   collections = collected.map(stay => stay.gone()).sorted()
   brief_collections = parent.pile.departed
     .filter(stay => stay.is_collected() and stay.last_seen == stay.first_seen)
     .map(stay => stay.gone())
     .sorted()
-  evidence = Evidence {
+  Evidence {
     times,
     lingered,
     collected,
@@ -90,12 +113,6 @@ pub fn judge(parent: Parent, times: [Duration]) -> Verdict {
     starts: parent.starts,
     finishes: parent.finishes,
   }
-
-  fits = evidence.fits().filter(fit => fit.children > 0)
-  prove (uncollected > 0) == any fit in fits { fit.explanation is :never_collects(_) }
-  verdict = rank(evidence.lingered.size, fits)
-  prove every fit in verdict.best + verdict.others { fits.has(fit) }
-  verdict
 }
 
 fn rank(lingered: Int, fits: [Fit]) -> Verdict {

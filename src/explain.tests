@@ -253,6 +253,41 @@ test "being behind is among the best, whenever and however briefly it's watched"
   expect best_kinds(lives, length, from).has("one behind")
 }
 
+// The best scores for just the children that are at these places in `lives`.
+fn best_for_part(lives: [Life], places: [Int], length: Int) -> Text {
+  watched = watch_lives(lives, length)
+  parent = watched.parents()[0]
+  stays = parent.pile.stays().filter(stay => places.has(stay.child.process.id.pid - 11))
+  verdict = gather(parent, watched.times).judge_part(stays, judge(parent, watched.times))
+  verdict.best.map(fit => "{kind_of(fit.explanation)} {fit.children}").join(", ")
+}
+
+test "a part with one child in each of the parent's batches is collected in batches" {
+  lives = collect_every(jobs_at([150, 450, 750, 1150, 1450, 1750]), 1000)
+  expect best_for_part(lives, [0, 5], 2500) == "batches 2"
+}
+
+test "a part is held to the parent's delay, so nothing may fit it" {
+  lives = collect_after(jobs_at([150, 150, 150]), 1000) + collect_after(jobs_at([2050]), 300)
+  expect best_for_part(lives, [0, 1], 3000) == "late 2, batches 2"
+  expect best_for_part(lives, [3], 3000) == ""
+}
+
+test "a part isn't given an explanation that wasn't offered for the parent" {
+  expect best_for_part(jobs_at([0, 0]), [0], 3000) == "never 1"
+}
+
+test "where starts and finishes tie for the parent, a part gets its better score and not both" {
+  lives = [
+    Life { started: 0, died: 150, collected: 550 },     // It goes as the next starts.
+    Life { started: 550, died: 950, collected: 1550 },  // It goes as the next finishes.
+    Life { started: 0, died: 1550, collected: 1551 },
+  ]
+
+  expect best_for_part(lives, [each(0, 1)], 2000) == "late 1, one behind 1"
+  expect best_for_part(lives, [0, 1], 2000) == "late 2"
+}
+
 // Returns the best explanations.
 fn compare_with_model(history: History) -> List<Fit> {
   watched = history.watch()

@@ -47,6 +47,7 @@ test "reports on the named process when the time is up" with scenarios {
                   * never collects: the oldest was left for at least 3.00s
         Commands: job: 1 at the start + 1 arrived - 0 departed = 2 at the end
                     0 leaked; growing by 20.0 a minute
+                    fits best: never collects (2 of 2)
 
       """
   })
@@ -144,6 +145,7 @@ test "a parent that's slow to exit didn't collect the zombies that vanish meanwh
                   * never collects: the oldest was left for at least 1.00s
         Commands: job: 2 at the start + 0 arrived - 2 departed = 0 at the end
                     0 leaked; not growing
+                    fits best: never collects (2 of 2)
 
       """
   })
@@ -205,6 +207,7 @@ test "a parent that exits at any point in a look gets no credit" with scenarios 
       "            * never collects: the oldest was left for at least 1.00s",
       "  Commands: job: 4 at the start + 0 arrived - 4 departed = 0 at the end",
       "              0 leaked; not growing",
+      "              fits best: never collects (4 of 4)",
     ]
   })
 }
@@ -348,8 +351,10 @@ test "a late parent's leaks are reported, and change the status only with --fail
         Leaked:   3 children, each left for more than 5.00s
         Commands: false: 0 at the start + 3 arrived - 0 departed = 3 at the end
                     3 leaked; up by 18.0 a minute overall, but no higher than in the first half of the watch
+                    fits best: never collects (3 of 3)
                   true: 0 at the start + 6 arrived - 6 departed = 0 at the end
                     0 leaked; not growing
+                    fits best: collects late (6 of 6)
 
       """
   })
@@ -389,6 +394,8 @@ test "a child that's already dead has leaked at 6s, and not at 5s" with scenario
     (length, total) = each((5s, "No leaks seen."), (6s, "Leaks: 1 child, by 1 parent."))
     report = run_command("10 --every 1s --for {length}").stdout
     expect report.lines()[1] == total
+    expect report.contains("  Commands: sh: ")
+    expect report.ends_with(" fits best: never collects (1 of 1), collects one behind (1 of 1)\n")
   })
 }
 
@@ -488,9 +495,10 @@ test "a child's command is its name once it's dead" with scenarios {
       put(dead(11, 10, "sleep"))
     })
 
-    expect result.stdout.lines().last_items(2) == [
+    expect result.stdout.lines().last_items(3) == [
       "  Commands: sleep: 0 at the start + 1 arrived - 0 departed = 1 at the end",
       "              1 leaked; up by 6.0 a minute overall, but no higher than in the first half of the watch",
+      "              fits best: never collects (1 of 1), collects one behind (1 of 1)",
     ]
   })
 }

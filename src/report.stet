@@ -1,6 +1,6 @@
 // Puts what was seen into words.
 import printf
-import ./commands { Breakdown, Tally }
+import ./commands { Tally }
 import ./explain { Explanation, Verdict }
 import ./growth { Growth }
 import ./leaks { Leaks }
@@ -19,13 +19,7 @@ pub fn render(watched: Watch, with_history: Bool = false, leak_after: Duration? 
 
   if parents.is_empty() { report.add("\nNo uncollected children were seen.\n") }
   for (parent, leaked) in worst_first(parents, watched.times, leak_after) {
-    report.add("\n{heading(parent, watched.times)}\n")
-    report.add(section("Zombies", counts(parent)))
-    report.add(section("Pile", [describe_growth(growth.measure(parent, watched.times))]))
-    report.add(describe_verdict(explain.judge(parent, watched.times)))
-    report.add(describe_leaks(leaked))
-    breakdown = commands.break_down(parent.pile, watched.times, leaked.limit)
-    report.add(describe_commands(breakdown, parent, watched.times))
+    report.add("\n{describe_parent(parent, leaked, watched.times)}")
     if with_history {
       report.add(
         section("History", parent.pile.stays().map(stay => describe_stay(stay, watched.times)))
@@ -34,6 +28,17 @@ pub fn render(watched: Watch, with_history: Bool = false, leak_after: Duration? 
   }
 
   report
+}
+
+fn describe_parent(parent: Parent, leaked: Leaks, times: [Duration]) -> Text {
+  verdict = explain.judge(parent, times)
+  var text = "{heading(parent, times)}\n"
+  text.add(section("Zombies", counts(parent)))
+  text.add(section("Pile", [describe_growth(growth.measure(parent, times))]))
+  text.add(describe_verdict(verdict))
+  text.add(describe_leaks(leaked))
+  text.add(describe_commands(parent, times, leaked.limit, verdict))
+  text
 }
 
 fn worst_first(
@@ -105,12 +110,15 @@ fn equation(starting: Int, arrivals: Int, departures: Int, final: Int) -> Text {
   terms.join(" ")
 }
 
-fn describe_commands(breakdown: Breakdown, parent: Parent, times: [Duration]) -> Text {
+fn describe_commands(parent: Parent, times: [Duration], limit: Duration, verdict: Verdict) -> Text {
+  breakdown = commands.break_down(parent.pile, times, limit)
+  evidence = explain.gather(parent, times)
   var lines = List<Text>()
   for command in breakdown.named {
     trend = describe_growth(growth.measure_part(command.stays, parent, times))
     lines.push(describe_tally(command.name, command.tally))
     lines.push("  {command.tally.leaks.with_commas()} leaked; {trend}")
+    lines.push("  {describe_best(evidence.judge_part(command.stays, verdict))}")
   }
 
   if breakdown.others > 0 {
@@ -123,6 +131,17 @@ fn describe_commands(breakdown: Breakdown, parent: Parent, times: [Duration]) ->
 
 fn describe_tally(name: Str, tally: Tally) -> Text {
   "{name}: {equation(tally.starting, tally.arrivals, tally.departures, tally.final)}"
+}
+
+fn describe_best(verdict: Verdict) -> Text {
+  if verdict.lingered == 0 { return "none lingered" }
+  if verdict.best.is_empty() { return "no explanation fits" }
+
+  fits = verdict.best.map(fit => {
+    "{title(fit.explanation)} ({fit.children.with_commas()} of {verdict.lingered.with_commas()})"
+  })
+
+  "fits best: {fits.join(", ")}"
 }
 
 fn describe_growth(measured: Growth?) -> Text {

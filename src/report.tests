@@ -77,6 +77,9 @@ test "a parent whose children never linger is accused of nothing" {
   expect render(watch_of([[server], [server, dead(11, 10)], [server]])).contains("no mistake seen")
 }
 
+expect describe_best(Verdict { lingered: 0, best: [], others: [] }) == "none lingered"
+expect describe_best(Verdict { lingered: 2, best: [], others: [] }) == "no explanation fits"
+
 expect describe(:in_batches(5, 2s)) == "collects in batches: about 5 at a time, every 2.00s or so"
 expect describe(:in_batches(5, none)) == "collects in batches: 5 at once, in the only batch seen"
 
