@@ -5,7 +5,7 @@ import ./samples { dead, running, snapshot_of }
 import ./watch { Watch }
 
 // It's running from `started`, a zombie from `died`, and no longer there from `gone`.
-pub data Child { started: Int, died: Int, gone: Int }
+pub data Child { started: Int, died: Int, gone: Int, command: Text = "job" }
 
 pub data History {
   times: List<Duration>,
@@ -24,13 +24,24 @@ pub fn History.slowed(self, factor: Int) -> History {
   History { ..self, times: @times.map(time => time * factor) }
 }
 
+// The children take turns among this many commands.
+pub fn History.with_commands(self, count: Int) -> History {
+  children = List.filled_by(@children.size, at => Child {
+    ..@children[at],
+    command: "c{count - at % count}",
+  })
+
+  History { ..self, children }
+}
+
 fn History.processes_at(self, look: Int) -> List<Process> {
   if look > @until { return [] }
 
   var processes: List<Process> = [running(10, 1)]
   for index, child in @children {
     if not (child.started <= look < child.gone) { continue }
-    processes.push(if look < child.died { running(11 + index, 10) } else { dead(11 + index, 10) })
+    pid = 11 + index
+    processes.push(if look < child.died { running(pid, 10) } else { dead(pid, 10, child.command) })
   }
 
   processes

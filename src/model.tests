@@ -1,7 +1,8 @@
-// A slow, plain version of the rules for scores and leaks. It works from what happened to each
-// child, and calls nothing in the program, so keep it apart from explain.stet and leaks.stet
+// A slow, plain version of the rules for scores, leaks and commands. It works from what happened to
+// each child, and calls nothing in the program, so keep it apart from the code that it checks,
 // however alike they look.
-import ./explain { Fit, Trigger }
+import ./explain { Explanation, Fit, Trigger }
+import ./growth { Growth }
 import ./histories { Child, History }
 
 // Returns each explanation that's offered and that accounts for some child.
@@ -27,6 +28,42 @@ pub fn leaked(history: History, limit: Duration) -> List<Child> {
   seen_dead(history).filter(child => child.gone > history.until and history.wait(child) > limit)
 }
 
+// Returns each explanation that's offered for the parent, with its score for one command.
+pub fn command_fits(history: History, command: Str) -> List<Fit> {
+  offered = fits(history)
+  best_first = offered.sorted_by(fit => offered.any(other => other.children > fit.children))
+  own = lingering(history).filter(child => child.command == command)
+  best_first.map(fit => Fit { ..fit, children: history.accounted_for(fit.explanation, own) })
+}
+
+pub fn command_growth(history: History, command: Str) -> Growth? {
+  if history.until == 0 { return none }
+
+  own = history.children.filter(child => child.command == command)
+  sizes = history.looks().map(look => own.count(child => child.died <= look < child.gone))
+  last = sizes[history.until]
+  var growth = Growth { change: last - sizes[0], over: history.times[history.until], trend: :level }
+  if last < sizes[0] { growth.trend = :shrinking }
+  if last == sizes[0] { growth.trend = :unchanged }
+  if sizes[..(sizes.size + 1) / 2].all(size => size < last) { growth.trend = :growing }
+  growth
+}
+
+fn History.accounted_for(self, explanation: Explanation, own: [Child]) -> Int {
+  went = own.filter(child => child.gone <= @until)
+  expected = own.count(child => child.gone > @until and @is_still_expected(child))
+  match explanation {
+    :never_collects(_) => own.size - went.size
+    :late(delay) => went.count(child => @is_on_time(child, delay)) + expected
+    :late_unevenly(_, _) => went.size + expected
+    :in_batches(_, _) => went.count(child => @is_batched(child)) + expected
+    :one_behind(triggers) => {
+      behind = triggers.filter_map(trigger => @behind(trigger))
+      behind.map(children => own.count(child => children.has(child))).max() else panic("it has one")
+    }
+  }
+}
+
 fn History.looks(self) -> List<Int> { List.filled_by(@until + 1, look => look) }
 
 fn History.looks_dead(self, child: Child) -> List<Int> {
@@ -46,8 +83,10 @@ fn History.collections_at(self, look: Int) -> Int {
 }
 
 // Counts the uncollected children that "late" and "in batches" still expect to go.
-fn History.still_expected(self) -> Int {
-  @left().count(child => @collected().any(other => @wait(child) <= @wait(other) * 2))
+fn History.still_expected(self) -> Int { @left().count(child => @is_still_expected(child)) }
+
+fn History.is_still_expected(self, child: Child) -> Bool {
+  @collected().any(other => @wait(child) <= @wait(other) * 2)
 }
 
 fn History.is_three_quarters(self, count: Int) -> Bool {
@@ -79,13 +118,14 @@ fn History.late_fit(self) -> Fit? {
 
 fn History.steady_fit(self) -> Fit? {
   delay = try middle(@collected().filter(child => child.died > 0).map(child => @wait(child)))
-  on_time = @collected().count(child => {
-    at_least = @times[child.gone - 1] - @times[child.died]
-    at_most = if child.died == 0 { 24h } else { @times[child.gone] - @times[child.died - 1] }
-    at_least * 10 <= delay * 11 and at_most * 10 >= delay * 9
-  })
-
+  on_time = @collected().count(child => @is_on_time(child, delay))
   Fit { explanation: :late(delay), children: on_time + @still_expected() }
+}
+
+fn History.is_on_time(self, child: Child, delay: Duration) -> Bool {
+  at_least = @times[child.gone - 1] - @times[child.died]
+  at_most = if child.died == 0 { 24h } else { @times[child.gone] - @times[child.died - 1] }
+  at_least * 10 <= delay * 11 and at_most * 10 >= delay * 9
 }
 
 // Returns the size of the batch that begins at this look, if one does.
@@ -98,6 +138,10 @@ fn History.batch_at(self, look: Int) -> Int? {
 }
 
 fn History.batched(self) -> Int { @looks().filter_map(look => @batch_at(look)).sum() }
+
+fn History.is_batched(self, child: Child) -> Bool {
+  @batch_at(child.gone) is not none or @batch_at(child.gone - 1) is not none
+}
 
 fn History.batch_fit(self) -> Fit? {
   size = try middle(@looks().filter_map(look => @batch_at(look)))

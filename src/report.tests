@@ -1,5 +1,6 @@
-import ./histories { History }
+import ./histories { Child, History }
 import ./model
+import ./parents { collect_after, jobs_at, watch_lives }
 import ./process { Process }
 import ./samples { dead, running, watch_of }
 
@@ -175,6 +176,51 @@ fn expect_leaks(history: History, report: Str) {
     == ["{children}, each left for more than {limit.float_seconds().to_fixed(2)}s"]
 }
 
+fn final_pile(history: History, own: [Child]) -> Int {
+  if history.until + 1 < history.times.size { return 0 }
+  own.count(child => child.gone > history.until)
+}
+
+fn expected_sum(history: History, own: [Child]) -> Text {
+  starting = own.count(child => child.died == 0)
+  final = final_pile(history, own)
+  "{starting} at the start + {own.size - starting} arrived - {own.size - final} departed = {final} at the end"
+}
+
+fn expected_best(history: History, command: Str) -> Text {
+  lingered = model.lingering(history).count(child => child.command == command)
+  if lingered == 0 { return "none lingered" }
+
+  fits = model.command_fits(history, command)
+  if fits.all(fit => fit.children == 0) { return "no explanation fits" }
+
+  best = fits.filter(fit => not fits.any(other => other.children > fit.children))
+  "fits best: " + best.map(fit => "{expected_title(fit)} ({fit.children} of {lingered})").join(", ")
+}
+
+fn expected_commands(history: History) -> List<Text> {
+  leaked = model.leaked(history, model.leak_limit(history))
+  listed = model.seen_dead(history)
+    .group_by(child => child.command)
+    .map((name, own) => (name, own, own.count(child => leaked.has(child))))
+    .sorted_by(((name, own, count)) => (-count, -final_pile(history, own), name))
+
+  var lines = List<Text>()
+  for (name, own, count) in listed.first_items(10) {
+    lines.push("{name}: {expected_sum(history, own)}")
+    lines.push("  {count} leaked; {describe_growth(model.command_growth(history, name))}")
+    lines.push("  {expected_best(history, name)}")
+  }
+
+  if listed.size <= 10 { return lines }
+
+  others = listed[10..]
+  label = if others.size == 1 { "1 other command" } else { "{others.size} other commands" }
+  lines.push("{label}: {expected_sum(history, others.flat_map(other => other.1))}")
+  lines.push("  {others.sum(other => other.2)} leaked")
+  lines
+}
+
 fn expect_true_report(history: History) {
   report = render(history.watch(), with_history: true)
   expect report.contains("No uncollected children") == model.seen_dead(history).is_empty()
@@ -183,13 +229,50 @@ fn expect_true_report(history: History) {
   expect_counts(history, report)
   expect_verdict(history, report)
   expect_leaks(history, report)
+  expect lines_under("Commands", report) == expected_commands(history)
 }
 
 test "the report shows every best explanation, and counts that are what happened" (seed: u32) {
-  expect_true_report(histories.draw(seed).slowed(each(1, 10)))
+  expect_true_report(histories.draw(seed).slowed(each(1, 10)).with_commands(each(1, 3, 12)))
 }
 
 test "the same, on the histories that are known to include every tie" {
   set_time_limit(120s)
   for history in histories.with_every_tie() { expect_true_report(history) }
+}
+
+test "the commands are the plain model's, on histories that are known to have each kind of line" {
+  set_time_limit(120s)
+  var printed = ""
+  for seed in 0..2000 {
+    history = histories.draw(u32(seed)).slowed(10).with_commands([2, 3, 12][seed % 3])
+    lines = lines_under("Commands", render(history.watch()))
+    expect lines == expected_commands(history)
+    for line in lines { printed.add("{line}\n") }
+  }
+
+  kinds = [
+    "none lingered",
+    "no explanation fits",
+    "1 other command:",
+    "2 other commands:",
+    " 1 leaked\n",
+    "2 leaked; growing by",
+    "up by",
+    "not growing",
+    "shrinking by",
+    "not watched for long enough",
+    "), never collects",
+    "), collects late",
+    "), collects in batches",
+    "), collects one behind",
+  ]
+  expect kinds.filter(kind => not printed.contains(kind)) == []
+}
+
+test "leaks and commands come after the weaker explanations, and before the history" {
+  lives = collect_after(jobs_at([1050, 2050]), 300) + jobs_at([50])
+  report = render(watch_lives(lives, 6000), with_history: true)
+  labels = report.lines()[4..].map(line => line[..12].trim()).filter(label => not label.is_empty())
+  expect labels.join(" ") == "Zombies: Pile: Verdict: Weaker: Leaked: Commands: History:"
 }
