@@ -9,7 +9,8 @@ pub data Leaks { limit: Duration, children: List<Identity> }
 
 pub fn find(pile: Pile, times: [Duration], leak_after: Duration?) -> Leaks {
   limit = leak_after else usual_limit(pile, times)
-  leaked = pile.stays().filter(stay => has_leaked(stay, times, limit))
+  leaked = pile.departed.filter(stay => has_leaked(stay, times, limit))
+    + pile.waiting.values().filter(stay => has_leaked(stay, times, limit))
   Leaks { limit, children: leaked.map(stay => stay.child.process.id) }
 }
 
