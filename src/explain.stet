@@ -81,6 +81,18 @@ pub fn judge(parent: Parent, times: [Duration]) -> Verdict {
 // Judges some of a parent's children, such as one command's, by the explanations in the parent's
 // own verdict. Delays, batches, starts and finishes are still the whole parent's.
 pub fn Evidence.judge_part(self, stays: [Stay], whole: Verdict) -> Verdict {
+  spec own = stays.filter(stay => stay.last_seen > stay.first_seen)
+  spec scored =
+    (whole.best + whole.others).map(fit => Fit { ..fit, children: @score(fit.explanation, own) })
+  claim result.lingered == own.size
+
+  // The best are exactly those that account for a child and that no other outscores.
+  claim every fit in result.best { scored.has(fit) }
+  claim every fit in scored {
+    result.best.has(fit)
+      == (fit.children > 0 and scored.all(other => other.children <= fit.children))
+  }
+
   lingered = stays.filter(stay => stay.last_seen > stay.first_seen)
   fits = (whole.best + whole.others).map(fit => Fit {
     ..fit,

@@ -32,6 +32,10 @@ pub type Pile {
   pub readonly waiting: Map<Identity, Stay> = Map(),
 }
   claim @starting + @arrivals - @departed.size == @waiting.size
+  claim @starting
+    == @departed.count(stay => stay.first_seen == 0)
+      + @waiting.values().count(stay => stay.first_seen == 0)
+  claim every stay in @departed { stay.outcome is not :waiting }
   // A stay is filed under its own child's identity, which includes the start time.
   claim every id, stay in @waiting { stay.child.process.id == id and stay.outcome is :waiting }
 
@@ -99,11 +103,25 @@ pub fn Pile.collected(self) -> Int { @departed.count(stay => stay.is_collected()
 pub fn Pile.stays(self) -> List<Stay> {
   claim is_permutation(result, @departed + @waiting.values())
 
+  // The pile's counts can be worked out again from its stays.
+  claim result.count(stay => stay.first_seen == 0) == @starting
+  claim result.count(stay => stay.first_seen != 0) == @arrivals
+  claim result.count(stay => stay.outcome is not :waiting) == @departed.size
+  claim result.count(stay => stay.outcome is :waiting) == @waiting.size
+
+  spec unsorted = @departed + @waiting.values()
+  prove unsorted.count(stay => stay.first_seen == 0) == @starting
+  prove unsorted.count(stay => stay.first_seen != 0) == @arrivals
+  prove @waiting.values().count(stay => stay.outcome is :waiting) == @waiting.size
+  prove @departed.count(stay => stay.outcome is :waiting) == 0
+  prove unsorted.count(stay => stay.outcome is :waiting) == @waiting.size
+  prove unsorted.count(stay => stay.outcome is not :waiting) == @departed.size
   (@departed + @waiting.values()).sorted_by(stay => (stay.first_seen, stay.child.process.id.pid))
 }
 
 // The other children depart, with this outcome.
 fn Pile.keep_only(edit self, zombies: Map<Identity, Zombie>, outcome: Outcome) {
+  proved require outcome is not :waiting
   claim every id: Identity {
     @waiting.has(id) == ((old @waiting).has(id) and zombies.has(id))
   }
@@ -124,6 +142,16 @@ fn Pile.keep_only(edit self, zombies: Map<Identity, Zombie>, outcome: Outcome) {
   leavers = @waiting.filter((id, _) => not zombies.has(id)).entry_list()
   @departed.append(leavers.map(entry => Stay { ..entry.value, outcome }))
   @waiting.retain((id, _) => zombies.has(id))
+  prove is_permutation(@waiting.entry_list() + leavers, (old @waiting).entry_list())
+  prove (@waiting.entry_list() + leavers).count(entry => entry.value.first_seen == 0)
+    == (old @waiting).entry_list().count(entry => entry.value.first_seen == 0)
+  prove @departed.count(stay => stay.first_seen == 0)
+    == (old @departed).count(stay => stay.first_seen == 0)
+      + leavers.count(entry => entry.value.first_seen == 0)
+  prove @waiting.values().count(stay => stay.first_seen == 0)
+    == @waiting.entry_list().count(entry => entry.value.first_seen == 0)
+  prove (old @waiting).values().count(stay => stay.first_seen == 0)
+    == (old @waiting).entry_list().count(entry => entry.value.first_seen == 0)
 }
 
 fn Pile.see_all(edit self, zombies: Map<Identity, Zombie>, look: Look) {
