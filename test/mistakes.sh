@@ -3,7 +3,7 @@
 set -eu
 here=$(dirname "$0")
 
-for mistake in never late batches one-behind prompt; do
+for mistake in never late batches one-behind prompt forgets; do
   python3 "$here/server.py" "$mistake" &
   "$PROGRAM" $! --every 50ms --history > "$mistake" 2> "$mistake.log" &
 done
@@ -25,6 +25,12 @@ expect_text never 'growing by'
 expect_only late 'collects late'
 expect_only batches 'collects in batches'
 expect_only one-behind 'collects one behind'
+
+expect_text never 'each left for more than 5.00s'
+for mistake in late batches one-behind prompt; do expect_text "$mistake" 'No leaks seen.'; done
+expect_text forgets 'Leaks: 3 children, by 1 parent.'
+expect_text forgets 'Commands: false: '
+expect_text forgets 'fits best: never collects (3 of 3)'
 
 # A look may happen to catch one of its children, but none of them lingers.
 expect_text prompt 'Watched for'
