@@ -1,27 +1,36 @@
 # Uncollected Children Report
 
-A zombie is a finished process whose parent hasn't collected its exit status yet. Point `uncollected` at a Linux server while it does its normal work, and it tells you whether each parent collects its children late, in batches, one behind or never, and how quickly the pile is growing. It only reads /proc, and doesn't need root.
+A zombie is a finished process whose parent hasn't collected its exit status yet. Point `uncollected` at a Linux server while it does its normal work, and it tells you whether each parent collects its children late, in batches, one behind or never, and how quickly the pile is growing. It also finds the children that have leaked, and names their commands. It only reads /proc, and doesn't need root.
 
 ## Running it
 Build it with `stet release -o out/uncollected`. Then try it on the sample server, which runs for 11 seconds:
 
-    python3 test/server.py batches &
-    out/uncollected $!
+    python3 test/server.py forgets &
+    out/uncollected $! --for 10s
 
 ```text
-Watched for 11.26s, in 111 looks.
+Watched for 10.00s, in 99 looks.
+Leaks: 3 children, by 1 parent.
 
-python3 (pid 8009), which exited at 11.26s
-  Zombies:  0 at the start + 12 arrived - 12 departed = 0 at the end
-  Pile:     not growing
-  Verdict:  one explanation fits best, accounting for 12 of the 12 children that lingered
-            * collects in batches: about 4 at a time, every 3.18s or so
-  Weaker:   collects late (4)
+python3 (pid 14194)
+  Zombies:  0 at the start + 12 arrived - 9 departed = 3 at the end
+  Pile:     up by 18.0 a minute overall, but no higher than in the first half of the watch
+  Verdict:  one explanation fits best, accounting for 8 of the 11 children that lingered
+            * collects late: about 0.20s after each child finishes
+  Weaker:   never collects (3), collects one behind (2)
+  Leaked:   3 children, each left for more than 5.00s
+  Commands: false: 0 at the start + 3 arrived - 0 departed = 3 at the end
+              3 leaked; up by 18.0 a minute overall, but no higher than in the first half of the watch
+              fits best: never collects (3 of 3)
+            true: 0 at the start + 9 arrived - 9 departed = 0 at the end
+              0 leaked; not growing
+              fits best: collects late (8 of 8)
 ```
 
-The sample's other modes are `late`, `one-behind`, `never` and `prompt`.
+The sample's other modes are `late`, `batches`, `one-behind`, `never` and `prompt`.
 
     uncollected [PID...] [--for DURATION] [--every DURATION] [--history]
+                [--leak-after DURATION] [--fail-on-leak]
 
 | | |
 |-|-|
@@ -29,8 +38,18 @@ The sample's other modes are `late`, `one-behind`, `never` and `prompt`.
 | `--for 30s` | Stop after this long. It also stops at Ctrl-C or SIGTERM, or when every PID has exited. |
 | `--every 20ms` | The time from the end of one look to the start of the next, which is 100ms by default. |
 | `--history` | List when each child was first seen dead, and when it went. |
+| `--leak-after 2s` | Use this limit for leaks, for every parent. It must be more than 0s. |
+| `--fail-on-leak` | Print the same report, and exit with 1 if anything leaked. |
 
-It exits with 0 after a report, whatever that says, with 2 for a wrong option, a PID that isn't running or an unreadable /proc, and with 3 if the report couldn't be written.
+It exits with 0 after a report, or with 1 if anything leaked and `--fail-on-leak` was given. Leak or no leak, it exits with 2 for a wrong option, a PID that isn't running or an unreadable /proc, and with 3 if the report couldn't be written.
+
+## Leaks
+A child's wait runs from the look that first saw it in a parent's pile to the look that found it collected, or else to the last that saw it there. It has *leaked* if that parent never collected it, even if the parent has since exited, and its wait is more than the parent's limit. The limit is 5s, or twice the longest wait of any child that the parent collected, whichever is longer. A zombie that two parents leak in turn counts for each, but as one child in the report's second line.
+
+Before you rely on `--fail-on-leak`:
+- A cleanup that's slower than the watch looks like a leak. So can the last child of an idle parent that's one behind.
+- A parent that keeps collecting but falls ever further behind raises its own limit, and may need `--leak-after` to be caught.
+- A forgotten child isn't counted if the watch ends, or its parent exits, before it has waited past the limit. So watch for well over the limit.
 
 ## Reading a verdict
 A child *lingered* if it was a zombie at two looks in a row. Each explanation is scored by how many of those it accounts for, and all that share the top score are shown.
@@ -44,10 +63,12 @@ A child *lingered* if it was a zombie at two looks in a row. Each explanation is
 
 A tie means that they account for the same number of children, though perhaps not the same ones. The weaker scores are printed too, so a near tie is visible. For example, with a job every second, "one behind" looks just like "a second late". Uneven traffic, a longer watch or a shorter `--every` usually settles it. A zombie that comes and goes between two looks isn't counted.
 
-A look takes about 15 µs for each process on the machine. The history stays in memory, and 160,000 zombies took 100 MB.
+Under "Commands", a parent's zombies are divided by their names once dead, as `--history` prints them. They're listed by most leaks, then largest final pile, then name, and any after the tenth share one entry. "Fits best" scores the parent's explanations, best or weaker, on just that command's lingering children, and shows all that share the top score. Delays, batches, starts and finishes are still the whole parent's.
+
+A look takes about 15 µs for each process on the machine. The history stays in memory, and 160,000 zombies took 120 to 135 MB, and 0.7s to report on.
 
 ## What's proved
-The proofs begin with what a look has read, and end with each parent's counts and verdict. Reading /proc, deciding when to look and printing the report are only tested.
+The proofs begin with what a look has read, and end with each parent's counts, verdict, leaks and commands. Reading /proc, deciding when to look, printing the report and choosing the exit status are only tested.
 
 - **Whose zombies.** After a look, each watched parent that's still running has exactly its own finished children in its pile. None of them was read as having another thread.
 - **Who is watched.** That's every process, or else the named ones, those watched before and the children of any of these. No process joins unless it's named or its parent is watched.
@@ -55,21 +76,26 @@ The proofs begin with what a look has read, and end with each parent's counts an
 - **Reused IDs.** A process with an old ID and another start time inherits no pile, no time as a zombie and no place in the watch. Nor is it given a child that's older than itself.
 - **Exits.** When a look shows that a parent is gone, replaced, finished, exiting or handing its zombies on, none of the children that it left count as collected. That a look does show this when the parent exits in the middle of it is only tested.
 - **The verdict.** Of the explanations that are offered, the best are exactly those that no other outscores, so no tie between them is dropped. "Never collects" is offered whenever a child lingered and wasn't collected, and scores exactly those children. A parent that collected none of its lingering children isn't called late or in batches. The other three scores are proved only to be from 1 to the number that lingered. Their values, and when they're offered, are only tested.
+- **Leaks.** A parent's limit is the one that was chosen, or else the one described above. Its leaks are exactly the children that it left uncollected past that limit, so a parent that collected every child that lingered has none. The total over all parents is only tested.
+- **The commands' counts.** Their starting zombies, arrivals, departures, final counts and leaks, with the shared entry's, add up to the parent's own, and each entry's sum balances. The shared entry has a leak only if ten named commands each have one. Which command a child belongs to, and the rest of their order, are only tested.
+- **A command's best fit.** Of the parent's explanations, the best are exactly those that score above 0 for the command and that no other outscores. The scores themselves are only tested.
 
 The compiler checks that the program writes no file, and starts or signals no process. That it reads nothing outside /proc is checked at run time.
 
 ## What's only tested
 - Every score and measurement in a verdict is compared with a plain model's (src/model.tests) on over 10,000 histories, nearly all drawn, which include a tie between each pair of explanations. So are the printed counts, best explanations and weaker ones. The model follows NOTES.md, so it can't show that those rules are good ones. For that, they're tried on simulated parents with known mistakes and random traffic. For a steady delay and for being behind, that includes watches that begin at any moment and are cut short.
+- The printed leaks, and every line under "Commands", are compared with the same model's. That includes 2,000 drawn histories with up to twelve commands.
 - The rate of growth is compared with the pile's size at each look.
 - The whole command runs on a simulated /proc. There a look is held after each of several files in turn, while a parent exits, collects or has its ID reused, or for longer than the interval.
 - Whether a process is still running is tried on a simulated one whose threads start, exit and exec in the middle of every read.
-- The scripts in test/ use real processes: a server for each mistake, a child that outlives its main thread, 2,000 zombies, a parent that's killed during a look, and one whose threads are slow to exit.
+- The scripts in test/ use real processes: a server for each mistake, one that forgets its failed jobs, `--fail-on-leak` before and after a fix, a child that outlives its main thread, 2,000 zombies, a parent that's killed during a look, and one whose threads are slow to exit.
 
 ## What it can't see
 - Explanations are compared only by how many children they account for, so it can't choose between those that tie.
 - No watch can tell "never" from "later than the watch lasted". "Late" and "in batches" are offered only once the parent has been seen to collect, and "never" says how long the oldest child has waited. A late parent can still be called "never" if the only children that it was seen to collect went early in the watch.
 - A timer that usually finds one child is called "late" and not "in batches", since nothing goes together.
+- Waits are timed from when each look began. If the watcher is held up during a look, a wait can be out by that long, which can make or hide a leak.
 - Linux gives a start time in ticks of 10 ms, so two processes that get one ID within a tick look the same.
 - If a watched process's ID and another are both reused during one look, a running child of the newcomer can be taken for a descendant, and be watched too. Both cases need the IDs to wrap around that quickly, or a privileged program that picks its own.
 - A process that can no longer be read looks as if it has gone: a parent as if it exited, and a zombie as if it was collected. The only warning is the count of processes left out. That takes a /proc that's mounted with `hidepid`, or a security policy.
-- A zombie that a debugger or a tracer is holding looks like one that its parent hasn't collected. It counts against the parent, which can't collect it until the debugger has.
+- A zombie that a debugger or a tracer is holding looks like one that its parent hasn't collected. It counts against the parent, even as a leak, though the parent can't collect it until the debugger has.
