@@ -1,7 +1,7 @@
 # Notes
 
 ## Open questions
-None.
+- `--brief` was asked to give "the name of its best explanation", but several can tie, and SPEC.md says that those are all shown. So a brief line names them all, as in "never collects, collects one behind". Is that the wording that you want for a tie?
 
 ## Rules that must always hold
 1. A process whose main thread has ended while other threads still run is never counted as an uncollected child.
@@ -14,6 +14,8 @@ None.
 8. For each parent, the commands' starting zombies, arrivals, departures, final counts and leaks add up to the parent's own, and each command's sum balances.
 9. A child is counted as leaked exactly when its parent left it uncollected past the limit, whatever the verdict says.
 10. Explanations that fit a command equally well are all shown.
+11. Every parent in the full report has exactly one line in the brief one, in the same order and with the same numbers.
+12. A watch ends with the same exit status whether its report is brief or full.
 
 ## Other rules
 - Only children that lingered are judged, so a few leaks aren't outvoted by many prompt collections. "Never collects" is about those children, and the parent may collect others promptly.
@@ -39,3 +41,4 @@ None.
 - Where explanations tie for a command, the parent's best come before its weaker ones.
 - "None lingered" and "no explanation fits" are the whole line, with no "fits best:" before them.
 - An eleventh command isn't named even if it's the last. It's "1 other command".
+- Explanations that tie on a brief line are in the full report's order.
