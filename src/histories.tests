@@ -19,6 +19,18 @@ pub fn History.watch(self) -> Watch {
   watched
 }
 
+// Watches a parent for each history, at the first one's times.
+pub fn watch_together(drawn: [History]) -> Watch {
+  var watched = Watch.new(:whole_machine)
+  for look, time in drawn[0].times {
+    var processes = List<Process>()
+    for at, history in drawn { processes.append(history.processes_at(look, 100 * (at + 1))) }
+    watched.observe(time, snapshot_of(processes))
+  }
+
+  watched
+}
+
 // A drawn history lasts a few seconds, so few of its children leak unless it's slowed.
 pub fn History.slowed(self, factor: Int) -> History {
   History { ..self, times: @times.map(time => time * factor) }
@@ -34,14 +46,16 @@ pub fn History.with_commands(self, count: Int) -> History {
   History { ..self, children }
 }
 
-fn History.processes_at(self, look: Int) -> List<Process> {
+fn History.processes_at(self, look: Int, parent: Int = 10) -> List<Process> {
   if look > @until { return [] }
 
-  var processes: List<Process> = [running(10, 1)]
+  var processes: List<Process> = [running(parent, 1)]
   for index, child in @children {
     if not (child.started <= look < child.gone) { continue }
-    pid = 11 + index
-    processes.push(if look < child.died { running(pid, 10) } else { dead(pid, 10, child.command) })
+    pid = parent + 1 + index
+    processes.push(
+      if look < child.died { running(pid, parent) } else { dead(pid, parent, child.command) }
+    )
   }
 
   processes

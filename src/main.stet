@@ -32,6 +32,10 @@ Options is cli.Cli {
   leak_after as "--leak-after DURATION"
 }
 
+fn Options.detail(self) -> report.Detail {
+  if @history { :with_history } else { :full }
+}
+
 type Pid = Int where it > 0, "must be a process ID"
 type Length = Duration where it > 0s, "must be more than 0s"
 
@@ -84,7 +88,7 @@ fn main() -> u8 {
     return io.report(2, "uncollected: {e}")
   }
 
-  io.write_stdout(report.render(watched, options.history, options.leak_after)) catch e {
+  io.write_stdout(report.render(watched, options.detail(), options.leak_after)) catch e {
     return io.report(3, "uncollected: the report was lost: {e}")
   }
 

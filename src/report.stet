@@ -7,7 +7,10 @@ import ./leaks { Leaks }
 import ./pile { Stay }
 import ./watch { Parent, Watch }
 
-pub fn render(watched: Watch, with_history: Bool = false, leak_after: Duration? = none) -> Text {
+// How much the report says about each parent.
+pub type Detail = brief | full | with_history
+
+pub fn render(watched: Watch, detail: Detail = :full, leak_after: Duration? = none) -> Text {
   length = watched.times.last() else panic("a watch has at least one look")
   var report = "Watched for {seconds(length)}, in {watched.times.size.with_noun("look")}.\n"
   parents = watched.parents()
@@ -18,9 +21,15 @@ pub fn render(watched: Watch, with_history: Bool = false, leak_after: Duration? 
   }
 
   if parents.is_empty() { report.add("\nNo uncollected children were seen.\n") }
-  for (parent, leaked) in worst_first(parents, watched.times, leak_after) {
+  for index, (parent, leaked) in worst_first(parents, watched.times, leak_after) {
+    if detail is :brief {
+      if index == 0 { report.add("\n") }
+      report.add("{brief_line(parent, leaked, watched.times)}\n")
+      continue
+    }
+
     report.add("\n{describe_parent(parent, leaked, watched.times)}")
-    if with_history {
+    if detail is :with_history {
       report.add(
         section("History", parent.pile.stays().map(stay => describe_stay(stay, watched.times)))
       )
@@ -39,6 +48,34 @@ fn describe_parent(parent: Parent, leaked: Leaks, times: [Duration]) -> Text {
   text.add(describe_leaks(leaked))
   text.add(describe_commands(parent, times, leaked.limit, verdict))
   text
+}
+
+fn brief_line(parent: Parent, leaked: Leaks, times: [Duration]) -> Text {
+  parts = [
+    "{parent.pile.waiting.size.with_commas()} at the end, {brief_leaks(parent, leaked, times)}",
+    brief_growth(growth.measure(parent, times)),
+    brief_verdict(explain.judge(parent, times)),
+  ]
+
+  "{heading(parent, times)}: {parts.join("; ")}"
+}
+
+fn brief_leaks(parent: Parent, leaked: Leaks, times: [Duration]) -> Text {
+  if leaked.children.is_empty() { return "0 leaked" }
+
+  breakdown = commands.break_down(parent.pile, times, leaked.limit)
+  "{leaked.children.size.with_commas()} leaked (worst: {breakdown.named[0].name})"
+}
+
+fn brief_growth(measured: Growth?) -> Text {
+  found = measured else return "growth unknown"
+  if found.trend is :level { "up by {rate(found)}" } else { describe_growth(found) }
+}
+
+// Naming just one of a tie would make it seem to fit better than the rest.
+fn brief_verdict(verdict: Verdict) -> Text {
+  if verdict.lingered == 0 { return "no mistake seen" }
+  verdict.best.map(fit => title(fit.explanation)).join(", ")
 }
 
 fn worst_first(
