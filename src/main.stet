@@ -1,4 +1,4 @@
-// uncollected [PID...] [--for DURATION] [--every DURATION] [--history]
+// uncollected [PID...] [--for DURATION] [--every DURATION] [--brief | --history]
 //             [--leak-after DURATION] [--fail-on-leak]
 //
 // Looks at /proc again and again, and then reports on each parent that had zombies.
@@ -20,10 +20,11 @@ data Options {
   pids: List<Pid>,
   length: Length?,           // how long to watch, such as 30s; otherwise until Ctrl-C
   interval: Length = 100ms,  // the time between looks
+  brief: Bool,               // give each parent just one line; can't be used with --history
   history: Bool,             // list when each child was first seen dead, and when it went
   leak_after: Length?,       // call a child leaked if it's left for longer than this
   fail_on_leak: Bool,        // exit with 1 if anything leaked
-}
+} where not (brief and history), "--brief can't be used with --history"
 
 Options is cli.Cli {
   pids as "PID"
@@ -33,6 +34,7 @@ Options is cli.Cli {
 }
 
 fn Options.detail(self) -> report.Detail {
+  if @brief { return :brief }
   if @history { :with_history } else { :full }
 }
 

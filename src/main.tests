@@ -322,10 +322,10 @@ fn watch_scene(command_line: Str, scene: fn()) -> CommandResult {
 }
 
 // A job finishes each second. The three that fail are forgotten, and the rest are collected late.
-fn forget_failed_jobs() {
+fn forget_failed_jobs(parent_pid: Int) {
   for pid in 11..=19 {
     has_failed = pid <= 13
-    put(dead(pid, 10, if has_failed { "false" } else { "true" }))
+    put(dead(pid, parent_pid, if has_failed { "false" } else { "true" }))
     wait(400ms)
     if not has_failed { remove(pid) }
     wait(600ms)
@@ -336,7 +336,7 @@ test "a late parent's leaks are reported, and change the status only with --fail
     with scenarios {
   with_instant_server(() => {
     (command_line, status) = each(("10 --for 10s", 0), ("10 --for 10s --fail-on-leak", 1))
-    result = watch_scene(command_line, forget_failed_jobs)
+    result = watch_scene(command_line, () => forget_failed_jobs(10))
     expect result.exit_code == status and result.stderr == ""
     expect result.stdout == """
       Watched for 10.00s, in 101 looks.
@@ -500,5 +500,118 @@ test "a child's command is its name once it's dead" with scenarios {
       "              1 leaked; up by 6.0 a minute overall, but no higher than in the first half of the watch",
       "              fits best: never collects (1 of 1), collects one behind (1 of 1)",
     ]
+  })
+}
+
+fn with_server_410(scene: fn()) {
+  with_instant_server(() => {
+    put(running(410, 1))
+    scene()
+  })
+}
+
+test "--brief gives a parent one line, and the same status as the full report" with scenarios {
+  with_server_410(() => {
+    (option, status) = each(("", 0), (" --fail-on-leak", 1))
+    result = watch_scene("410 --brief --for 10s{option}", () => forget_failed_jobs(410))
+    expect result.exit_code == status and result.stderr == ""
+    expect result.stdout == """
+      Watched for 10.00s, in 101 looks.
+      Leaks: 3 children, by 1 parent.
+
+      server (pid 410): 3 at the end, 3 leaked (worst: false); up by 18.0 a minute; collects late
+
+      """
+  })
+}
+
+// The worker's children finish at 1s and 6s, and it exits at 8s. The server's finish at 7s and 9s.
+fn report_on_two_forgetful_parents(command_line: Str) -> Text {
+  put(running(415, 410, "worker"))
+  result = watch_scene(command_line, () => {
+    put(dead(416, 415))
+    wait(5s)
+    put(dead(417, 415))
+    wait(1s)
+    put(dead(418, 410, "sh"))
+    wait(1s)
+    for pid in 415..=417 { remove(pid) }
+    wait(1s)
+    put(dead(419, 410, "sh"))
+  })
+
+  result.stdout
+}
+
+test "a worker that leaked and exited has the first brief line" with scenarios {
+  with_server_410(() => {
+    expect report_on_two_forgetful_parents("410 --brief --for 10s").lines()[1..] == [
+      "Leaks: 1 child, by 1 parent.",
+      "",
+      "worker (pid 415), which exited at 8.00s: 0 at the end, 1 leaked (worst: job); growing by 15.2 a minute; never collects",
+      "server (pid 410): 2 at the end, 0 leaked; growing by 12.0 a minute; never collects",
+    ]
+  })
+}
+
+test "--leak-after changes the brief lines' leaks, and so their order" with scenarios {
+  with_server_410(() => {
+    report = report_on_two_forgetful_parents("410 --brief --for 10s --leak-after 500ms")
+    expect report.lines()[1..] == [
+      "Leaks: 4 children, by 2 parents.",
+      "",
+      "server (pid 410): 2 at the end, 2 leaked (worst: sh); growing by 12.0 a minute; never collects",
+      "worker (pid 415), which exited at 8.00s: 0 at the end, 2 leaked (worst: job); growing by 15.2 a minute; never collects",
+    ]
+  })
+}
+
+test "a brief line accuses a prompt parent of nothing" with scenarios {
+  with_server_410(() => {
+    result = watch_scene("410 --brief --for 5s", () => {
+      wait(1s)
+      put(dead(411, 410))
+      wait(100ms)
+      remove(411)
+    })
+
+    expect result.stdout.lines()[3..]
+      == ["server (pid 410): 0 at the end, 0 leaked; not growing; no mistake seen"]
+  })
+}
+
+test "after just one look, a brief line's growth is unknown" with scenarios {
+  with_server_410(() => {
+    for pid in [411, 412] { put(dead(pid, 410)) }
+    watcher = start_command("410 --brief --every 10s")
+    wait(1s)
+    watcher.signal(:int)
+    expect watcher.wait_for_exit(1s) == 0
+    expect watcher.stdout().lines()[3..]
+      == ["server (pid 410): 2 at the end, 0 leaked; growth unknown; no mistake seen"]
+  })
+}
+
+test "--brief changes nothing if no zombie was seen" with scenarios {
+  with_server_410(() => {
+    result = run_command("410 --brief --for 1s")
+    expect result == run_command("410 --for 1s")
+    expect result.stdout.ends_with("\n\nNo uncollected children were seen.\n")
+  })
+}
+
+test "refuses --brief with --history, before the watch begins" with scenarios {
+  with_server(() => {
+    watcher = start_command(each("--brief --history --for 10s", "10 --history --brief"))
+    expect watcher.wait_for_exit(1s) == 2
+    expect watcher.stdout() == "" and not watcher.stderr().contains("Watching")
+    expect watcher.stderr().contains("--brief can't be used with --history")
+  })
+}
+
+test "--help describes --brief" with scenarios {
+  with_server(() => {
+    help = run_command("--help").stdout
+    expect help.lines().any(line => line.contains("--brief") and line.contains("one line"))
   })
 }

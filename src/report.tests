@@ -283,6 +283,13 @@ test "a brief line names every explanation that ties" {
     == ["server (pid 10): 1 at the end, 0 leaked; not growing; never collects, collects one behind"]
 }
 
+test "a brief line names the command with the most leaks, and has commas in its counts" {
+  zombies = List.filled_by(1500, at => dead(1000 + at, 410, if at < 300 { "awk" } else { "sh" }))
+  watched = watch_of(List.filled(61, zombies + [running(410, 1)]))
+  expect render(watched, :brief).lines()[3..]
+    == ["server (pid 410): 1,500 at the end, 1,500 leaked (worst: sh); not growing; never collects"]
+}
+
 test "a brief report says what it couldn't see, and no name can forge a line in it" {
   look: List<Process> = [
     running(10, 1, "a\nb"),

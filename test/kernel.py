@@ -134,6 +134,26 @@ def a_script_can_check_a_fix():
     expect(subprocess.check_output(command, text=True, timeout=50), "No leaks seen.")
 
 
+def a_brief_report_ends_with_the_same_status():
+    def statuses(pid, *options, stdout=subprocess.DEVNULL):
+        command = [os.environ["PROGRAM"], str(pid), "--for", "300ms", "--leak-after", "50ms", *options]
+        return [
+            subprocess.run(command + form, stdout=stdout, stderr=subprocess.PIPE, timeout=50).returncode
+            for form in ([], ["--brief"])
+        ]
+
+    child = fork()
+    wait_until_finished(child)
+    assert statuses(os.getpid()) == [0, 0]
+    assert statuses(os.getpid(), "--fail-on-leak") == [1, 1]
+    assert statuses(child, "--fail-on-leak") == [2, 2]
+    with open("/dev/full", "w") as full:
+        assert statuses(os.getpid(), "--fail-on-leak", stdout=full) == [3, 3]
+
+    os.waitpid(child, 0)
+    assert statuses(os.getpid(), "--fail-on-leak") == [0, 0]
+
+
 def report_on_killed_parent(zombies, prepare=lambda: None):
     ready, tell_ready = os.pipe()
 
@@ -180,5 +200,6 @@ processes_may_vanish_during_a_look()
 a_large_pile_is_counted_exactly()
 a_lost_report_is_a_failure()
 a_script_can_check_a_fix()
+a_brief_report_ends_with_the_same_status()
 a_parent_that_exits_during_a_look_collected_nothing()
 a_parent_that_is_slow_to_exit_collected_nothing()
