@@ -21,6 +21,13 @@ spec fn Breakdown.total(self, term: fn(Tally) -> Int) -> Int {
   @named.sum(command => term(command.tally)) + term(@rest)
 }
 
+spec fn Breakdown.has_worst_first(self) -> Bool {
+  @total(tally => tally.leaks) == 0
+    or @named.first() is some(worst)
+      and worst.tally.leaks > 0
+      and every command in @named { command.tally.leaks <= worst.tally.leaks }
+}
+
 pub fn break_down(pile: Pile, times: [Duration], limit: Duration) -> Breakdown {
   // The entries add up to the parent's own counts, and each one balances.
   claim result.total(tally => tally.starting) == pile.starting
@@ -34,6 +41,9 @@ pub fn break_down(pile: Pile, times: [Duration], limit: Duration) -> Breakdown {
   // A command that leaks is never left unnamed to make room for one that doesn't.
   claim result.rest.leaks == 0
     or result.named.size == 10 and every command in result.named { command.tally.leaks > 0 }
+
+  // The first, which a brief report calls the worst, has the most leaks, and one if any has.
+  claim result.has_worst_first()
 
   name_the_worst(by_command(pile.stays(), times, limit))
 }
@@ -51,6 +61,7 @@ fn name_the_worst(take commands: List<Command>) -> Breakdown {
   claim result.rest.balances() and every command in result.named { command.tally.balances() }
   claim result.rest.leaks == 0
     or result.named.size == 10 and every command in result.named { command.tally.leaks > 0 }
+  claim result.has_worst_first()
 
   commands.sort_by(command => (-command.tally.leaks, -command.tally.final, command.name[..]))
   prove every later in 0..commands.size {

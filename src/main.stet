@@ -81,6 +81,17 @@ fn keep_watch(options: Options, signals: sockets.SignalQueue) -> Watch {
   watched
 }
 
+fn status_after_report(watched: Watch, options: Options) -> u8 {
+  if not options.fail_on_leak { return 0 }
+  leaked = leaks.total(watched.parents(), watched.times, options.leak_after)
+  if leaked.children > 0 { 1 } else { 0 }
+}
+
+pub proof fn brief_keeps_the_status(watched: Watch, options: Options) {
+  claim status_after_report(watched, options)
+    == status_after_report(watched, Options { ..options, brief: false })
+}
+
 fn main() -> u8 {
   options = cli.read<Options>("uncollected") catch e { return cli.report(e) }
   watched = sockets.receive_signals(
@@ -94,7 +105,5 @@ fn main() -> u8 {
     return io.report(3, "uncollected: the report was lost: {e}")
   }
 
-  if not options.fail_on_leak { return 0 }
-  leaked = leaks.total(watched.parents(), watched.times, options.leak_after)
-  if leaked.children > 0 { 1 } else { 0 }
+  status_after_report(watched, options)
 }

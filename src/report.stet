@@ -83,6 +83,9 @@ fn worst_first(
   times: [Duration],
   leak_after: Duration?,
 ) -> List<(Parent, Leaks)> {
+  // No parent is dropped or listed twice.
+  claim is_permutation(result.map(entry => entry.0.id), (old parents).map(parent => parent.id))
+
   var listed = List<(Parent, Leaks)>()
   for parent in take parents {
     leaked = leaks.find(parent.pile, times, leak_after)
