@@ -29,7 +29,7 @@ python3 (pid 14194)
 
 The sample's other modes are `late`, `batches`, `one-behind`, `never` and `prompt`.
 
-    uncollected [PID...] [--for DURATION] [--every DURATION] [--history]
+    uncollected [PID...] [--for DURATION] [--every DURATION] [--brief | --history]
                 [--leak-after DURATION] [--fail-on-leak]
 
 | | |
@@ -37,11 +37,27 @@ The sample's other modes are `late`, `batches`, `one-behind`, `never` and `promp
 | `PID...` | Watch these processes and their descendants. With none, watch the whole machine. |
 | `--for 30s` | Stop after this long. It also stops at Ctrl-C or SIGTERM, or when every PID has exited. |
 | `--every 20ms` | The time from the end of one look to the start of the next, which is 100ms by default. |
+| `--brief` | Give each parent just one line. It can't be used with `--history`. |
 | `--history` | List when each child was first seen dead, and when it went. |
 | `--leak-after 2s` | Use this limit for leaks, for every parent. It must be more than 0s. |
 | `--fail-on-leak` | Print the same report, and exit with 1 if anything leaked. |
 
-It exits with 0 after a report, or with 1 if anything leaked and `--fail-on-leak` was given. Leak or no leak, it exits with 2 for a wrong option, a PID that isn't running or an unreadable /proc, and with 3 if the report couldn't be written.
+It exits with 0 after a report, or with 1 if anything leaked and `--fail-on-leak` was given. Leak or no leak, it exits with 2 for a wrong option, a PID that isn't running or an unreadable /proc, and with 3 if the report couldn't be written. A long report can meet that where a brief one wouldn't, as when `| head` closes the pipe early.
+
+## A brief report
+`--brief` gives a report that you can skim, search or keep in a build log. It has the same opening lines and exit status, and then one line for each parent, in the same order:
+
+```text
+Watched for 10.00s, in 101 looks.
+Leaks: 3 children, by 1 parent.
+
+server (pid 410): 3 at the end, 3 leaked (worst: false); up by 18.0 a minute; collects late
+worker (pid 415), which exited at 8.00s: 0 at the end, 0 leaked; not growing; no mistake seen
+```
+
+- "Worst" is the command with the most leaks, which the full report lists first.
+- "Up by" means that the pile ended above where it began, but no higher than in the first half of the watch. "Growth unknown" means that the parent wasn't watched for long enough.
+- The line ends with the best explanation, or with "no mistake seen" if no child lingered. If several tie, they're all named, as in "never collects, collects one behind".
 
 ## Leaks
 A child's wait runs from the look that first saw it in a parent's pile to the look that found it collected, or else to the last that saw it there. It has *leaked* if that parent never collected it, even if the parent has since exited, and its wait is more than the parent's limit. The limit is 5s, or twice the longest wait of any child that the parent collected, whichever is longer. A zombie that two parents leak in turn counts for each, but as one child in the report's second line.
@@ -68,7 +84,7 @@ Under "Commands", a parent's zombies are divided by their names once dead, as `-
 A look takes about 15 µs for each process on the machine. The history stays in memory, and 160,000 zombies took 120 to 135 MB, and 0.7s to report on.
 
 ## What's proved
-The proofs begin with what a look has read, and end with each parent's counts, verdict, leaks and commands. Reading /proc, deciding when to look, printing the report and choosing the exit status are only tested.
+The proofs begin with what a look has read, and end with each parent's counts, verdict, leaks and commands. Reading /proc, deciding when to look, printing the report and which exit status is chosen are only tested.
 
 - **Whose zombies.** After a look, each watched parent that's still running has exactly its own finished children in its pile. None of them was read as having another thread.
 - **Who is watched.** That's every process, or else the named ones, those watched before and the children of any of these. No process joins unless it's named or its parent is watched.
@@ -79,16 +95,18 @@ The proofs begin with what a look has read, and end with each parent's counts, v
 - **Leaks.** A parent's limit is the one that was chosen, or else the one described above. Its leaks are exactly the children that it left uncollected past that limit, so a parent that collected every child that lingered has none. The total over all parents is only tested.
 - **The commands' counts.** Their starting zombies, arrivals, departures, final counts and leaks, with the shared entry's, add up to the parent's own, and each entry's sum balances. The shared entry has a leak only if ten named commands each have one. Which command a child belongs to, and the rest of their order, are only tested.
 - **A command's best fit.** Of the parent's explanations, the best are exactly those that score above 0 for the command and that no other outscores. The scores themselves are only tested.
+- **The brief report.** Putting the parents in order drops and repeats none. If a parent leaked, its first command has a leak, and no other named command has more. Once a report is written, the exit status doesn't depend on `--brief`. The lines themselves, and the statuses 2 and 3, are only tested.
 
 The compiler checks that the program writes no file, and starts or signals no process. That it reads nothing outside /proc is checked at run time.
 
 ## What's only tested
 - Every score and measurement in a verdict is compared with a plain model's (src/model.tests) on over 10,000 histories, nearly all drawn, which include a tie between each pair of explanations. So are the printed counts, best explanations and weaker ones. The model follows NOTES.md, so it can't show that those rules are good ones. For that, they're tried on simulated parents with known mistakes and random traffic. For a steady delay and for being behind, that includes watches that begin at any moment and are cut short.
 - The printed leaks, and every line under "Commands", are compared with the same model's. That includes 2,000 drawn histories with up to twelve commands.
+- The whole brief report is compared with one that's worked out from the full report's text, on 500 drawn watches of up to five parents.
 - The rate of growth is compared with the pile's size at each look.
 - The whole command runs on a simulated /proc. There a look is held after each of several files in turn, while a parent exits, collects or has its ID reused, or for longer than the interval.
 - Whether a process is still running is tried on a simulated one whose threads start, exit and exec in the middle of every read.
-- The scripts in test/ use real processes: a server for each mistake, one that forgets its failed jobs, `--fail-on-leak` before and after a fix, a child that outlives its main thread, 2,000 zombies, a parent that's killed during a look, and one whose threads are slow to exit.
+- The scripts in test/ use real processes: a server for each mistake, one that forgets its failed jobs, `--fail-on-leak` before and after a fix, each exit status with and without `--brief`, a child that outlives its main thread, 2,000 zombies, a parent that's killed during a look, and one whose threads are slow to exit.
 
 ## What it can't see
 - Explanations are compared only by how many children they account for, so it can't choose between those that tie.
