@@ -84,18 +84,20 @@ Under "Commands", a parent's zombies are divided by their names once dead, as `-
 A look takes about 15 µs for each process on the machine. The history stays in memory, and 160,000 zombies took 120 to 135 MB, and 0.7s to report on.
 
 ## What's proved
-The proofs begin with what a look has read, and end with each parent's counts, verdict, leaks and commands. Reading /proc, deciding when to look, printing the report and which exit status is chosen are only tested.
+A *look* is one reading of /proc. The proofs begin with what the looks have read, and end with each parent's counts, verdict, leaks and commands. Reading /proc, deciding when to look, the pile's growth, printing the report and choosing the exit status are only tested.
 
-- **Whose zombies.** After a look, each watched parent that's still running has exactly its own finished children in its pile. None of them was read as having another thread.
-- **Who is watched.** That's every process, or else the named ones, those watched before and the children of any of these. No process joins unless it's named or its parent is watched.
+In these rules, a child is *collected* only if a look finds it gone while its parent is still running. So a parent that collects its children and exits before the next look is treated as if it had left them. It can then be called "never collects", and fail `--fail-on-leak`.
+
+- **Whose zombies.** After a look, each watched parent that's still running has exactly its own finished children in its pile. A child that was read as having another thread is never among them.
+- **Who is watched.** With no PID, it's every process. Otherwise it's the named processes and every child that a look finds under a watched one, and no others. Each stays watched for as long as it lasts. A descendant that's orphaned before any look sees it, such as a daemon that forks twice, is missed.
 - **The counts.** A child that joins a pile is counted once, as "at the start" at the first look and as "arrived" after that. The departed are exactly those that were in the pile at one look and not at the next. Start plus arrived minus departed equals the final count.
-- **Reused IDs.** A process with an old ID and another start time inherits no pile, no time as a zombie and no place in the watch. Nor is it given a child that's older than itself.
-- **Exits.** When a look shows that a parent is gone, replaced, finished, exiting or handing its zombies on, none of the children that it left count as collected. That a look does show this when the parent exits in the middle of it is only tested.
-- **The verdict.** Of the explanations that are offered, the best are exactly those that no other outscores, so no tie between them is dropped. "Never collects" is offered whenever a child lingered and wasn't collected, and scores exactly those children. A parent that collected none of its lingering children isn't called late or in batches. The other three scores are proved only to be from 1 to the number that lingered. Their values, and when they're offered, are only tested.
-- **Leaks.** A parent's limit is the one that was chosen, or else the one described above. Its leaks are exactly the children that it left uncollected past that limit, so a parent that collected every child that lingered has none. The total over all parents is only tested.
-- **The commands' counts.** Their starting zombies, arrivals, departures, final counts and leaks, with the shared entry's, add up to the parent's own, and each entry's sum balances. The shared entry has a leak only if ten named commands each have one. Which command a child belongs to, and the rest of their order, are only tested.
-- **A command's best fit.** Of the parent's explanations, the best are exactly those that score above 0 for the command and that no other outscores. The scores themselves are only tested.
-- **The brief report.** Putting the parents in order drops and repeats none. If a parent leaked, its first command has a leak, and no other named command has more. Once a report is written, the exit status doesn't depend on `--brief`. The lines themselves, and the statuses 2 and 3, are only tested.
+- **Reused IDs.** A process that has an old one's ID, but a different start time, is treated as new. It doesn't take over the old one's pile, its time as a zombie or its place in the watch. No process is given a child that's older than itself.
+- **Exits.** Once a look shows that a parent has exited or is exiting, none of the children still in its pile count as collected. Noticing an exit that happens in the middle of a look is only tested.
+- **The verdict.** Of the explanations in a verdict, the best are exactly those with the top score, so every tie is kept. "Never collects" is in the verdict whenever a child lingered and wasn't collected, and its score is the number of those children. A parent that collected none of its lingering children isn't called late or in batches. Beyond that, when the other three explanations appear, and what they score, are only tested.
+- **Leaks.** A parent's limit is `--leak-after`, or else the one described under "Leaks" above. Its leaks are exactly the children that waited past that limit and weren't collected. The total over all parents is only tested.
+- **The commands' counts.** The commands' starting zombies, arrivals, departures, final counts and leaks add up to the parent's own, counting the "other commands" entry. Each entry's sum balances. A command that leaks goes under "other commands" only if all ten that are named leak too. Which command a child belongs to, and the exact order of the commands, are only tested.
+- **A command's best fit.** Of the parent's explanations, the best for a command are exactly those with the top score for its children, unless that score is 0. The scores themselves are only tested.
+- **The brief report.** Sorting the parents drops and repeats none. The "worst" command has a leak, and no command that the full report names has more. Once a report is written, the exit status is the same with or without `--brief`.
 
 The compiler checks that the program writes no file, and starts or signals no process. That it reads nothing outside /proc is checked at run time.
 
