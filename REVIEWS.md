@@ -52,3 +52,77 @@ It exits with 1, as README.md warns, for:
 - Stopping it with `timeout` 260 times, suspending it for 130s while it looked without pause, closed and full outputs, and odd PIDs and durations.
 
 Not tried: `hidepid`, and an ID that's reused within a tick or a look. They need a mount, or control of the machine's process IDs.
+
+## 2027-01-07, a second review, of e1d7a19
+Three more bugs were found, all seen with the built program and real processes. The code hasn't changed since the review above, and its findings aren't repeated.
+
+### Bugs
+
+**1. A busy server that collects late, and forgets some jobs, is said to collect one behind.** It's the server from the ticket on leaks, with more traffic. Save this as forgets.py:
+
+```python
+import os, random, threading, time
+for n in range(1200):
+    command = "false" if n % 10 == 0 else "true"
+    pid = os.posix_spawnp(command, [command], {})
+    if command == "true": threading.Timer(0.5, os.waitpid, (pid, 0)).start()
+    time.sleep(random.expovariate(50))
+```
+
+    python3 forgets.py & uncollected $! --for 20s
+
+- *Right:* "collects late", which is what it prints once the forgotten jobs are mended, or at 5 jobs a second. No collection waits for another child. SPEC.md says to infer from the children's order, and the first `false` stays while some 800 later children come and go.
+- *Got,* in 8 runs of 8: "one explanation fits best", "collects one behind: a child waits until another starts or finishes". In one run it accounted for 910 of 922 children, against 835 for "late", though 68 had leaked. Yet neither command had it as a best fit: `false` was "never collects (93 of 93)", and `true` "collects late (829 of 829)". `--brief` says only "collects one behind", so the developer looks for a mistake that she hasn't made. The leaks are counted correctly.
+- At 20 jobs a second it happened in 4 runs of 9. Watching for 60s doesn't help, but `--every 10ms` does. NOTES.md's rule for "one behind" seems to allow this answer, so the rule needs a look too.
+
+**2. A parent that collects promptly is said to have a growing pile.** Save this as prompt.py:
+
+```python
+import os, subprocess, time
+for n in range(300):
+    if not os.fork():
+        job = subprocess.Popen(["true"]); time.sleep(0.03); job.wait(); os._exit(0)
+    os.wait()
+```
+
+    python3 prompt.py & uncollected $! --for 5s --brief
+
+- *Right:* no worker is called growing. Each collects its only child within about 30ms, and NOTES.md's rule 7 says that such a parent "is accused of nothing". A worker that's seen at just one look should have "growth unknown", as the parent in TICKET.md's case 6 does.
+- *Got:* over 40 lines in each of 3 runs, nearly one for every parent listed, such as "0 at the end, 0 leaked; growing by 563.9 a minute; no mistake seen". That's four times the rate of a server that really leaks two children a second, so searching a brief report for "growing by" finds mostly healthy workers. It's the same if each worker lives on for 20ms after its wait.
+- A long-lived parent gets it too, when the last look happens to catch a child. One that collected every child after 10ms was "growing" in 6 of 100 watches of 3s. NOTES.md's rule for growth allows that case, and so is at odds with rule 7.
+
+**3. The size of a batch can be given as half of what it is, or less.** Save this as sweep.py:
+
+```python
+import os, time
+for _ in range(7):
+    jobs = []
+    for _ in range(20): jobs.append(os.posix_spawnp("true", ["true"], {})); time.sleep(0.1)
+    for job in jobs: os.waitpid(job, 0)
+```
+
+    python3 sweep.py & uncollected $! --for 12s --every 1s --history
+
+- *Right:* "about 20 at a time". NOTES.md says that a batch is the children gone at one look, and the same report's history shows 19 or 20 gone at each.
+- *Got,* in 4 runs of 5: "collects in batches: about 10 at a time, every 2.01s or so". The fifth said "about 8". At the default interval, 30 every 0.3s was "about 15 at a time", and a threshold of 3 was "about 2". Nothing says that the number leaves children out, and it's the one that a developer would look for in her code.
+
+### For the owner to decide
+These follow the rules as written, or look deliberate, but could hurt a user.
+
+`--fail-on-leak` exits with 0, and says "No leaks seen.", when:
+- **The named server crashes, or goes into the background.** With `--for 30s`, one that failed after 0.5s passed. One that forked and exited after 1.5s ended a 10s watch there, while its daemon, which was already being watched, went on to leak ten children. Only the time in the first line shows that the watch was cut short.
+- **The server's orphans pile up under an ancestor that never collects,** as under a container's first process. A server that ran `sleep 0.6 & sleep 0.3` by `os.system` each second left nine zombies there, and the report was "No uncollected children were seen." They had been watched descendants.
+
+Also:
+- **A cleanup that spans three looks is "late", and "in batches" isn't even listed as weaker.** sweep.py with 20ms of work after each wait shows it. With 2ms it's "in batches" at the default interval, but "late" with `--every 10ms`, though README.md recommends a shorter interval to settle a tie.
+- **Linux cuts a name to 15 bytes, which README.md doesn't mention.** `export-invoices-pdf` leaked and `export-invoices-csv` didn't, and they were one command, `export-invoices`.
+- **"Left out 1 process that couldn't be read…" appears when nothing is hidden.** As root, with short-lived parents about, it was in 52 of 1,500 reports on the whole machine. README.md gives that line as the only warning of `hidepid`.
+- **SIGHUP, as from a dropped terminal, loses the whole watch,** even if the report was going to a file or a pipe.
+
+### Tried, with nothing wrong
+- Forgotten jobs mixed with prompt, timed and one-behind collection.
+- TICKET.md's cases 2 to 4 with real processes, and README.md's release and sample run from a fresh clone.
+- 2.2 million zombies in 140s, each with its own name. The counts balanced, the report took 14s, and memory peaked at 1.7 GB, which is in line with README.md.
+- A chain of 200 parents, a PID named twice, children of threads that have ended, and a parent that ignores SIGCHLD and then execs.
+- A non-blocking output, a reader that stalls for 40s, a file size limit, and a closed or full standard error.
+- Ctrl-C twice, during the report, or when it was ignored or blocked at the start. Storms of SIGWINCH, SIGCHLD and SIGCONT don't shorten the pause between looks.
