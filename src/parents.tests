@@ -5,7 +5,7 @@ import ./samples { dead, running, watch_of }
 import ./watch { Watch }
 
 // A child that's never collected has no time for that.
-pub data Life { started: Int, died: Int, collected: Int? = none }
+pub data Life { started: Int, died: Int, collected: Int? = none, command: Text = "job" }
 
 // Watches a parent with these children, with a look every 100 ms for `length`.
 pub fn watch_lives(lives: [Life], length: Int, from: Int = 0) -> Watch {
@@ -17,7 +17,9 @@ fn processes_at(lives: [Life], now: Int) -> List<Process> {
   for index, life in lives {
     if now < life.started or life.collected is some(time) and time <= now { continue }
     pid = 11 + index
-    processes.push(if now < life.died { running(pid, 10, "job") } else { dead(pid, 10) })
+    processes.push(
+      if now < life.died { running(pid, 10, life.command) } else { dead(pid, 10, life.command) }
+    )
   }
 
   processes
@@ -32,6 +34,16 @@ pub fn jobs(seed: u32, shortest_gap: Int, longest_gap: Int, length: Int) -> List
   while now < length {
     times.push(now)
     now += rng.between(shortest_gap, longest_gap)
+  }
+
+  jobs_at(times)
+}
+
+// The same, where each is as likely to come at one moment as at any other.
+pub fn jobs_at_random(seed: u32, mean_gap: Int, length: Int) -> List<Life> {
+  var rng = random.new(seed), times = List<Int>()
+  for now in 0..length {
+    if rng.below(mean_gap) == 0 { times.push(now) }
   }
 
   jobs_at(times)
@@ -89,4 +101,15 @@ pub fn collect_in_turn(lives: [Life], time_for_each: Int) -> List<Life> {
   }
 
   collected
+}
+
+// Every tenth job fails, and is never collected.
+pub fn forget_every_tenth(lives: [Life]) -> List<Life> {
+  List.filled_by(lives.size, at => {
+    if at % 10 == 0 {
+      Life { ..lives[at], collected: none, command: "false" }
+    } else {
+      Life { ..lives[at], command: "true" }
+    }
+  })
 }

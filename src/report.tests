@@ -1,6 +1,6 @@
 import ./histories { Child, History }
 import ./model
-import ./parents { collect_after, jobs_at, watch_lives }
+import ./parents { collect_after, forget_every_tenth, jobs_at, jobs_at_random, watch_lives }
 import ./process { Process }
 import ./samples { dead, running, watch_of }
 
@@ -107,6 +107,19 @@ fn lines_under(label: Str, report: Str) -> List<Text> {
   }
 
   lines
+}
+
+test "a busy, late server that forgets some jobs isn't called one behind" {
+  lives = forget_every_tenth(collect_after(jobs_at_random(u32(each(1..=5)), 20, 22_000), 500))
+  from = each(0, 2000)
+  report = render(watch_lives(lives, 20_000, from))
+  expect lines_under("Verdict", report)[1..]
+    == ["* collects late: about 0.50s after each child finishes"]
+
+  leaked = lives.count(life => life.collected is none and life.died <= from + 14_900)
+  [name, growth, best, ..] = lines_under("Commands", report) else panic("there's a command")
+  expect name.starts_with("false: ") and growth.starts_with("  {leaked} leaked; ")
+  expect best.starts_with("  fits best: never collects (") and not best.contains(", ")
 }
 
 fn expected_title(fit: explain.Fit) -> Text {
