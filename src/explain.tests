@@ -288,6 +288,30 @@ test "where starts and finishes tie for the parent, a part gets its better score
   expect best_for_part(lives, [0, 1], 2000) == "late 2"
 }
 
+test "no child that stays while later ones come and go counts for one behind" {
+  set_time_limit(120s)
+  var tried = 0
+  for seed in 0..5000 {
+    history = histories.draw(u32(seed))
+    watched = history.watch()
+    [parent] = watched.parents() else continue
+    verdict = judge(parent, watched.times)
+    behind = (verdict.best + verdict.others).filter(fit => fit.explanation is :one_behind(_))
+    [fit] = behind else continue
+
+    overtaken = parent.pile.stays().filter(stay => {
+      model.is_overtaken(history, history.children[stay.child.process.id.pid - 11])
+    })
+
+    expect fit.children <= verdict.lingered - overtaken.size
+    just_behind = Verdict { ..verdict, best: behind, others: [] }
+    expect gather(parent, watched.times).judge_part(overtaken, just_behind).best == []
+    tried += overtaken.size
+  }
+
+  expect tried > 1000
+}
+
 // Returns the best explanations.
 fn compare_with_model(history: History) -> List<Fit> {
   watched = history.watch()

@@ -19,6 +19,13 @@ pub fn lingering(history: History) -> List<Child> {
   history.children.filter(child => history.looks_dead(child).size >= 2)
 }
 
+// It was still there when a child that was born after its death had come and gone.
+pub fn is_overtaken(history: History, child: Child) -> Bool {
+  history.children.any(other => {
+    child.died < other.started < other.gone and history.looks_dead(child).has(other.gone)
+  })
+}
+
 pub fn leak_limit(history: History) -> Duration {
   collected = seen_dead(history).filter(child => child.gone <= history.until)
   collected.map(child => history.wait(child) * 2).filter(limit => limit > 5s).max() else 5s
@@ -175,8 +182,10 @@ fn History.was_passed_over(self, trigger: Trigger, child: Child) -> Bool {
 
 fn History.behind(self, trigger: Trigger) -> List<Child>? {
   went = @collected().filter(child => @went_on(trigger, child))
-  if went.is_empty() and lingering(self).size != 1 { return none }
-  (went + @left()).filter(child => not @was_passed_over(trigger, child))
+  if went.all(child => is_overtaken(self, child)) and lingering(self).size != 1 { return none }
+  (went + @left()).filter(child => {
+    not is_overtaken(self, child) and not @was_passed_over(trigger, child)
+  })
 }
 
 fn History.follows(self, trigger: Trigger) -> Bool {
