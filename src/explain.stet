@@ -1,6 +1,7 @@
 // Tests a parent's history against the common mistakes. Each explanation is scored by the number of
 // children whose fate it accounts for.
 import ./pile { Look, Stay }
+import ./process { Identity }
 import ./watch { Parent }
 
 pub type Explanation =
@@ -34,6 +35,7 @@ pub type Evidence {
   brief_collections: List<Look>,  // When it collected a child that was seen dead just once.
   starts: [Look],
   finishes: [Look],
+  overtaken: read Set<Identity>,
 }
   claim @collected == @lingered.filter(stay => stay.is_collected())
 
@@ -124,6 +126,7 @@ pub fn gather(parent: Parent, times: [Duration]) -> Evidence {
     brief_collections,
     starts: parent.starts,
     finishes: parent.finishes,
+    overtaken: parent.overtaken,
   }
 }
 
@@ -322,8 +325,9 @@ fn Evidence.one_behind(self) -> Fit? {
   Fit { explanation: :one_behind(triggers), children }
 }
 
-// Returns the `stays` that went at a trigger or are still waiting for one, and that didn't sit
-// through a trigger at which nothing was collected.
+// Returns the `stays` that went at a trigger or are still waiting for one, and that didn't miss
+// their turn: they weren't overtaken, and didn't sit through a trigger at which nothing was
+// collected.
 fn Evidence.waiting_on(self, trigger: Trigger, stays: [Stay]) -> List<Stay>? {
   claim if result is some(fitting) { fitting.size <= stays.size }
 
@@ -331,14 +335,19 @@ fn Evidence.waiting_on(self, trigger: Trigger, stays: [Stay]) -> List<Stay>? {
 
   // A lone zombie is just what an idle parent that's one behind would have. A larger pile suggests
   // this mistake only if it has been seen to happen.
-  if @lingered.size > 1 and not @collected.any(stay => @went_at(stay, triggers)) { return none }
+  was_seen = @collected.any(stay => not @was_overtaken(stay) and @went_at(stay, triggers))
+  if @lingered.size > 1 and not was_seen { return none }
 
   ignored = triggers.filter(look => count_near(@collections, look) == 0)
   stays.filter(stay => {
     was_passed_over = count_between(ignored, @first_chance(stay), stay.last_seen - 1) > 0
-    not was_passed_over and (not stay.is_collected() or @went_at(stay, triggers))
+    not was_passed_over
+      and not @was_overtaken(stay)
+      and (not stay.is_collected() or @went_at(stay, triggers))
   })
 }
+
+fn Evidence.was_overtaken(self, stay: Stay) -> Bool { @overtaken.has(stay.child.process.id) }
 
 // Returns the first look whose trigger could have been this child's turn. An earlier one may have
 // gone to a child that didn't linger, but was dead no later and so was ahead of it.

@@ -22,6 +22,8 @@ pub data Parent {
   starts: List<Look> = [],
   finishes: List<Look> = [],
   running_children: Set<Identity> = Set(),
+  // The zombies that stayed while a child that was born after their death was collected.
+  overtaken: Set<Identity> = Set(),
 }
 
 pub type Watch {
@@ -150,8 +152,22 @@ fn observe_parent(
     running.get_or_insert(found.id, Parent { id: found.id, name: "", since, until: look })
   parent.name = found.name  // It changes at an exec.
   parent.until = look
+  parent.note_overtaken(children, known)
   parent.note_starts_and_finishes(children, known, look)
   parent.pile.update(look, zombies)
+}
+
+// The pile and the running children have to be as the previous look left them. `known` has the look
+// that first saw each of those, which is as close as the watcher gets to its birth.
+fn Parent.note_overtaken(edit self, children: [Process], known: Map<Identity, Look>) {
+  claim identical(self, Parent { ..old self, overtaken: @overtaken })
+
+  present = Set.of(children.map(child => child.id))
+  collected = (@running_children.keys() + @pile.waiting.keys()).filter(id => not present.has(id))
+  latest_birth = collected.map(id => known[id]).max() else return
+  for id, stay in @pile.waiting {
+    if stay.first_seen < latest_birth and present.has(id) { @overtaken.add(id) }
+  }
 }
 
 // The pile has to be as the previous look left it.
