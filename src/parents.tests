@@ -49,6 +49,11 @@ pub fn jobs_at_random(seed: u32, mean_gap: Int, length: Int) -> List<Life> {
   jobs_at(times)
 }
 
+// The same children start at the same times, and each runs for this long.
+pub fn run_for(lives: [Life], length: Int) -> List<Life> {
+  lives.map(life => Life { ..life, died: life.started + length })
+}
+
 pub type Traffic = regular | uneven | busy | in_bursts
 
 pub fn jobs_of(traffic: Traffic, seed: u32, length: Int) -> List<Life> {
@@ -81,6 +86,12 @@ pub fn collect_at_starts(lives: [Life]) -> List<Life> {
     ..lives[at],
     collected: lives.get(at + 1).map(next => next.started - 1),
   })
+}
+
+// The parent collects all the children that have finished, `offset` after it starts each one.
+pub fn sweep_at_starts(lives: [Life], offset: Int = 0) -> List<Life> {
+  sweeps = lives.map(life => life.started + offset)
+  lives.map(life => Life { ..life, collected: sweeps.filter(sweep => sweep > life.died).min() })
 }
 
 pub fn collect_unevenly(lives: [Life], seed: u32, shortest: Int, longest: Int) -> List<Life> {

@@ -1,6 +1,8 @@
 import ./histories { Child, History }
 import ./model
-import ./parents { collect_after, forget_every_tenth, jobs_at, jobs_at_random, watch_lives }
+import ./parents {
+  collect_after, forget_every_tenth, jobs_at, jobs_at_random, run_for, sweep_at_starts, watch_lives,
+}
 import ./process { Process }
 import ./samples { dead, running, watch_of }
 
@@ -120,6 +122,16 @@ test "a busy, late server that forgets some jobs isn't called one behind" {
   [name, growth, best, ..] = lines_under("Commands", report) else panic("there's a command")
   expect name.starts_with("false: ") and growth.starts_with("  {leaked} leaked; ")
   expect best.starts_with("  fits best: never collects (") and not best.contains(", ")
+}
+
+test "a server that collects all its finished jobs as it starts another is one behind" {
+  starts = jobs_at([500, 800, 3000, 3300, 3600, 7000, 7300, 10_000, 13_000])
+  report = render(watch_lives(sweep_at_starts(run_for(starts, 1500)), 14_000))
+  expect lines_under("Verdict", report) == [
+    "one explanation fits best, accounting for 8 of the 8 children that lingered",
+    "* collects one behind: a child waits until another starts",
+  ]
+  expect lines_under("Weaker", report)[0].starts_with("collects in batches (7)")
 }
 
 fn expected_title(fit: explain.Fit) -> Text {
