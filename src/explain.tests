@@ -2,8 +2,9 @@ import ./histories { History }
 import ./model
 import ./samples { dead, running, watch_of }
 import ./parents {
-  Life, Traffic, collect_after, collect_at_finishes, collect_at_starts, collect_every,
-  collect_in_turn, collect_unevenly, jobs, jobs_at, jobs_of, watch_lives,
+  Life, Traffic, collect_after, collect_at_finishes, collect_at_starts, collect_at_threshold,
+  collect_every, collect_in_turn, collect_unevenly, jobs, jobs_at, jobs_at_random, jobs_of, run_for,
+  sweep_at_starts, watch_lives,
 }
 
 fn verdict_on(lives: [Life], length: Int, from: Int = 0) -> Verdict {
@@ -251,6 +252,62 @@ test "being behind is among the best, whenever and however briefly it's watched"
   if parent.pile.departed.all(stay => stay.last_seen == stay.first_seen) { return }
 
   expect best_kinds(lives, length, from).has("one behind")
+}
+
+test "one behind accounts for every child of a parent that collects all it can at each start" (
+  seed: u32,
+  run: Millis,
+  from: Millis,
+) {
+  lives = run_for(jobs_at_random(seed, each(200, 1000, 3000), 26_000), run)
+  watched = watch_lives(sweep_at_starts(lives), 20_000, from)
+  [parent] = watched.parents() else return
+  if parent.pile.departed.all(stay => stay.last_seen == stay.first_seen) { return }
+
+  verdict = judge(parent, watched.times)
+  expect verdict.best.any(fit => {
+    fit.explanation is :one_behind(triggers)
+      and triggers.has(:start)
+      and fit.children == verdict.lingered
+  })
+}
+
+test "the collections may come first, with a look between them and the start" {
+  lives = sweep_at_starts(run_for(jobs_at([1, 301, 601, 3001]), 1500), offset: -1)
+  expect best_kinds(lives, 4000) == ["batches", "one behind"]
+}
+
+test "it's the only best, with long jobs that start at random" {
+  lives = run_for(jobs_at_random(u32(each(1..=20)), 1000, 60_000), 1500)
+  offset = each(0, 50)  // A look can fall between a start and its collections.
+  expect verdict_on(sweep_at_starts(lives, offset), 60_000).best.map(fit => fit.explanation)
+    == [:one_behind([:start])]
+}
+
+test "a timer or a threshold isn't one behind, even if a job starts at every batch" (
+  seed: u32,
+  run: Millis,
+) {
+  lives = run_for(jobs(seed, 20, 300, 20_000), run)
+  batched = each(collect_every(lives, 2000), collect_at_threshold(lives, 10))
+  batches = Set.of(batched.filter_map(life => life.collected)).keys()
+  still_running = batches.map(time => Life { started: time, died: 60_000 })
+  expect best_kinds(batched + still_running, 20_000) == ["batches"]
+}
+
+test "nor is a quick timer, whose every look is next to a batch" {
+  lives = collect_every(jobs_at_random(u32(each(1..=5)), 20, 10_000), 300)
+  expect not best_kinds(lives, 10_000).has("one behind")
+}
+
+test "nor is a busy parent that's so slightly late that each child goes near the next start" {
+  rush = jobs_at(List.filled(20, 3050))
+  expect best_kinds(collect_after(jobs(0, 20, 20, 6000) + rush, 200), 4000, from: 1000) == ["late"]
+}
+
+test "nor is a late parent whose bursts each sit through one start, and go at the next" {
+  bursts = List.filled_by(12, at => List.filled(2 + at % 3, 50 + at * 500)).flat_map(times => times)
+  expect best_kinds(collect_after(jobs_at(bursts), 1000), 4000, from: 1200) == ["late", "batches"]
 }
 
 // The best scores for just the children that are at these places in `lives`.

@@ -167,7 +167,13 @@ fn History.triggers_at(self, trigger: Trigger, look: Int) -> Int {
 
 fn History.went_on(self, trigger: Trigger, child: Child) -> Bool {
   [-1, 0, 1].sum(offset => @triggers_at(trigger, child.gone + offset))
-    >= @collections_at(child.gone)
+      >= @collections_at(child.gone)
+    or trigger is :start and @went_on_next_start(child) and not @is_busy(:start)
+}
+
+fn History.went_on_next_start(self, child: Child) -> Bool {
+  next = @looks().first_where(look => look > child.died and @triggers_at(:start, look) > 0)
+  next is some(look) and (look - child.gone).abs() <= 1
 }
 
 // A trigger at its first or last look as a zombie may have come before its death, or have ended it.
@@ -190,10 +196,13 @@ fn History.behind(self, trigger: Trigger) -> List<Child>? {
 
 fn History.follows(self, trigger: Trigger) -> Bool {
   behind = @behind(trigger) else return false
+  @is_three_quarters(behind.count(child => child.gone <= @until)) and not @is_busy(trigger)
+}
+
+fn History.is_busy(self, trigger: Trigger) -> Bool {
   waiting_looks = @collected().flat_map(child => copy @looks_dead(child)[1..])
   busy = waiting_looks.count(look => @triggers_at(trigger, look) > 0)
-  @is_three_quarters(behind.count(child => child.gone <= @until))
-    and busy <= waiting_looks.size - busy
+  busy > waiting_looks.size - busy
 }
 
 fn History.behind_fit(self) -> Fit? {
