@@ -25,8 +25,9 @@
 - "Late" may have an uneven delay only if fewer than three quarters of the collections are in batches, and fewer than three quarters are one behind. One behind doesn't count for this if other children start, or finish, at most looks, since the match could be chance.
 - If every collected child was already dead at the start, no delay can be measured or ruled out. "Late" then accounts for all of them, whatever pattern they went in, and gives the range of waits that were seen.
 - A batch is two or more children gone at one look, or three or more over two looks, with none at the looks on either side. So a timer that usually finds just one child is reported as late.
-- "One behind" includes a parent that's several behind and collects as each new child starts or finishes. It's offered only if that was seen to happen to a child that rule 13 allows, or if just one child lingered.
+- "One behind" includes a parent that's several behind and collects as each new child starts or finishes, and one that collects all that have finished at each start. It's offered only if that was seen to happen to a child that rule 13 allows, or if just one child lingered.
 - "One behind" accounts for a child that's still waiting, or that went within a look of as many starts (or finishes) as there were collections at its look. It doesn't if the child sat through one at which nothing was collected within a look. A child that didn't linger counts as such a collection only if it was seen dead no later than this one.
+- One start is enough for any number of collections, for each child that went within a look of the first start after it was seen dead. That doesn't hold if children start at most of the looks that the collected ones waited through, since a quick timer would then match by chance. It never holds for a finish, which is when a threshold is reached.
 - For rule 13, a child was born after another's death if it was first seen at a later look than the one that first found the other dead in that pile. It needn't have lingered, or even have been seen dead. The other stayed if it was still there at the look that found it gone.
 - The rate of growth is the net change over the time that the parent was watched, up to its last look before it exited. A pile is called growing only if it ends above its peak in the first half of that time.
 - A parent has exited as soon as all of its threads have begun to exit, though the kernel may show it for longer while it frees memory.

@@ -75,7 +75,9 @@ A child *lingered* if it was a zombie at two looks in a row. Each explanation is
 | never collects | Children stay. | No `wait`, perhaps only on an error path |
 | collects late | Each goes some time after it dies. | Slow work comes before the `wait` |
 | collects in batches | Several go together. | A timer or a threshold runs the cleanup |
-| collects one behind | One goes when another starts or finishes. | It waits for the previous child, or calls `wait` just once for each SIGCHLD |
+| collects one behind | One goes when another starts or finishes, or all that have finished go at a start. | It waits for the previous child, collects only as it starts a job, or calls `wait` just once for each SIGCHLD |
+
+A child that stays while others that were born after its death come and go never counts for "one behind".
 
 A tie means that they account for the same number of children, though perhaps not the same ones. The weaker scores are printed too, so a near tie is visible. For example, with a job every second, "one behind" looks just like "a second late". Uneven traffic, a longer watch or a shorter `--every` usually settles it. A zombie that comes and goes between two looks isn't counted.
 

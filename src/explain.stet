@@ -333,9 +333,13 @@ fn Evidence.waiting_on(self, trigger: Trigger, stays: [Stay]) -> List<Stay>? {
 
   triggers = @looks_with(trigger)
 
+  // Several that go at one finish are just what a threshold looks like.
+  may_sweep = trigger is :start and not @is_busy(trigger)
+
   // A lone zombie is just what an idle parent that's one behind would have. A larger pile suggests
   // this mistake only if it has been seen to happen.
-  was_seen = @collected.any(stay => not @was_overtaken(stay) and @went_at(stay, triggers))
+  was_seen =
+    @collected.any(stay => not @was_overtaken(stay) and @went_at(stay, triggers, may_sweep))
   if @lingered.size > 1 and not was_seen { return none }
 
   ignored = triggers.filter(look => count_near(@collections, look) == 0)
@@ -343,7 +347,7 @@ fn Evidence.waiting_on(self, trigger: Trigger, stays: [Stay]) -> List<Stay>? {
     was_passed_over = count_between(ignored, @first_chance(stay), stay.last_seen - 1) > 0
     not was_passed_over
       and not @was_overtaken(stay)
-      and (not stay.is_collected() or @went_at(stay, triggers))
+      and (not stay.is_collected() or @went_at(stay, triggers, may_sweep))
   })
 }
 
@@ -357,15 +361,19 @@ fn Evidence.first_chance(self, stay: Stay) -> Look {
   if ahead.last() is some(gone) { max(next, gone + 2) } else { next }
 }
 
-// If most looks have a trigger, collections fall next to one by chance, and that shows nothing.
 fn Evidence.mostly_follows(self, trigger: Trigger) -> Bool {
   fitting = @waiting_on(trigger, @lingered) else return false
+  @is_most_collections(fitting.count(stay => stay.is_collected())) and not @is_busy(trigger)
+}
+
+// If most looks that children wait through have a trigger, collections fall next to one by chance,
+// and that shows nothing.
+fn Evidence.is_busy(self, trigger: Trigger) -> Bool {
   busy_looks = Set.of(@looks_with(trigger)).keys().sorted()
   looks_waited = @collected.sum(stay => stay.last_seen - stay.first_seen)
   busy_looks_waited =
     @collected.sum(stay => count_between(busy_looks, stay.first_seen + 1, stay.last_seen))
-  @is_most_collections(fitting.count(stay => stay.is_collected()))
-    and busy_looks_waited * 2 <= looks_waited
+  busy_looks_waited * 2 > looks_waited
 }
 
 fn Evidence.looks_with(self, trigger: Trigger) -> [Look] {
@@ -375,9 +383,12 @@ fn Evidence.looks_with(self, trigger: Trigger) -> [Look] {
   }
 }
 
-// Returns true if there was a trigger for each of the children that went when this one did.
-fn Evidence.went_at(self, stay: Stay, triggers: [Look]) -> Bool {
-  count_between(@collections, stay.gone(), stay.gone()) <= count_near(triggers, stay.gone())
+// Returns true if there was a trigger for each of the children that went when this one did. If the
+// parent may sweep up all that have finished, one is enough for a child that sat through no other.
+fn Evidence.went_at(self, stay: Stay, triggers: [Look], may_sweep: Bool) -> Bool {
+  near = count_near(triggers, stay.gone())
+  if count_between(@collections, stay.gone(), stay.gone()) <= near { return true }
+  may_sweep and near > 0 and count_between(triggers, stay.first_seen + 1, stay.last_seen - 1) == 0
 }
 
 // A look can fall between a cause and its effect, and may even read them in the wrong order.
