@@ -615,3 +615,44 @@ test "--help describes --brief" with scenarios {
     expect help.lines().any(line => line.contains("--brief") and line.contains("one line"))
   })
 }
+
+const exit_caution =
+  "A parent that exited may have collected its last children unseen. They count as uncollected."
+
+// A script's jobs finish at 1s, 1s and 8s. It collects the last at once, and exits after `pause`.
+fn run_three_jobs(collects_the_rest: Bool, pause: Duration) {
+  put(running(13, 10))
+  for pid in [11, 12] { put(dead(pid, 10)) }
+  wait(7s)
+  remove(13)
+  for pid in [11, 12] {
+    if collects_the_rest { remove(pid) } else { put(dead(pid, 1)) }
+  }
+
+  wait(pause)
+  remove(10)
+}
+
+test "the report admits that a script may have collected its last children as it exited"
+    with scenarios {
+  with_instant_server(() => {
+    collects_the_rest = each(true, false)
+    result = watch_scene("10 --fail-on-leak{each("", " --brief")}", () => {
+      run_three_jobs(collects_the_rest, pause: 0s)
+    })
+
+    expect result.exit_code == 1
+    expect result.stdout.lines()[1..4] == ["Leaks: 2 children, by 1 parent.", exit_caution, ""]
+  })
+}
+
+test "a short pause before the exit settles it" with scenarios {
+  with_instant_server(() => {
+    result = watch_scene("10 --fail-on-leak{each("", " --brief")}", () => {
+      run_three_jobs(collects_the_rest: true, pause: 300ms)
+    })
+
+    expect result.exit_code == 0
+    expect result.stdout.lines()[1..3] == ["No leaks seen.", ""]
+  })
+}
