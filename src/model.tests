@@ -19,6 +19,10 @@ pub fn lingering(history: History) -> List<Child> {
   history.children.filter(child => history.looks_dead(child).size >= 2)
 }
 
+pub fn exits_with_lingering_child(history: History) -> Bool {
+  history.until + 1 < history.times.size and not history.left().is_empty()
+}
+
 // It was still there when a child that was born after its death had come and gone.
 pub fn is_overtaken(history: History, child: Child) -> Bool {
   history.children.any(other => {

@@ -302,6 +302,38 @@ test "leaks and commands come after the weaker explanations, and before the hist
   expect labels.join(" ") == "Zombies: Pile: Verdict: Weaker: Leaked: Commands: History:"
 }
 
+const exit_caution =
+  "A parent that exited may have collected its last children unseen. They count as uncollected."
+
+test "the caution about exits comes once, exactly when some parent left a lingering child" {
+  var doubtful_counts = Set<Int>()
+  for seed in 0..500 {
+    drawn = List.filled_by(1 + seed % 5, at => histories.draw(u32(seed * 5 + at)).slowed(10))
+    times = drawn[0].times
+    doubtful =
+      drawn.count(history => model.exits_with_lingering_child(History { ..history, times }))
+    doubtful_counts.add(doubtful)
+
+    watched = histories.watch_together(drawn)
+    for detail in Detail.all {
+      lines = render(watched, detail).lines()
+      expect lines.count(line => line == exit_caution) == min(doubtful, 1)
+      expect lines[2] == if doubtful > 0 { exit_caution } else { "" }
+    }
+  }
+
+  expect doubtful_counts.has_all(Set.of([0, 1, 2]))
+}
+
+test "that caution comes before the count of processes left out, even if nothing leaked" {
+  look: List<Process> = [server, dead(11, 10)]
+  expect render(watch_of([look, look, [dead(11, 0)]])).lines()[1..4] == [
+    "No leaks seen.",
+    exit_caution,
+    "Left out 1 process that couldn't be read or had no visible parent.",
+  ]
+}
+
 test "a brief line names every explanation that ties" {
   look: List<Process> = [server, dead(11, 10)]
   expect render(watch_of([look, look]), :brief).lines()[3..]
