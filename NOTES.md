@@ -36,7 +36,7 @@
 - A descendant of a named process stays watched after it's orphaned.
 - Each time in the report is when a look began. If the watcher is held up during a look, the waits that begin or end in it can be out by that long.
 - Parents are listed by most leaks, then largest final pile, then process ID. One that was never seen with a zombie isn't listed.
-- The report counts the processes that the last look wasn't allowed to read, below the line about leaks. For the whole machine, that includes zombies whose parent is out of sight.
+- The report counts the processes that the last look wasn't allowed to read, below the line about leaks and any caution about a parent that exited. For the whole machine, that includes zombies whose parent is out of sight.
 - A parent's limit for leaks is 5s, or twice the longest wait of any child that it collected if that's longer, unless `--leak-after` replaces it. That includes a child that didn't linger, whose wait is the time from one look to the next.
 - An adopted zombie's wait begins again with its new parent.
 - Names that print the same, since they differ only in characters that can't be shown, are one command. Names are ordered by their bytes as printed.

@@ -66,6 +66,7 @@ Before you rely on `--fail-on-leak`:
 - A cleanup that's slower than the watch looks like a leak. So can the last child of an idle parent that's one behind.
 - A parent that keeps collecting but falls ever further behind raises its own limit, and may need `--leak-after` to be caught.
 - A forgotten child isn't counted if the watch ends, or its parent exits, before it has waited past the limit. So watch for well over the limit.
+- A parent that collects its last children and then exits, all between two looks, can't be told from one that left them. They count as uncollected, and can fail the check. A short pause before the exit, of a few times `--every`, settles it. Whenever a parent exits with a child that had been a zombie for two looks or more, the report has this directly below the line about leaks: "A parent that exited may have collected its last children unseen. They count as uncollected."
 
 ## Reading a verdict
 A child *lingered* if it was a zombie at two looks in a row. Each explanation is scored by how many of those it accounts for, and all that share the top score are shown.

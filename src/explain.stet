@@ -95,7 +95,7 @@ pub fn Evidence.judge_part(self, stays: [Stay], whole: Verdict) -> Verdict {
       == (fit.children > 0 and scored.all(other => other.children <= fit.children))
   }
 
-  lingered = stays.filter(stay => stay.last_seen > stay.first_seen)
+  lingered = stays.filter(stay => stay.has_lingered())
   fits = (whole.best + whole.others).map(fit => Fit {
     ..fit,
     children: @score(fit.explanation, lingered),
@@ -109,13 +109,13 @@ pub fn gather(parent: Parent, times: [Duration]) -> Evidence {
   claim result.lingered.count(stay => not stay.is_collected())
     == count_lingering(parent, stay => stay.outcome is not :collected)
 
-  lingered = parent.pile.stays().filter(stay => stay.last_seen > stay.first_seen)
+  lingered = parent.pile.stays().filter(stay => stay.has_lingered())
   spec stays = parent.pile.stays()
   prove lingered.size == stays.count(stay => stay.last_seen > stay.first_seen)
   collected = lingered.filter(stay => stay.is_collected())
   collections = collected.map(stay => stay.gone()).sorted()
   brief_collections = parent.pile.departed
-    .filter(stay => stay.is_collected() and stay.last_seen == stay.first_seen)
+    .filter(stay => stay.is_collected() and not stay.has_lingered())
     .map(stay => stay.gone())
     .sorted()
   Evidence {

@@ -136,6 +136,7 @@ test "a parent that's slow to exit didn't collect the zombies that vanish meanwh
     expect watcher.stdout() == """
       Watched for 5.00s, in 6 looks.
       No leaks seen.
+      {exit_caution}
 
       server (pid 10), which exited at 2.00s
         Zombies:  2 at the start + 0 arrived - 2 departed = 0 at the end
@@ -547,6 +548,7 @@ test "a worker that leaked and exited has the first brief line" with scenarios {
   with_server_410(() => {
     expect report_on_two_forgetful_parents("410 --brief --for 10s").lines()[1..] == [
       "Leaks: 1 child, by 1 parent.",
+      exit_caution,
       "",
       "worker (pid 415), which exited at 8.00s: 0 at the end, 1 leaked (worst: job); growing by 15.2 a minute; never collects",
       "server (pid 410): 2 at the end, 0 leaked; growing by 12.0 a minute; never collects",
@@ -559,6 +561,7 @@ test "--leak-after changes the brief lines' leaks, and so their order" with scen
     report = report_on_two_forgetful_parents("410 --brief --for 10s --leak-after 500ms")
     expect report.lines()[1..] == [
       "Leaks: 4 children, by 2 parents.",
+      exit_caution,
       "",
       "server (pid 410): 2 at the end, 2 leaked (worst: sh); growing by 12.0 a minute; never collects",
       "worker (pid 415), which exited at 8.00s: 0 at the end, 2 leaked (worst: job); growing by 15.2 a minute; never collects",

@@ -16,6 +16,9 @@ pub fn Stay.gone(self) -> Look { @last_seen + 1 }
 
 pub fn Stay.is_collected(self) -> Bool { @outcome is :collected }
 
+// It was a zombie at two looks in a row, so it waited for at least the interval.
+pub fn Stay.has_lingered(self) -> Bool { @last_seen > @first_seen }
+
 // How long a child waited to be collected, or had waited when it was last seen.
 pub fn Stay.wait(self, times: [Duration]) -> Duration {
   end = if @is_collected() { @gone() } else { @last_seen }

@@ -15,6 +15,11 @@ pub fn render(watched: Watch, detail: Detail = :full, leak_after: Duration? = no
   var report = "Watched for {seconds(length)}, in {watched.times.size.with_noun("look")}.\n"
   parents = watched.parents()
   report.add("{describe_total(leaks.total(parents, watched.times, leak_after))}\n")
+  if parents.any(exited_with_lingering_child) {
+    report.add("A parent that exited may have collected its last children unseen. ")
+    report.add("They count as uncollected.\n")
+  }
+
   if watched.hidden > 0 {
     report.add("Left out {watched.hidden.with_noun("process", "processes")} ")
     report.add("that couldn't be read or had no visible parent.\n")
@@ -37,6 +42,11 @@ pub fn render(watched: Watch, detail: Detail = :full, leak_after: Duration? = no
   }
 
   report
+}
+
+// Looks can't tell a parent that left its children from one that collected them and exited at once.
+fn exited_with_lingering_child(parent: Parent) -> Bool {
+  parent.pile.departed.any(stay => stay.outcome is :orphaned and stay.has_lingered())
 }
 
 fn describe_parent(parent: Parent, leaked: Leaks, times: [Duration]) -> Text {
