@@ -659,3 +659,48 @@ test "a short pause before the exit settles it" with scenarios {
     expect result.stdout.lines()[1..3] == ["No leaks seen.", ""]
   })
 }
+
+fn report_on_child_at_last_look(command_line: Str) -> Text {
+  result = watch_scene(command_line, () => {
+    wait(1550ms)
+    put(dead(11, 10))
+    wait(900ms)
+    remove(11)
+  })
+
+  result.stdout
+}
+
+test "a prompt parent isn't growing because the last look caught a child" with scenarios {
+  with_instant_server(() => {
+    expect report_on_child_at_last_look("10 --for 3s --every 1s").lines()[3..] == [
+      "server (pid 10)",
+      "  Zombies:  0 at the start + 1 arrived - 0 departed = 1 at the end",
+      "  Pile:     not watched for long enough to tell whether it's growing",
+      "  Verdict:  no mistake seen, since no child was a zombie at two looks in a row",
+      "            (a shorter --every would show briefer waits)",
+      "  Commands: job: 0 at the start + 1 arrived - 0 departed = 1 at the end",
+      "              0 leaked; not watched for long enough to tell whether it's growing",
+      "              none lingered",
+    ]
+    expect report_on_child_at_last_look("10 --for 3s --every 1s --brief").lines()[3..]
+      == ["server (pid 10): 1 at the end, 0 leaked; growth unknown; no mistake seen"]
+  })
+}
+
+test "nor is a worker that's seen at just one look, and its exit brings no caution" with scenarios {
+  with_instant_server(() => {
+    result = watch_scene("10 --for 3s --every 1s --brief", () => {
+      put(running(20, 10, "worker"))
+      put(dead(21, 20))
+      wait(100ms)
+      for pid in [21, 20] { remove(pid) }
+    })
+
+    expect result.stdout.lines()[1..] == [
+      "No leaks seen.",
+      "",
+      "worker (pid 20), which exited at 2.00s: 0 at the end, 0 leaked; growth unknown; no mistake seen",
+    ]
+  })
+}
