@@ -10,13 +10,26 @@ pub type Trend =
 
 pub data Growth { change: Int, over: Duration, trend: Trend }
 
+spec fn accuses(measured: Growth?) -> Bool {
+  measured is some(growth) and growth.trend is :growing | :level
+}
+
 pub fn measure(parent: Parent, times: [Duration]) -> Growth? {
+  // A pile is never growing or up unless some child was a zombie at two looks in a row.
+  claim if accuses(result) {
+    (parent.pile.departed + parent.pile.waiting.values()).any(
+      stay => stay.last_seen > stay.first_seen
+    )
+  }
+
   measure_part(parent.pile.stays(), parent, times)
 }
 
 // Measures up to the last look at which the parent was running, since its exit empties the pile
 // without mending anything. Returns none if no time passed.
 pub fn measure_part(stays: [Stay], parent: Parent, times: [Duration]) -> Growth? {
+  claim if accuses(result) { stays.any(stay => stay.last_seen > stay.first_seen) }
+
   over = times[parent.until] - times[parent.since]
   if over <= 0s { return none }
 

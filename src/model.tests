@@ -53,6 +53,8 @@ pub fn command_growth(history: History, command: Str) -> Growth? {
   own = history.children.filter(child => child.command == command)
   sizes = history.looks().map(look => own.count(child => child.died <= look < child.gone))
   last = sizes[history.until]
+  if last > sizes[0] and not own.any(child => lingering(history).has(child)) { return none }
+
   var growth = Growth { change: last - sizes[0], over: history.times[history.until], trend: :level }
   if last < sizes[0] { growth.trend = :shrinking }
   if last == sizes[0] { growth.trend = :unchanged }

@@ -1,7 +1,8 @@
 import ./histories { Child, History }
 import ./model
 import ./parents {
-  collect_after, forget_every_tenth, jobs_at, jobs_at_random, run_for, sweep_at_starts, watch_lives,
+  Traffic, collect_after, collect_unevenly, forget_every_tenth, jobs_of, jobs_at, jobs_at_random,
+  run_for, sweep_at_starts, watch_lives,
 }
 import ./process { Process }
 import ./samples { dead, running, watch_of }
@@ -78,6 +79,17 @@ test "shows every explanation that ties, and then the weaker ones" {
 
 test "a parent whose children never linger is accused of nothing" {
   expect render(watch_of([[server], [server, dead(11, 10)], [server]])).contains("no mistake seen")
+}
+
+type WatchLength = Int where 100 <= it <= 3000
+
+test "no report says that a parent is growing or up if it collects within the interval" (
+  seed: u32,
+  length: WatchLength,
+) {
+  lives = collect_unevenly(jobs_of(each(Traffic.all), seed, 3000), seed, 1, 100)
+  report = render(watch_lives(lives, length), each(Detail.all))
+  expect not report.contains("growing by") and not report.contains("up by")
 }
 
 expect describe_best(Verdict { lingered: 0, best: [], others: [] }) == "none lingered"
