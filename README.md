@@ -56,7 +56,7 @@ worker (pid 415), which exited at 8.00s: 0 at the end, 0 leaked; not growing; no
 ```
 
 - "Worst" is the command with the most leaks, which the full report lists first.
-- "Up by" means that the pile ended above where it began, but no higher than in the first half of the watch. "Growth unknown" means that the parent wasn't watched for long enough.
+- "Up by" means that the pile ended above where it began, but no higher than in the first half of the watch. "Growth unknown" means that the parent wasn't watched for long enough. That includes a pile that ended above where it began, if no child lingered.
 - The line ends with the best explanation, or with "no mistake seen" if no child lingered. If several tie, they're all named, as in "never collects, collects one behind".
 
 ## Leaks

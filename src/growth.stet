@@ -26,7 +26,7 @@ pub fn measure(parent: Parent, times: [Duration]) -> Growth? {
 }
 
 // Measures up to the last look at which the parent was running, since its exit empties the pile
-// without mending anything. Returns none if no time passed.
+// without mending anything. Returns none if it wasn't watched for long enough to tell.
 pub fn measure_part(stays: [Stay], parent: Parent, times: [Duration]) -> Growth? {
   claim if accuses(result) { stays.any(stay => stay.last_seen > stay.first_seen) }
 
@@ -35,6 +35,10 @@ pub fn measure_part(stays: [Stay], parent: Parent, times: [Duration]) -> Growth?
 
   size = stays.count(stay => stay.last_seen == parent.until)
   change = size - stays.count(stay => stay.was_there_at_start())
+
+  // The last look can catch any parent's child between its death and its collection.
+  if change > 0 and not stays.any(stay => stay.has_lingered()) { return none }
+
   halfway = parent.since + (parent.until - parent.since) / 2
   Growth { change, over, trend: trend_of(change, size > peak_until(stays, halfway)) }
 }

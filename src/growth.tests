@@ -14,12 +14,18 @@ fn growth_of_looks(looks: [List<Process>]) -> Growth? {
 fn growth_of(sizes: [Int]) -> Growth? { growth_of_looks(sizes.map(size => look_with(size))) }
 
 expect growth_of([2, 3, 4, 5, 6]) == Growth { change: 4, over: 400ms, trend: :growing }
-expect growth_of([0, 0, 0, 0, 1]) == Growth { change: 1, over: 400ms, trend: :growing }
+expect growth_of([0, 0, 0, 1, 1]) == Growth { change: 1, over: 400ms, trend: :growing }
 expect growth_of([0, 1, 1, 1, 1]) == Growth { change: 1, over: 400ms, trend: :level }
 expect growth_of([0, 2, 4, 0, 2, 4]) == Growth { change: 4, over: 500ms, trend: :level }
 expect growth_of([3, 9, 3]) == Growth { change: 0, over: 200ms, trend: :unchanged }
 expect growth_of([3, 2, 1]) == Growth { change: -2, over: 200ms, trend: :shrinking }
 expect growth_of([3]) is none
+
+// If no child lingered, a pile isn't growing or up, but it can still be unchanged or shrinking.
+expect growth_of([0, 0, 0, 0, 1]) is none
+expect growth_of([0, 2, 0, 0, 1]) is none
+expect growth_of([1, 0, 1]) == Growth { change: 0, over: 200ms, trend: :unchanged }
+expect growth_of([2, 0, 1]) == Growth { change: -1, over: 200ms, trend: :shrinking }
 
 test "covers only the time that the parent was running" {
   expect growth_of_looks([[], [], look_with(1), look_with(2), [], []])
@@ -32,7 +38,7 @@ test "the first half is half of the parent's time, and not of the whole watch" {
 }
 
 test "a part of the pile is measured over all of the parent's time" {
-  watched = watch_of([2, 1, 1, 1, 2].map(size => look_with(size)))
+  watched = watch_of([2, 1, 1, 2, 2].map(size => look_with(size)))
   parent = watched.parents()[0]
   [kept, went, came] = parent.pile.stays() else panic("there were three")
   expect measure_part([kept], parent, watched.times)
@@ -53,7 +59,11 @@ test "agrees with the pile's size at each look" (
   sizes = ([first] + middle + [last]).map(size => Int(size))
   if sizes.sum() == 0 { return }
 
-  growth = growth_of(sizes) else panic("there are two looks")
+  has_lingered = List.filled_by(sizes.size - 1, at => min(sizes[at], sizes[at + 1])).sum() > 0
+  measured = growth_of(sizes)
+  expect (measured is none) == (last > first and not has_lingered)
+
+  growth = measured else return
   first_half = sizes[..(sizes.size + 1) / 2]
   expect growth.change == last - first
   expect (growth.trend is :growing) == first_half.all(size => size < last)
