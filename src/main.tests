@@ -80,6 +80,21 @@ test "stops when the last of the named processes exits" with scenarios {
   })
 }
 
+test "a long interval doesn't end the watch early, and pass a leak" with scenarios {
+  with_instant_server(() => {
+    put(dead(11, 10))
+    (options, opening) = each(
+      ("--for 6s --every 4s", "Watched for 8.00s, in 3 looks."),
+      ("--for 10s --every 20s", "Watched for 20.00s, in 2 looks."),
+      ("--for 10s", "Watched for 10.00s, in 101 looks."),
+    )
+
+    result = run_command("10 {options} --fail-on-leak")
+    expect result.stdout.lines()[..2] == [opening, "Leaks: 1 child, by 1 parent."]
+    expect result.exit_code == 1
+  })
+}
+
 test "refuses a process that isn't running" with scenarios {
   with_server(() => {
     put(dead(11, 10))
