@@ -58,6 +58,13 @@ fn scope_of(pids: [Pid], snapshot: Snapshot) -> Scope {
 
 // Looks until the time is up, a signal arrives or the named processes have all exited.
 fn keep_watch(options: Options, signals: sockets.SignalQueue) -> Watch {
+  // Only a signal, or the exit of the named processes, makes a watch shorter than --for.
+  claim if succeeds and options.length is some(length) {
+    (result.times.last() is some(end) and end >= length)
+      or sockets.SignalQueue.next returned some(_)
+      or Watch.has_lost_its_roots returned true
+  }
+
   began = Clock.monotonic()
   var at = 0s, snapshot = procfs.take_snapshot()
   var watched = Watch.new(scope_of(options.pids, snapshot))

@@ -95,6 +95,32 @@ test "a long interval doesn't end the watch early, and pass a leak" with scenari
   })
 }
 
+test "a watch ends with the first look that begins at or after --for" with scenarios {
+  with_instant_server(() => {
+    length = each(1, 10, 11, 14, 19, 20, 21)
+    interval = each(3, 7, 10, 50)
+    pauses = length.ceil_div(interval)
+    expect run_command("10 --for {length}s --every {interval}s").stdout.lines()[0]
+      == "Watched for {pauses * interval}.00s, in {pauses + 1} looks."
+  })
+}
+
+test "a signal, or the exit of the named process, still ends it early" with scenarios {
+  with_instant_server(() => {
+    watcher = start_command("10 --for 1m --every 4s")
+    wait(5s)
+    is_signaled = each(true, false)
+    if is_signaled { watcher.signal(:term) } else { remove(10) }
+    expect watcher.wait_for_exit(4s) == 0
+    expect watcher.stdout().lines()[0]
+      == if is_signaled {
+        "Watched for 4.00s, in 2 looks."
+      } else {
+        "Watched for 8.00s, in 3 looks."
+      }
+  })
+}
+
 test "refuses a process that isn't running" with scenarios {
   with_server(() => {
     put(dead(11, 10))
