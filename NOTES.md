@@ -18,6 +18,7 @@
 12. A watch ends with the same exit status whether its report is brief or full.
 13. A child that stays while children born after its death are collected never counts for "one behind".
 14. A parent that collects each child within the `--every` interval is never said to be growing or up.
+15. A watch lasts at least as long as `--for`, unless a signal stops it or its named processes exit.
 
 ## Other rules
 - Only children that lingered are judged, so a few leaks aren't outvoted by many prompt collections. "Never collects" is about those children, and the parent may collect others promptly.

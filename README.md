@@ -35,7 +35,7 @@ The sample's other modes are `late`, `batches`, `one-behind`, `never` and `promp
 | | |
 |-|-|
 | `PID...` | Watch these processes and their descendants. With none, watch the whole machine. |
-| `--for 30s` | Stop after this long. It also stops at Ctrl-C or SIGTERM, or when every PID has exited. |
+| `--for 30s` | Stop with the first look that begins at or after this time. It stops sooner at Ctrl-C or SIGTERM, or when every PID has exited. |
 | `--every 20ms` | The time from the end of one look to the start of the next, which is 100ms by default. |
 | `--brief` | Give each parent just one line. It can't be used with `--history`. |
 | `--history` | List when each child was first seen dead, and when it went. |

@@ -73,9 +73,7 @@ fn keep_watch(options: Options, signals: sockets.SignalQueue) -> Watch {
   loop {
     watched.observe(at, snapshot)
     if watched.has_lost_its_roots(snapshot) { break }
-
-    // It ends with the look that's nearest to the time that was asked for.
-    if options.length is some(length) and at + options.interval / 2 >= length { break }
+    if options.length is some(length) and at >= length { break }
 
     // The pause is whole, however long the look took. Two reads of a child that were close together
     // would make a prompt parent seem slow.

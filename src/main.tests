@@ -268,7 +268,7 @@ test "a parent that collects during a look, and lives on, does get the credit" w
     expect paragraph_on("server", watcher.stdout()).first_items(3) == [
       "server (pid 10)",
       "  Zombies:  3 at the start + 0 arrived - 3 departed = 0 at the end",
-      "  Pile:     shrinking by 38.9 a minute",  // The held look puts the last one at 4.63s.
+      "  Pile:     shrinking by 32.0 a minute",  // The held look puts the last one at 5.63s.
     ]
   })
 }
