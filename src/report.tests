@@ -62,6 +62,30 @@ test "gives a rate in a unit that suits it" {
     == "up by 0.5 a day overall, but no higher than in the first half of the watch"
 }
 
+// Three children finish and stay, in a watch of 20s that has no look within the `gap`.
+fn growth_with_gap(gap: (Int, Int), finish: Int) -> List<Text> {
+  millis = List.filled_by(201, look => look * 100).filter(time => time <= gap.0 or time >= gap.1)
+  died = millis.count(time => time < finish)
+  history = History {
+    times: millis.map(time => Duration.from_ms(time)),
+    children: List.filled(3, Child { started: died, died, gone: 1000 }),
+    until: millis.size - 1,
+  }
+
+  report = render(history.watch())
+  [lines_under("Pile", report)[0], lines_under("Commands", report)[1].trim_prefix("  3 leaked; ")]
+}
+
+test "a pile that filled early isn't growing because later looks were missed" {
+  expected = "up by 9.0 a minute overall, but no higher than in the first half of the watch"
+  expect growth_with_gap((9000, 18_000), finish: 6000) == [expected, expected]
+}
+
+test "a pile that filled late is growing, though earlier looks were missed" {
+  expected = "growing by 9.0 a minute"
+  expect growth_with_gap((1000, 10_000), finish: 12_000) == [expected, expected]
+}
+
 test "shows every explanation that ties, and then the weaker ones" {
   never_fit = explain.Fit { explanation: :never_collects(4s), children: 2 }
   late_fit = explain.Fit { explanation: :late(300ms), children: 2 }
