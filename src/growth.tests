@@ -1,5 +1,6 @@
 import ./process { Process }
-import ./samples { dead, running, watch_of }
+import ./samples { dead, running, snapshot_of, watch_of }
+import ./watch { Watch }
 
 fn look_with(size: Int) -> List<Process> {
   List.filled_by(size, index => dead(11 + index, 10)) + [running(10, 1)]
@@ -67,4 +68,38 @@ test "agrees with the pile's size at each look" (
   first_half = sizes[..(sizes.size + 1) / 2]
   expect growth.change == last - first
   expect (growth.trend is :growing) == first_half.all(size => size < last)
+}
+
+type Gap = Int where 1 <= it <= 6
+
+test "the first half goes by time, however the looks are spaced and whenever the parent began" (
+  before: List<Gap>,
+  middle: List<(Gap, SmallSize)>,
+  last_gap: Gap,
+  last: SmallSize,
+) {
+  var watched = Watch.new(:whole_machine), now = 0s
+  for gap in before {
+    watched.observe(now, snapshot_of([]))
+    now += 1s * gap
+  }
+
+  // The parent's time begins at the last look before it's seen. One child stays throughout.
+  watched.observe(now, snapshot_of([]))
+  began = now
+  var sizes = List<(Duration, Int)>()
+  for (gap, others) in middle + [(last_gap, last), (1, last)] {
+    now += 1s * gap
+    watched.observe(now, snapshot_of(look_with(others + 1)))
+    sizes.push((now, others + 1))
+  }
+
+  growth = measure(watched.parents()[0], watched.times) else panic("a child lingered")
+  first_half = sizes.filter(((time, _)) => time - began <= now - time)
+  is_growing = first_half.all(((_, size)) => size < last + 1)
+  expect growth == Growth {
+    change: last + 1,
+    over: now - began,
+    trend: if is_growing { :growing } else { :level },
+  }
 }

@@ -58,7 +58,9 @@ pub fn command_growth(history: History, command: Str) -> Growth? {
   var growth = Growth { change: last - sizes[0], over: history.times[history.until], trend: :level }
   if last < sizes[0] { growth.trend = :shrinking }
   if last == sizes[0] { growth.trend = :unchanged }
-  if sizes[..(sizes.size + 1) / 2].all(size => size < last) { growth.trend = :growing }
+  first_half =
+    history.looks().filter(look => history.times[look] <= growth.over - history.times[look])
+  if first_half.all(look => sizes[look] < last) { growth.trend = :growing }
   growth
 }
 
