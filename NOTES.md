@@ -31,7 +31,7 @@
 - "One behind" accounts for a child that's still waiting, or that went within a look of as many starts (or finishes) as there were collections at its look. It doesn't if the child sat through one at which nothing was collected within a look. A child that didn't linger counts as such a collection only if it was seen dead no later than this one.
 - One start is enough for any number of collections, for each child that went within a look of the first start after it was seen dead. That doesn't hold if children start at most of the looks that the collected ones waited through, since a quick timer would then match by chance. It never holds for a finish, which is when a threshold is reached.
 - For rule 13, a child was born after another's death if it was first seen at a later look than the one that first found the other dead in that pile. It needn't have lingered, or even have been seen dead. The other stayed if it was still there at the look that found it gone.
-- The rate of growth is the net change over the time that the parent was watched, up to its last look before it exited. A pile is called growing only if it ends above its peak in the first half of that time.
+- The rate of growth is the net change over the time that the parent was watched, up to its last look before it exited. A pile is called growing only if it ends above its peak in the first half of that time, which includes a look that's exactly halfway. That goes for commands too.
 - If none of a parent's children lingered, a pile that ends above its start is "not watched for long enough", or "growth unknown". The same goes for a command, by its own children.
 - A parent has exited as soon as all of its threads have begun to exit, though the kernel may show it for longer while it frees memory.
 - A zombie whose parent exits departs from that pile, and arrives in its new parent's if that one is watched. For the new parent, that counts as a child finishing.

@@ -30,7 +30,8 @@ pub fn measure(parent: Parent, times: [Duration]) -> Growth? {
 pub fn measure_part(stays: [Stay], parent: Parent, times: [Duration]) -> Growth? {
   claim if accuses(result) { stays.any(stay => stay.last_seen > stay.first_seen) }
 
-  over = times[parent.until] - times[parent.since]
+  began = times[parent.since]
+  over = times[parent.until] - began
   if over <= 0s { return none }
 
   size = stays.count(stay => stay.last_seen == parent.until)
@@ -39,7 +40,8 @@ pub fn measure_part(stays: [Stay], parent: Parent, times: [Duration]) -> Growth?
   // The last look can catch any parent's child between its death and its collection.
   if change > 0 and not stays.any(stay => stay.has_lingered()) { return none }
 
-  halfway = parent.since + (parent.until - parent.since) / 2
+  // Looks may be unevenly spaced, so the first half goes by their times and not by their number.
+  halfway = times.partition_point(time => (time - began) * 2 <= over) - 1
   Growth { change, over, trend: trend_of(change, size > peak_until(stays, halfway)) }
 }
 
