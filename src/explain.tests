@@ -89,6 +89,24 @@ test "batches have a size and a period" {
   expect verdict_on(lives, 2500).best == [Fit { explanation: :in_batches(3, 1s), children: 7 }]
 }
 
+type Threshold = Int where 3 <= it <= 30
+
+test "if a look sees every child dead, the size of a batch is the parent's threshold" (
+  seed: u32,
+  count: Threshold,
+) {
+  lives = collect_at_threshold(jobs(seed, 110, 300, 10_000), count, pause: 100)
+  expect verdict_on(lives, 10_000).best
+    .any(fit => { fit.explanation is :in_batches(size, _) and size == count })
+}
+
+test "a child that didn't linger adds to a batch's size only if it went at one of its looks" {
+  split = collect_every(jobs_at([150]), 990) + collect_every(jobs_at([450, 750]), 1010)
+  brief = collect_after(jobs_at([750, 850, 950, 1050]), 100)  // They go at 0.9s to 1.2s.
+  expect verdict_on(split + brief, 2000).best
+    == [Fit { explanation: :in_batches(5, none), children: 3 }]
+}
+
 test "a batch that a look splits is still one batch" {
   lives = collect_every(jobs_at([150]), 990) + collect_every(jobs_at([450, 750]), 1010)
   expect verdict_on(lives, 2000).best == [Fit { explanation: :in_batches(3, none), children: 3 }]

@@ -143,7 +143,7 @@ fn History.is_on_time(self, child: Child, delay: Duration) -> Bool {
   at_least * 10 <= delay * 11 and at_most * 10 >= delay * 9
 }
 
-// Returns the size of the batch that begins at this look, if one does.
+// Returns how many lingering children went in the batch that begins at this look, if one does.
 fn History.batch_at(self, look: Int) -> Int? {
   match [-1, 0, 1, 2].map(offset => @collections_at(look + offset)) {
     [0, only, 0, _] if only >= 2 => only
@@ -158,8 +158,14 @@ fn History.is_batched(self, child: Child) -> Bool {
   @batch_at(child.gone) is not none or @batch_at(child.gone - 1) is not none
 }
 
+fn History.size_of_batch_at(self, look: Int) -> Int? {
+  _ = try @batch_at(look)
+  last = if @collections_at(look + 1) > 0 { look + 1 } else { look }
+  seen_dead(self).count(child => look <= child.gone <= last)
+}
+
 fn History.batch_fit(self) -> Fit? {
-  size = try middle(@looks().filter_map(look => @batch_at(look)))
+  size = try middle(@looks().filter_map(look => @size_of_batch_at(look)))
   begins = @looks().filter(look => @batch_at(look) is not none).map(look => @times[look])
   period = middle(List.filled_by(begins.size - 1, at => begins[at + 1] - begins[at]))
   Fit { explanation: :in_batches(size, period), children: @batched() + @still_expected() }

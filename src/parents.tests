@@ -75,11 +75,11 @@ pub fn collect_every(lives: [Life], period: Int) -> List<Life> {
   lives.map(life => Life { ..life, collected: (life.died + 1).round_up(period) })
 }
 
-// The parent collects its children 1 ms after this many have died. They have to die in order.
-pub fn collect_at_threshold(lives: [Life], count: Int) -> List<Life> {
+// The parent collects its children a `pause` after this many have died. They have to die in order.
+pub fn collect_at_threshold(lives: [Life], count: Int, pause: Int = 1) -> List<Life> {
   List.filled_by(lives.size, at => Life {
     ..lives[at],
-    collected: lives.get((at + 1).round_up(count) - 1).map(last => last.died + 1),
+    collected: lives.get((at + 1).round_up(count) - 1).map(last => last.died + pause),
   })
 }
 
