@@ -26,7 +26,8 @@
 - A steady delay is the median wait of the collected children that died during the watch. A child fits it to within a look at each end, plus a tenth of the delay. "Late" is given as a steady delay if an uneven one would account for no more children.
 - "Late" may have an uneven delay only if fewer than three quarters of the collections are in batches, and fewer than three quarters are one behind. One behind doesn't count for this if other children start, or finish, at most looks, since the match could be chance.
 - If every collected child was already dead at the start, no delay can be measured or ruled out. "Late" then accounts for all of them, whatever pattern they went in, and gives the range of waits that were seen.
-- A batch is two or more children gone at one look, or three or more over two looks, with none at the looks on either side. So a timer that usually finds just one child is reported as late.
+- A batch is two or more lingering children gone at one look, or three or more over two looks, with none at the looks on either side. So a timer that usually finds just one child is reported as late.
+- A batch's size counts every child that was seen dead and was collected at its looks, whether or not it lingered. The report gives the median.
 - "One behind" includes a parent that's several behind and collects as each new child starts or finishes, and one that collects all that have finished at each start. It's offered only if that was seen to happen to a child that rule 13 allows, or if just one child lingered.
 - "One behind" accounts for a child that's still waiting, or that went within a look of as many starts (or finishes) as there were collections at its look. It doesn't if the child sat through one at which nothing was collected within a look. A child that didn't linger counts as such a collection only if it was seen dead no later than this one.
 - One start is enough for any number of collections, for each child that went within a look of the first start after it was seen dead. That doesn't hold if children start at most of the looks that the collected ones waited through, since a quick timer would then match by chance. It never holds for a finish, which is when a threshold is reached.

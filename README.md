@@ -82,6 +82,8 @@ A child that stays while others that were born after its death come and go never
 
 A tie means that they account for the same number of children, though perhaps not the same ones. The weaker scores are printed too, so a near tie is visible. For example, with a job every second, "one behind" looks just like "a second late". Uneven traffic, a longer watch or a shorter `--every` usually settles it. A zombie that comes and goes between two looks isn't counted.
 
+A batch's size, as in "about 20 at a time", counts every child that was seen dead and went in it, whether or not it lingered. A real batch can be larger, since looks miss some children.
+
 Under "Commands", a parent's zombies are divided by their names once dead, as `--history` prints them. They're listed by most leaks, then largest final pile, then name, and any after the tenth share one entry. "Fits best" scores the parent's explanations, best or weaker, on just that command's lingering children, and shows all that share the top score. Delays, batches, starts and finishes are still the whole parent's.
 
 A look takes about 15 µs for each process on the machine. The history stays in memory, and 160,000 zombies took 120 to 135 MB, and 0.7s to report on.

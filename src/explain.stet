@@ -273,7 +273,7 @@ fn Evidence.in_batches(self) -> Fit? {
   claim if result is some(fit) { fit.explanation is :in_batches(_, _) and @is_backed(fit) }
 
   batches = @batches()
-  size = try median(batches.map(batch => batch.children))
+  size = try median(batches.map(batch => @size_of(batch)))
   gaps = List.filled_by(
     batches.size - 1,
     at => @times[batches[at + 1].first] - @times[batches[at].first],
@@ -283,6 +283,11 @@ fn Evidence.in_batches(self) -> Fit? {
 }
 
 fn Evidence.batches(self) -> List<Run> { runs_of(@collections).filter(run => run.is_batch()) }
+
+// Only the children that lingered show where a batch is, but its size includes all that were seen.
+fn Evidence.size_of(self, batch: Run) -> Int {
+  batch.children + count_between(@brief_collections, batch.first, batch.last)
+}
 
 fn Evidence.mostly_batches(self) -> Bool {
   @is_most_collections(@batches().sum(batch => batch.children))
