@@ -46,6 +46,14 @@ spec fn count_lingering(parent: Parent, passes: fn(Stay) -> Bool) -> Int {
   )
 }
 
+spec fn is_in_turn(stay: Stay, overtaken: Set<Identity>) -> Bool {
+  not overtaken.has(stay.child.process.id)
+}
+
+spec fn Evidence.count_in_turn(self, stays: [Stay]) -> Int {
+  stays.count(stay => is_in_turn(stay, @overtaken))
+}
+
 pub fn judge(parent: Parent, times: [Duration]) -> Verdict {
   spec uncollected = count_lingering(parent, stay => stay.outcome is not :collected)
   spec offered = result.best + result.others
@@ -69,6 +77,13 @@ pub fn judge(parent: Parent, times: [Duration]) -> Verdict {
   // batches.
   claim if uncollected == result.lingered {
     every fit in offered { fit.explanation is :never_collects(_) | :one_behind(_) }
+  }
+
+  // A child that stayed while a later one came and went never counts for "one behind".
+  claim every fit in offered {
+    if fit.explanation is :one_behind(_) {
+      fit.children <= count_lingering(parent, stay => is_in_turn(stay, parent.overtaken))
+    }
   }
 
   evidence = gather(parent, times)
@@ -108,6 +123,8 @@ pub fn gather(parent: Parent, times: [Duration]) -> Evidence {
   claim result.lingered.size == count_lingering(parent, _ => true)
   claim result.lingered.count(stay => not stay.is_collected())
     == count_lingering(parent, stay => stay.outcome is not :collected)
+  claim result.count_in_turn(result.lingered)
+    == count_lingering(parent, stay => is_in_turn(stay, parent.overtaken))
 
   lingered = parent.pile.stays().filter(stay => stay.has_lingered())
   spec stays = parent.pile.stays()
@@ -161,7 +178,7 @@ fn Evidence.fits(self) -> List<Fit> {
   claim every fit in result {
     match fit.explanation {
       :never_collects(_) => fit.children == uncollected
-      :one_behind(_) => true
+      :one_behind(_) => fit.children <= @count_in_turn(@lingered)
       else => not @collected.is_empty()
     }
   }
@@ -181,6 +198,7 @@ fn Evidence.fit(self, explanation: Explanation) -> Fit {
 // Counts the `stays` that an explanation accounts for. They're some or all of those that lingered.
 fn Evidence.score(self, explanation: Explanation, stays: [Stay]) -> Int {
   claim result <= stays.size
+  claim if explanation is :one_behind(_) { result <= @count_in_turn(stays) }
   claim if explanation is :never_collects(_) {
     result == stays.count(stay => not stay.is_collected())
   }
@@ -321,7 +339,7 @@ fn runs_of(collections: [Look]) -> List<Run> {
 // SIGCHLD or two is further behind, but still collects one child for each of them.
 fn Evidence.one_behind(self) -> Fit? {
   claim if result is some(fit) {
-    fit.explanation is :one_behind(_) and fit.children <= @lingered.size
+    fit.explanation is :one_behind(_) and fit.children <= @count_in_turn(@lingered)
   }
 
   scores = Trigger.all.filter_map(trigger => (trigger, (try @waiting_on(trigger, @lingered)).size))
@@ -334,7 +352,7 @@ fn Evidence.one_behind(self) -> Fit? {
 // their turn: they weren't overtaken, and didn't sit through a trigger at which nothing was
 // collected.
 fn Evidence.waiting_on(self, trigger: Trigger, stays: [Stay]) -> List<Stay>? {
-  claim if result is some(fitting) { fitting.size <= stays.size }
+  claim if result is some(fitting) { fitting.size <= @count_in_turn(stays) }
 
   triggers = @looks_with(trigger)
 

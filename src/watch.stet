@@ -161,13 +161,20 @@ fn observe_parent(
 // that first saw each of those, which is as close as the watcher gets to its birth.
 fn Parent.note_overtaken(edit self, children: [Process], known: Map<Identity, Look>) {
   claim identical(self, Parent { ..old self, overtaken: @overtaken })
+  claim every id: Identity {
+    @overtaken.has(id) == ((old @overtaken).has(id) or is_overtaken(id, old self, children, known))
+  }
 
   present = Set.of(children.map(child => child.id))
   collected = (@running_children.keys() + @pile.waiting.keys()).filter(id => not present.has(id))
+  prove every id: Identity { present.has(id) == children.any(child => child.id == id) }
+  prove every id: Identity { collected.has(id) == has_gone(id, self, children) }
   latest_birth = collected.map(id => known[id]).max() else return
-  for id, stay in @pile.waiting {
-    if stay.first_seen < latest_birth and present.has(id) { @overtaken.add(id) }
-  }
+  prove any other, born in known { born == latest_birth and has_gone(other, self, children) }
+  prove every other, born in known { not has_gone(other, self, children) or born <= latest_birth }
+  stayed = @pile.waiting.filter((id, stay) => stay.first_seen < latest_birth and present.has(id))
+  prove every id: Identity { stayed.has(id) == is_overtaken(id, self, children, known) }
+  @overtaken.extend(stayed.keys())
 }
 
 // The pile has to be as the previous look left it.

@@ -128,3 +128,20 @@ spec fn groups_children(children: Map<Int, List<Process>>, snapshot: Snapshot) -
     lists_children(children.get(pid) else [], parent.id, snapshot)
   }
 }
+
+// This zombie is still among the `children`, and one that was first seen after its death has gone.
+spec fn is_overtaken(
+  id: Identity,
+  before: Parent,
+  children: [Process],
+  known: Map<Identity, Look>,
+) -> Bool {
+  before.pile.waiting.get(id) is some(stay)
+    and children.any(child => child.id == id)
+    and any other, born in known { born > stay.first_seen and has_gone(other, before, children) }
+}
+
+spec fn has_gone(id: Identity, before: Parent, children: [Process]) -> Bool {
+  (before.running_children.has(id) or before.pile.waiting.has(id))
+    and not children.any(child => child.id == id)
+}
