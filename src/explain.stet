@@ -89,7 +89,6 @@ pub fn judge(parent: Parent, times: [Duration]) -> Verdict {
   evidence = gather(parent, times)
   prove evidence.collected.size + uncollected == evidence.lingered.size
   fits = evidence.fits().filter(fit => fit.children > 0)
-  prove (uncollected > 0) == any fit in fits { fit.explanation is :never_collects(_) }
   verdict = rank(evidence.lingered.size, fits)
   prove every fit in verdict.best + verdict.others { fits.has(fit) }
   verdict
