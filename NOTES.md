@@ -1,7 +1,7 @@
 # Notes
 
 ## Open questions
-- `--brief` was asked to give "the name of its best explanation", but several can tie, and SPEC.md says that those are all shown. So a brief line names them all, as in "never collects, collects one behind". Is that the wording that you want for a tie?
+- A parent that waits for a whole group of jobs, and starts the next as soon as it has collected them, leaves the same history as one that collects at each start. If no job starts while the group's zombies wait, "in batches" and "one behind" tie, and both are shown. Should one of them win?
 
 ## Rules that must always hold
 1. A process whose main thread has ended while other threads still run is never counted as an uncollected child.

@@ -89,16 +89,19 @@ Under "Commands", a parent's zombies are divided by their names once dead, as `-
 A look takes about 15 µs for each process on the machine. The history stays in memory, and 160,000 zombies took 120 to 135 MB, and 0.7s to report on.
 
 ## What's proved
-A *look* is one reading of /proc. The proofs begin with what the looks have read, and end with each parent's counts, verdict, leaks and commands. Reading /proc, deciding when to look, the pile's growth, printing the report and choosing the exit status are only tested.
+A *look* is one reading of /proc. The proofs begin with what the looks have read, and end with each parent's counts, verdict, leaks and commands. One more covers the length of the watch. Reading /proc, the pause between looks, the rate of growth, printing the report and choosing the exit status are only tested.
 
-In these rules, a child is *collected* only if a look finds it gone while its parent is still running. So a parent that collects its children and exits before the next look is treated as if it had left them. It can then be called "never collects", and fail `--fail-on-leak`.
+In these rules, a child is *collected* only if a look finds it gone while its parent is still running. So a parent that collects its children and exits before the next look is treated as if it had left them. It can then be called "never collects", and fail `--fail-on-leak`. The report's caution about that is only tested.
 
 - **Whose zombies.** After a look, each watched parent that's still running has exactly its own finished children in its pile. A child that was read as having another thread is never among them.
 - **Who is watched.** With no PID, it's every process. Otherwise it's the named processes and every child that a look finds under a watched one, and no others. Each stays watched for as long as it lasts. A descendant that's orphaned before any look sees it, such as a daemon that forks twice, is missed.
 - **The counts.** A child that joins a pile is counted once, as "at the start" at the first look and as "arrived" after that. The departed are exactly those that were in the pile at one look and not at the next. Start plus arrived minus departed equals the final count.
 - **Reused IDs.** A process that has an old one's ID, but a different start time, is treated as new. It doesn't take over the old one's pile, its time as a zombie or its place in the watch. No process is given a child that's older than itself.
 - **Exits.** Once a look shows that a parent has exited or is exiting, none of the children still in its pile count as collected. Noticing an exit that happens in the middle of a look is only tested.
-- **The verdict.** Of the explanations in a verdict, the best are exactly those with the top score, so every tie is kept. "Never collects" is in the verdict whenever a child lingered and wasn't collected, and its score is the number of those children. A parent that collected none of its lingering children isn't called late or in batches. Beyond that, when the other three explanations appear, and what they score, are only tested.
+- **The verdict.** Of the explanations in a verdict, the best are exactly those with the top score, so every tie is kept. "Never collects" is in the verdict whenever a child lingered and wasn't collected, and its score is the number of those children. A parent that collected none of its lingering children isn't called late or in batches. Beyond that and the next rule, when the other three explanations appear, and what they score, are only tested.
+- **One behind.** A zombie is marked as overtaken exactly when it's still there at a look that finds another child gone, and that child was first seen after the zombie's death. "One behind" never scores more than the number of lingering children that aren't marked, for a parent or for a command. Which of those it accounts for, when each child was first seen, and carrying the marks from look to look are only tested.
+- **Growth.** A parent's pile, or a command's, is never growing or up unless one of its own children lingered. That a child that's collected within the interval doesn't linger is only tested.
+- **The length of a watch.** The last look begins at or after `--for`, unless a signal arrived or every named process had exited. That it's the first such look is only tested.
 - **Leaks.** A parent's limit is `--leak-after`, or else the one described under "Leaks" above. Its leaks are exactly the children that waited past that limit and weren't collected. The total over all parents is only tested.
 - **The commands' counts.** The commands' starting zombies, arrivals, departures, final counts and leaks add up to the parent's own, counting the "other commands" entry. Each entry's sum balances. A command that leaks goes under "other commands" only if all ten that are named leak too. Which command a child belongs to, and the exact order of the commands, are only tested.
 - **A command's best fit.** Of the parent's explanations, the best for a command are exactly those with the top score for its children, unless that score is 0. The scores themselves are only tested.
@@ -107,10 +110,11 @@ In these rules, a child is *collected* only if a look finds it gone while its pa
 The compiler checks that the program writes no file, and starts or signals no process. That it reads nothing outside /proc is checked at run time.
 
 ## What's only tested
-- Every score and measurement in a verdict is compared with a plain model's (src/model.tests) on over 10,000 histories, nearly all drawn, which include a tie between each pair of explanations. So are the printed counts, best explanations and weaker ones. The model follows NOTES.md, so it can't show that those rules are good ones. For that, they're tried on simulated parents with known mistakes and random traffic. For a steady delay and for being behind, that includes watches that begin at any moment and are cut short.
+- Every score and measurement in a verdict is compared with a plain model's (src/model.tests) on over 10,000 histories, nearly all drawn, which include a tie between each pair of explanations. So are the printed counts, best explanations and weaker ones. The model follows NOTES.md, so it can't show that those rules are good ones. For that, they're tried on simulated parents with known mistakes and random traffic. For a steady delay and for being behind, that includes watches that begin at any moment and are cut short. There are also busy parents that are late and forget some jobs, parents that collect all they can at each start, and timers and thresholds whose batches all go at a start.
 - The printed leaks, and every line under "Commands", are compared with the same model's. That includes 2,000 drawn histories with up to twelve commands.
-- The whole brief report is compared with one that's worked out from the full report's text, on 500 drawn watches of up to five parents.
-- The rate of growth is compared with the pile's size at each look.
+- The whole brief report is compared with one that's worked out from the full report's text, on 500 drawn watches of up to five parents. On as many, the caution about a parent that exited is compared with what really happened.
+- The rate of growth is compared with the pile's size at each look, with looks that are evenly and unevenly spaced.
+- The size of a batch is compared with the threshold of a simulated parent.
 - The whole command runs on a simulated /proc. There a look is held after each of several files in turn, while a parent exits, collects or has its ID reused, or for longer than the interval.
 - Whether a process is still running is tried on a simulated one whose threads start, exit and exec in the middle of every read.
 - The scripts in test/ use real processes: a server for each mistake, one that forgets its failed jobs, `--fail-on-leak` before and after a fix, each exit status with and without `--brief`, a child that outlives its main thread, 2,000 zombies, a parent that's killed during a look, and one whose threads are slow to exit.
@@ -119,6 +123,8 @@ The compiler checks that the program writes no file, and starts or signals no pr
 - Explanations are compared only by how many children they account for, so it can't choose between those that tie.
 - No watch can tell "never" from "later than the watch lasted". "Late" and "in batches" are offered only once the parent has been seen to collect, and "never" says how long the oldest child has waited. A late parent can still be called "never" if the only children that it was seen to collect went early in the watch.
 - A timer that usually finds one child is called "late" and not "in batches", since nothing goes together.
+- A parent that waits for a whole group of jobs, and then starts the next at once, can tie between "in batches" and "one behind".
+- Looks don't show the order of a birth and a death that come between the same two, so such a child isn't taken to have been born after the other died. And a parent that's one behind with some jobs, but promptly collects others that it starts in between, isn't called one behind for those that were overtaken.
 - Waits are timed from when each look began. If the watcher is held up during a look, a wait can be out by that long, which can make or hide a leak.
 - Linux gives a start time in ticks of 10 ms, so two processes that get one ID within a tick look the same.
 - If a watched process's ID and another are both reused during one look, a running child of the newcomer can be taken for a descendant, and be watched too. Both cases need the IDs to wrap around that quickly, or a privileged program that picks its own.
