@@ -766,3 +766,62 @@ test "nor is a worker that's seen at just one look, and its exit brings no cauti
     ]
   })
 }
+
+test "a server that goes into the background ends the watch, and passes --fail-on-leak"
+    with scenarios {
+  with_instant_server(() => {
+    put(running(20, 10, "daemon"))
+    result = watch_scene("10 --for 30s --fail-on-leak --brief", () => {
+      for pid in [21, 22] { put(dead(pid, 20)) }
+      wait(1s)
+      remove(10)
+      put(running(20, 1, "daemon"))
+    })
+
+    expect result.exit_code == 0
+    expect result.stdout.lines() == [
+      "Watched for 2.00s, in 21 looks.",
+      "No leaks seen.",
+      "",
+      "daemon (pid 20): 2 at the end, 0 leaked; up by 60.0 a minute; never collects",
+    ]
+  })
+}
+
+test "an orphan that's left under init is seen only if init is watched" with scenarios {
+  with_instant_server(() => {
+    put(running(20, 10, "sh"))
+    put(running(21, 20, "sleep"))
+    (pid, status, line) = each(
+      ("10 ", 0, "No uncollected children were seen."),
+      (
+        "",
+        1,
+        "init (pid 1): 1 at the end, 1 leaked (worst: sleep); up by 6.0 a minute; never collects, collects one behind",
+      ),
+    )
+
+    result = watch_scene("{pid}--for 10s --fail-on-leak --brief", () => {
+      remove(20)
+      put(running(21, 1, "sleep"))
+      wait(1s)
+      put(dead(21, 1, "sleep"))
+    })
+
+    expect result.exit_code == status
+    expect result.stdout.lines()[3..] == [line]
+  })
+}
+
+test "a parent that's named twice, and is under another that's named, is counted once"
+    with scenarios {
+  with_instant_server(() => {
+    put(running(20, 10, "worker"))
+    for pid in [21, 22] { put(dead(pid, 20)) }
+    expect run_command("10 20 20 --for 6s --brief").stdout.lines()[1..] == [
+      "Leaks: 2 children, by 1 parent.",
+      "",
+      "worker (pid 20): 2 at the end, 2 leaked (worst: job); not growing; never collects",
+    ]
+  })
+}

@@ -1,8 +1,8 @@
 import ./histories { Child, History }
 import ./model
 import ./parents {
-  Traffic, collect_after, collect_unevenly, forget_every_tenth, jobs_of, jobs_at, jobs_at_random,
-  run_for, sweep_at_starts, watch_lives,
+  Life, Traffic, collect_after, collect_every, collect_unevenly, forget_every_tenth, jobs_of,
+  jobs_at, jobs_at_random, run_for, sweep_at_starts, watch_lives,
 }
 import ./process { Process }
 import ./samples { dead, running, watch_of }
@@ -168,6 +168,56 @@ test "a server that collects all its finished jobs as it starts another is one b
     "* collects one behind: a child waits until another starts",
   ]
   expect lines_under("Weaker", report)[0].starts_with("collects in batches (7)")
+}
+
+test "a parent that collects a group as it starts the next ties between batches and one behind" {
+  lives = [1000, 3000, 5000, 7000].flat_map(started => {
+    [500, 1000, 2000].map(run => Life { started, died: started + run, collected: started + 2000 })
+  })
+
+  report = render(watch_lives(lives, 7200))
+  expect lines_under("Verdict", report) == [
+    "2 explanations fit equally well, each accounting for 6 of the 6 children that lingered",
+    "* collects in batches: about 2 at a time, every 2.00s or so",
+    "* collects one behind: a child waits until another starts",
+  ]
+  expect lines_under("Weaker", report) == ["collects late (3)"]
+}
+
+test "a cleanup that spans three looks is late, and not in batches" {
+  lives = List.filled_by(6, at => {
+    Life { started: 999 + at * 500, died: 1000 + at * 500, collected: 4000 + at / 2 * 100 }
+  })
+
+  report = render(watch_lives(lives, 5000))
+  expect lines_under("Verdict", report) == [
+    "one explanation fits best, accounting for 6 of the 6 children that lingered",
+    "* collects late: children were seen waiting from 0.70s to 3.00s",
+  ]
+  expect lines_under("Weaker", report) == []
+}
+
+test "a timer that finds nothing every other time is given twice its period" {
+  lives = collect_every(jobs_at([500, 1500, 4500, 5500, 8500, 9500]), 2000)
+  expect lines_under("Verdict", render(watch_lives(lives, 11_000))) == [
+    "one explanation fits best, accounting for 6 of the 6 children that lingered",
+    "* collects in batches: about 2 at a time, every 4.00s or so",
+  ]
+}
+
+test "a command isn't growing unless one of its own children lingered" {
+  converts = jobs_at([7000, 8000]).map(life => Life { ..life, command: "convert" })
+  ping = Life { started: 10_000, died: 10_000, command: "ping" }
+  report = render(watch_lives(converts + [ping], 10_000))
+  expect lines_under("Pile", report) == ["growing by 18.0 a minute"]
+  expect lines_under("Commands", report) == [
+    "convert: 0 at the start + 2 arrived - 0 departed = 2 at the end",
+    "  0 leaked; growing by 12.0 a minute",
+    "  fits best: never collects (2 of 2)",
+    "ping: 0 at the start + 1 arrived - 0 departed = 1 at the end",
+    "  0 leaked; not watched for long enough to tell whether it's growing",
+    "  none lingered",
+  ]
 }
 
 fn expected_title(fit: explain.Fit) -> Text {

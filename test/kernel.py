@@ -6,8 +6,10 @@ This script, or a child of it, is the parent that's watched.
 import ctypes
 import mmap
 import os
+import shutil
 import signal
 import subprocess
+import tempfile
 import threading
 import time
 
@@ -79,6 +81,22 @@ def a_name_cannot_disguise_a_zombie():
     wait_until_finished(child)
     expect(watch("--for", "300ms", "--history"), f"a) S 1\ufffd\ufffd( (pid {child}): already dead")
     os.waitpid(child, 0)
+
+
+def names_that_share_15_bytes_are_one_command():
+    with tempfile.TemporaryDirectory() as folder:
+        children = []
+        for name in ["export-invoices-pdf", "export-invoices-csv"]:
+            path = os.path.join(folder, name)
+            os.symlink(shutil.which("sh"), path)
+            children.append(os.posix_spawn(path, ["sh", "-c", ":"], os.environ))
+            wait_until_finished(children[-1])
+
+    report = watch("--for", "300ms")
+    expect(report, "Commands: export-invoices: 2 at the start + 0 arrived - 0 departed = 2 at the end")
+    assert report.count("export-invoices") == 1, report
+    for child in children:
+        os.waitpid(child, 0)
 
 
 def processes_may_vanish_during_a_look():
@@ -196,6 +214,7 @@ def a_parent_that_is_slow_to_exit_collected_nothing():
 
 a_child_with_a_running_thread_is_not_counted()
 a_name_cannot_disguise_a_zombie()
+names_that_share_15_bytes_are_one_command()
 processes_may_vanish_during_a_look()
 a_large_pile_is_counted_exactly()
 a_lost_report_is_a_failure()
