@@ -162,9 +162,6 @@ fn Evidence.score(self, explanation: Explanation, stays: [Stay]) -> Int {
     :late(delay) => @count_expected(stays, stay => @could_have_waited(stay, delay))
     :late_unevenly(_, _) => @count_expected(stays, _ => true)
     :in_batches(_, _) => @count_batched(stays)
-    :one_behind(triggers) => {
-      scores = triggers.filter_map(trigger => @waiting_on(trigger, stays)?.size)
-      scores.max() else panic("it was offered for some trigger")
-    }
+    :one_behind(triggers) => @count_behind(triggers, stays)
   }
 }

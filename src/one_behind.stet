@@ -1,5 +1,11 @@
-// "Collects one behind": each child waits until another starts, or until another finishes.
+// "Collects one behind": each child waits until another starts, or until another finishes. That
+// includes a parent that has missed a SIGCHLD or two, and so is further behind, and one that
+// collects all its finished children whenever it starts another.
 part of explain
+
+// A look can fall between a trigger and its collection, and may even read them in the wrong order.
+// So the two go together if they're at most this many looks apart.
+const leeway = 1
 
 // What another child does that makes a parent collect an earlier one.
 pub table Trigger | verb: Str {
@@ -7,58 +13,97 @@ pub table Trigger | verb: Str {
   finish          | "finishes"
 }
 
-// Each child waits until another starts, or until another finishes. A parent that has missed a
-// SIGCHLD or two is further behind, but still collects one child for each of them.
+// A parent's chances to collect, supposing that it waits for this trigger.
+type Turns {
+  evidence: read Evidence,
+  trigger: Trigger,
+  looks: [Look],         // When each turn came.
+  unused: List<Look>,    // Those at which no lingering child was collected.
+  one_serves_all: Bool,  // The parent may collect any number of children at one turn.
+}
+
 fn Evidence.one_behind(self) -> Fit? {
   claim if result is some(fit) {
     fit.explanation is :one_behind(_) and fit.children <= @count_in_turn(@lingered)
   }
 
-  scores = Trigger.all.filter_map(trigger => (trigger, (try @waiting_on(trigger, @lingered)).size))
-  children = try scores.map(score => score.1).max()
-  triggers = scores.filter(score => score.1 == children).map(score => score.0)
+  offered = Trigger.all.map(trigger => @turns(trigger)).filter(turns => turns.is_offered())
+  best_of(offered, @lingered)
+}
+
+fn Evidence.count_behind(self, triggers: [Trigger], stays: [Stay]) -> Int {
+  claim result <= @count_in_turn(stays)
+
+  best_of(triggers.map(trigger => @turns(trigger)), stays)?.children
+    else panic("it was offered for some trigger")
+}
+
+// Returns the fit of the triggers that account for the most `stays`, or none if there's no trigger.
+fn best_of(candidates: [Turns], stays: [Stay]) -> Fit? {
+  claim if result is some(fit) {
+    fit.explanation is :one_behind(_)
+      and any turns in candidates { fit.children <= turns.evidence.count_in_turn(stays) }
+  }
+
+  scores = candidates.map(turns => (turns.trigger, stays.count(stay => turns.accounts_for(stay))))
+  children = try scores.map(((_, score)) => score).max()
+  triggers = scores.filter(((_, score)) => score == children).map(((trigger, _)) => trigger)
   Fit { explanation: :one_behind(triggers), children }
 }
 
-// Returns the `stays` that went at a trigger or are still waiting for one, and that didn't miss
-// their turn: they weren't overtaken, and didn't sit through a trigger at which nothing was
-// collected.
-fn Evidence.waiting_on(self, trigger: Trigger, stays: [Stay]) -> List<Stay>? {
-  claim if result is some(fitting) { fitting.size <= @count_in_turn(stays) }
-
-  triggers = @looks_with(trigger)
-
-  // Several that go at one finish are just what a threshold looks like.
-  may_sweep = trigger is :start and not @is_busy(trigger)
-
-  // A lone zombie is just what an idle parent that's one behind would have. A larger pile suggests
-  // this mistake only if it has been seen to happen.
-  was_seen =
-    @collected.any(stay => not @was_overtaken(stay) and @went_at(stay, triggers, may_sweep))
-  if @lingered.size > 1 and not was_seen { return none }
-
-  ignored = triggers.filter(look => count_near(@collections, look) == 0)
-  stays.filter(stay => {
-    was_passed_over = count_between(ignored, @first_chance(stay), stay.last_seen - 1) > 0
-    not was_passed_over
-      and not @was_overtaken(stay)
-      and (not stay.is_collected() or @went_at(stay, triggers, may_sweep))
-  })
-}
-
-fn Evidence.was_overtaken(self, stay: Stay) -> Bool { @overtaken.has(stay.child.process.id) }
-
-// Returns the first look whose trigger could have been this child's turn. An earlier one may have
-// gone to a child that didn't linger, but was dead no later and so was ahead of it.
-fn Evidence.first_chance(self, stay: Stay) -> Look {
-  next = stay.first_seen + 1
-  ahead = @prompt_collections[..@prompt_collections.partition_point(look => look <= next)]
-  if ahead.last() is some(gone) { max(next, gone + 2) } else { next }
-}
-
 fn Evidence.mostly_follows(self, trigger: Trigger) -> Bool {
-  fitting = @waiting_on(trigger, @lingered) else return false
-  @is_most_collections(fitting.count(stay => stay.is_collected())) and not @is_busy(trigger)
+  turns = @turns(trigger)
+  @is_most_collections(@collected.count(stay => turns.accounts_for(stay))) and not @is_busy(trigger)
+}
+
+fn Evidence.turns(self, trigger: Trigger) -> Turns {
+  looks = @looks_with(trigger)
+  Turns {
+    evidence: self,
+    trigger,
+    looks,
+    unused: looks.filter(look => count_near(@collections, look) == 0),
+    // Several that go at one finish are just what a threshold looks like.
+    one_serves_all: trigger is :start and not @is_busy(trigger),
+  }
+}
+
+// A lone zombie is just what an idle parent that's one behind would have. A larger pile suggests
+// this mistake only if it has been seen to happen.
+fn Turns.is_offered(self) -> Bool {
+  @evidence.lingered.size <= 1
+    or @evidence.collected.any(stay => not @was_overtaken(stay) and @went_at_turn(stay))
+}
+
+// A child is one behind if it never missed its turn, and either went at one or is still waiting.
+fn Turns.accounts_for(self, stay: Stay) -> Bool {
+  if @was_overtaken(stay) or @was_passed_over(stay) { return false }
+  not stay.is_collected() or @went_at_turn(stay)
+}
+
+// It stayed while a child that was born after its death was collected.
+fn Turns.was_overtaken(self, stay: Stay) -> Bool { @evidence.overtaken.has(stay.child.process.id) }
+
+// It sat through a turn at which nothing was collected.
+fn Turns.was_passed_over(self, stay: Stay) -> Bool {
+  next = stay.first_seen + 1
+
+  // A child that didn't linger was ahead of this one if it was gone by the next look. Any turn
+  // within the leeway of its collection may have been spent on it.
+  prompt = @evidence.prompt_collections
+  ahead = prompt[..prompt.partition_point(look => look <= next)]
+  first_chance = if ahead.last() is some(gone) { max(next, gone + leeway + 1) } else { next }
+  count_between(@unused, first_chance, stay.last_seen - 1) > 0
+}
+
+// There was a turn for each of the children that went when this one did. If one turn serves them
+// all, it has to be the first that this child had.
+fn Turns.went_at_turn(self, stay: Stay) -> Bool {
+  near = count_near(@looks, stay.gone())
+  if count_between(@evidence.collections, stay.gone(), stay.gone()) <= near { return true }
+  @one_serves_all
+    and near > 0
+    and count_between(@looks, stay.first_seen + 1, stay.last_seen - 1) == 0
 }
 
 // If most looks that children wait through have a trigger, collections fall next to one by chance,
@@ -78,13 +123,6 @@ fn Evidence.looks_with(self, trigger: Trigger) -> [Look] {
   }
 }
 
-// Returns true if there was a trigger for each of the children that went when this one did. If the
-// parent may sweep up all that have finished, one is enough for a child that sat through no other.
-fn Evidence.went_at(self, stay: Stay, triggers: [Look], may_sweep: Bool) -> Bool {
-  near = count_near(triggers, stay.gone())
-  if count_between(@collections, stay.gone(), stay.gone()) <= near { return true }
-  may_sweep and near > 0 and count_between(triggers, stay.first_seen + 1, stay.last_seen - 1) == 0
+fn count_near(looks: [Look], look: Look) -> Int {
+  count_between(looks, look - leeway, look + leeway)
 }
-
-// A look can fall between a cause and its effect, and may even read them in the wrong order.
-fn count_near(looks: [Look], look: Look) -> Int { count_between(looks, look - 1, look + 1) }
