@@ -4,14 +4,14 @@ import ./watch { Parent }
 
 pub type Trend =
   | growing
-  | level  // It's above where it began, but no higher than it had been in the first half.
+  | up  // It's above where it began, but no higher than it had been in the first half.
   | unchanged
   | shrinking
 
 pub data Growth { change: Int, over: Duration, trend: Trend }
 
 spec fn accuses(measured: Growth?) -> Bool {
-  measured is some(growth) and growth.trend is :growing | :level
+  measured is some(growth) and growth.trend is :growing | :up
 }
 
 pub fn measure(parent: Parent, times: [Duration]) -> Growth? {
@@ -50,7 +50,7 @@ pub fn measure_part(stays: [Stay], parent: Parent, times: [Duration]) -> Growth?
 fn trend_of(change: Int, is_above_early_peak: Bool) -> Trend {
   if change < 0 { return :shrinking }
   if change == 0 { return :unchanged }
-  if is_above_early_peak { :growing } else { :level }
+  if is_above_early_peak { :growing } else { :up }
 }
 
 // Returns the largest that the pile was at any look up to `last`.

@@ -16,8 +16,8 @@ fn growth_of(sizes: [Int]) -> Growth? { growth_of_looks(sizes.map(size => look_w
 
 expect growth_of([2, 3, 4, 5, 6]) == Growth { change: 4, over: 400ms, trend: :growing }
 expect growth_of([0, 0, 0, 1, 1]) == Growth { change: 1, over: 400ms, trend: :growing }
-expect growth_of([0, 1, 1, 1, 1]) == Growth { change: 1, over: 400ms, trend: :level }
-expect growth_of([0, 2, 4, 0, 2, 4]) == Growth { change: 4, over: 500ms, trend: :level }
+expect growth_of([0, 1, 1, 1, 1]) == Growth { change: 1, over: 400ms, trend: :up }
+expect growth_of([0, 2, 4, 0, 2, 4]) == Growth { change: 4, over: 500ms, trend: :up }
 expect growth_of([3, 9, 3]) == Growth { change: 0, over: 200ms, trend: :unchanged }
 expect growth_of([3, 2, 1]) == Growth { change: -2, over: 200ms, trend: :shrinking }
 expect growth_of([3]) is none
@@ -35,7 +35,7 @@ test "covers only the time that the parent was running" {
 
 test "the first half is half of the parent's time, and not of the whole watch" {
   expect growth_of_looks([[], [], [], [], look_with(2), look_with(2), look_with(2)])
-    == Growth { change: 2, over: 300ms, trend: :level }
+    == Growth { change: 2, over: 300ms, trend: :up }
 }
 
 test "a part of the pile is measured over all of the parent's time" {
@@ -100,6 +100,6 @@ test "the first half goes by time, however the looks are spaced and whenever the
   expect growth == Growth {
     change: last + 1,
     over: now - began,
-    trend: if is_growing { :growing } else { :level },
+    trend: if is_growing { :growing } else { :up },
   }
 }

@@ -55,7 +55,7 @@ pub fn command_growth(history: History, command: Str) -> Growth? {
   last = sizes[history.until]
   if last > sizes[0] and not own.any(child => lingering(history).has(child)) { return none }
 
-  var growth = Growth { change: last - sizes[0], over: history.times[history.until], trend: :level }
+  var growth = Growth { change: last - sizes[0], over: history.times[history.until], trend: :up }
   if last < sizes[0] { growth.trend = :shrinking }
   if last == sizes[0] { growth.trend = :unchanged }
   first_half =

@@ -79,7 +79,7 @@ fn brief_leaks(parent: Parent, leaked: Leaks, times: [Duration]) -> Text {
 
 fn brief_growth(measured: Growth?) -> Text {
   found = measured else return "growth unknown"
-  if found.trend is :level { "up by {rate(found)}" } else { describe_growth(found) }
+  if found.trend is :up { "up by {rate(found)}" } else { describe_growth(found) }
 }
 
 // Naming just one of a tie would make it seem to fit better than the rest.
@@ -198,7 +198,7 @@ fn describe_growth(measured: Growth?) -> Text {
   found = measured else return "not watched for long enough to tell whether it's growing"
   match found.trend {
     :growing => "growing by {rate(found)}"
-    :level => "up by {rate(found)} overall, but no higher than in the first half of the watch"
+    :up => "up by {rate(found)} overall, but no higher than in the first half of the watch"
     :unchanged => "not growing"
     :shrinking => "shrinking by {rate(found)}"
   }

@@ -58,7 +58,7 @@ test "gives a rate in a unit that suits it" {
     == "growing by 10.0 a minute"
   expect describe_growth(Growth { change: -3, over: 2h, trend: :shrinking })
     == "shrinking by 1.5 an hour"
-  expect describe_growth(Growth { change: 1, over: 48h, trend: :level })
+  expect describe_growth(Growth { change: 1, over: 48h, trend: :up })
     == "up by 0.5 a day overall, but no higher than in the first half of the watch"
 }
 
