@@ -4,43 +4,39 @@ part of explain
 // A look can catch any parent's child between its death and its collection. So only the children
 // that lingered are judged, and a crowd of promptly collected ones can't outvote a leak.
 pub type Evidence {
+  parent: read Parent,
   times: [Duration],
   lingered: List<Stay>,
   collected: List<Stay>,           // Those of `lingered` that the parent collected.
   collections: List<Look>,         // When it collected them. The lists of looks are all sorted.
   prompt_collections: List<Look>,  // When it collected a child that didn't linger.
-  starts: [Look],
-  finishes: [Look],
-  overtaken: read Set<Identity>,
 }
   claim @collected == @lingered.filter(stay => stay.is_collected())
+  claim @lingered.size == count_lingering(@parent, _ => true)
+  claim @lingered.count(stay => not stay.is_collected())
+    == count_lingering(@parent, stay => stay.outcome is not :collected)
+  claim @lingered.count(stay => is_in_turn(stay, @parent.overtaken))
+    == count_lingering(@parent, stay => is_in_turn(stay, @parent.overtaken))
 
 pub fn gather(parent: Parent, times: [Duration]) -> Evidence {
-  claim result.lingered.size == count_lingering(parent, _ => true)
-  claim result.lingered.count(stay => not stay.is_collected())
-    == count_lingering(parent, stay => stay.outcome is not :collected)
-  claim result.count_in_turn(result.lingered)
-    == count_lingering(parent, stay => is_in_turn(stay, parent.overtaken))
+  claim identical(result.parent, parent)
 
   lingered = parent.pile.stays().filter(stay => stay.has_lingered())
   spec stays = parent.pile.stays()
   prove lingered.size == stays.count(stay => stay.last_seen > stay.first_seen)
+  prove lingered.count(stay => not stay.is_collected())
+    == count_lingering(parent, stay => stay.outcome is not :collected)
+  prove lingered.count(stay => is_in_turn(stay, parent.overtaken))
+    == stays.count(stay => stay.last_seen > stay.first_seen and is_in_turn(stay, parent.overtaken))
+  prove lingered.count(stay => is_in_turn(stay, parent.overtaken))
+    == count_lingering(parent, stay => is_in_turn(stay, parent.overtaken))
   collected = lingered.filter(stay => stay.is_collected())
   collections = collected.map(stay => stay.gone()).sorted()
   prompt_collections = parent.pile.departed
     .filter(stay => stay.is_collected() and not stay.has_lingered())
     .map(stay => stay.gone())
     .sorted()
-  Evidence {
-    times,
-    lingered,
-    collected,
-    collections,
-    prompt_collections,
-    starts: parent.starts,
-    finishes: parent.finishes,
-    overtaken: parent.overtaken,
-  }
+  Evidence { parent, times, lingered, collected, collections, prompt_collections }
 }
 
 fn Evidence.wait(self, stay: Stay) -> Duration { stay.wait(@times) }

@@ -34,13 +34,13 @@ spec fn is_in_turn(stay: Stay, overtaken: Set<Identity>) -> Bool {
 }
 
 spec fn Evidence.count_in_turn(self, stays: [Stay]) -> Int {
-  stays.count(stay => is_in_turn(stay, @overtaken))
+  stays.count(stay => is_in_turn(stay, @parent.overtaken))
 }
 
-pub fn judge(parent: Parent, times: [Duration]) -> Verdict {
-  spec uncollected = count_lingering(parent, stay => stay.outcome is not :collected)
+pub fn Evidence.judge(self) -> Verdict {
+  spec uncollected = count_lingering(@parent, stay => stay.outcome is not :collected)
   spec offered = result.best + result.others
-  claim result.lingered == count_lingering(parent, _ => true)
+  claim result.lingered == count_lingering(@parent, _ => true)
   claim every fit in offered { 1 <= fit.children <= result.lingered }
   claim every fit in result.best {
     every other in offered { other.children <= fit.children }
@@ -65,14 +65,13 @@ pub fn judge(parent: Parent, times: [Duration]) -> Verdict {
   // A child that stayed while a later one came and went never counts for "one behind".
   claim every fit in offered {
     if fit.explanation is :one_behind(_) {
-      fit.children <= count_lingering(parent, stay => is_in_turn(stay, parent.overtaken))
+      fit.children <= count_lingering(@parent, stay => is_in_turn(stay, @parent.overtaken))
     }
   }
 
-  evidence = gather(parent, times)
-  prove evidence.collected.size + uncollected == evidence.lingered.size
-  fits = evidence.fits().filter(fit => fit.children > 0)
-  verdict = rank(evidence.lingered.size, fits)
+  prove @collected.size + uncollected == @lingered.size
+  fits = @fits().filter(fit => fit.children > 0)
+  verdict = rank(@lingered.size, fits)
   prove every fit in verdict.best + verdict.others { fits.has(fit) }
   verdict
 }

@@ -9,7 +9,7 @@ import ./parents {
 
 fn verdict_on(lives: [Life], length: Int, from: Int = 0) -> Verdict {
   watched = watch_lives(lives, length, from)
-  judge(watched.parents()[0], watched.times)
+  gather(watched.parents()[0], watched.times).judge()
 }
 
 fn kind_of(explanation: Explanation) -> Text {
@@ -147,7 +147,7 @@ test "a parent that collects one child for each zombie that it adopts is one beh
   }))
 
   adopter = watched.parents().first_where(parent => parent.id.pid == 10) else panic("it has a pile")
-  expect judge(adopter, watched.times).best
+  expect gather(adopter, watched.times).judge().best
     == [Fit { explanation: :one_behind([:finish]), children: 5 }]
 }
 
@@ -282,7 +282,7 @@ test "one behind accounts for every child of a parent that collects all it can a
   [parent] = watched.parents() else return
   if parent.pile.departed.all(stay => stay.last_seen == stay.first_seen) { return }
 
-  verdict = judge(parent, watched.times)
+  verdict = gather(parent, watched.times).judge()
   expect verdict.best.any(fit => {
     fit.explanation is :one_behind(triggers)
       and triggers.has(:start)
@@ -333,7 +333,8 @@ fn best_for_part(lives: [Life], places: [Int], length: Int) -> Text {
   watched = watch_lives(lives, length)
   parent = watched.parents()[0]
   stays = parent.pile.stays().filter(stay => places.has(stay.child.process.id.pid - 11))
-  verdict = gather(parent, watched.times).judge_part(stays, judge(parent, watched.times))
+  evidence = gather(parent, watched.times)
+  verdict = evidence.judge_part(stays, evidence.judge())
   verdict.best.map(fit => "{kind_of(fit.explanation)} {fit.children}").join(", ")
 }
 
@@ -370,7 +371,7 @@ test "no child that stays while later ones come and go counts for one behind" {
     history = histories.draw(u32(seed))
     watched = history.watch()
     [parent] = watched.parents() else continue
-    verdict = judge(parent, watched.times)
+    verdict = gather(parent, watched.times).judge()
     behind = (verdict.best + verdict.others).filter(fit => fit.explanation is :one_behind(_))
     [fit] = behind else continue
 
@@ -396,7 +397,7 @@ fn compare_with_model(history: History) -> List<Fit> {
   fits = model.fits(history)
   best = fits.filter(fit => not fits.any(other => other.children > fit.children))
   others = fits.filter(fit => not best.has(fit))
-  expect judge(parent, watched.times)
+  expect gather(parent, watched.times).judge()
     == Verdict { lingered: model.lingering(history).size, best, others }
   best
 }

@@ -82,7 +82,9 @@ fn Turns.accounts_for(self, stay: Stay) -> Bool {
 }
 
 // It stayed while a child that was born after its death was collected.
-fn Turns.was_overtaken(self, stay: Stay) -> Bool { @evidence.overtaken.has(stay.child.process.id) }
+fn Turns.was_overtaken(self, stay: Stay) -> Bool {
+  @evidence.parent.overtaken.has(stay.child.process.id)
+}
 
 // It sat through a turn at which nothing was collected.
 fn Turns.was_passed_over(self, stay: Stay) -> Bool {
@@ -118,8 +120,8 @@ fn Evidence.is_busy(self, trigger: Trigger) -> Bool {
 
 fn Evidence.looks_with(self, trigger: Trigger) -> [Look] {
   match trigger {
-    :start => @starts
-    :finish => @finishes
+    :start => @parent.starts
+    :finish => @parent.finishes
   }
 }
 

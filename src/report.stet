@@ -50,13 +50,14 @@ fn exited_with_lingering_child(parent: Parent) -> Bool {
 }
 
 fn describe_parent(parent: Parent, leaked: Leaks, times: [Duration]) -> Text {
-  verdict = explain.judge(parent, times)
+  evidence = explain.gather(parent, times)
+  verdict = evidence.judge()
   var text = "{heading(parent, times)}\n"
   text.add(section("Zombies", counts(parent)))
   text.add(section("Pile", [describe_growth(growth.measure(parent, times))]))
   text.add(describe_verdict(verdict))
   text.add(describe_leaks(leaked))
-  text.add(describe_commands(parent, times, leaked.limit, verdict))
+  text.add(describe_commands(parent, times, leaked.limit, evidence, verdict))
   text
 }
 
@@ -64,7 +65,7 @@ fn brief_line(parent: Parent, leaked: Leaks, times: [Duration]) -> Text {
   parts = [
     "{parent.pile.waiting.size.with_commas()} at the end, {brief_leaks(parent, leaked, times)}",
     brief_growth(growth.measure(parent, times)),
-    brief_verdict(explain.judge(parent, times)),
+    brief_verdict(explain.gather(parent, times).judge()),
   ]
 
   "{heading(parent, times)}: {parts.join("; ")}"
@@ -160,9 +161,14 @@ fn equation(starting: Int, arrivals: Int, departures: Int, final: Int) -> Text {
   terms.join(" ")
 }
 
-fn describe_commands(parent: Parent, times: [Duration], limit: Duration, verdict: Verdict) -> Text {
+fn describe_commands(
+  parent: Parent,
+  times: [Duration],
+  limit: Duration,
+  evidence: explain.Evidence,
+  verdict: Verdict,
+) -> Text {
   breakdown = commands.break_down(parent.pile, times, limit)
-  evidence = explain.gather(parent, times)
   var lines = List<Text>()
   for command in breakdown.named {
     trend = describe_growth(growth.measure_part(command.stays, parent, times))
