@@ -5,6 +5,7 @@ import ./pile { Pile, Stay }
 
 const most_named = 10
 
+// The counts for a command, or for a whole parent.
 pub data Tally { starting: Int, arrivals: Int, departures: Int, final: Int, leaks: Int }
 
 pub data Command { name: Text, tally: Tally, stays: List<Stay> }

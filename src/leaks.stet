@@ -1,7 +1,6 @@
 // Finds the children that a parent left uncollected for too long, whatever its verdict is.
 import ./pile { Pile, Stay }
 import ./process { Identity }
-import ./watch { Parent }
 
 const shortest_limit = 5s
 
@@ -76,10 +75,9 @@ fn usual_limit(pile: Pile, times: [Duration]) -> Duration {
 pub data Total { children: Int, parents: Int }
 
 // A zombie that two parents leak in turn is one child.
-pub fn total(parents: [Parent], times: [Duration], leak_after: Duration?) -> Total {
-  leaked = parents.map(parent => find(parent.pile, times, leak_after).children)
+pub fn total(by_parent: [Leaks]) -> Total {
   Total {
-    children: Set.of(leaked.flat_map(children => children)).size,
-    parents: leaked.count(children => not children.is_empty()),
+    children: Set.of(by_parent.flat_map(leaked => leaked.children)).size,
+    parents: by_parent.count(leaked => not leaked.children.is_empty()),
   }
 }

@@ -1,3 +1,4 @@
+import ./findings
 import ./histories
 import ./model
 import ./parents { Life, Traffic, collect_after, jobs_at, jobs_of, watch_lives }
@@ -16,8 +17,7 @@ fn leaks_in(watched: Watch, leak_after: Duration? = none) -> (Duration, List<Int
 }
 
 fn total_of(looks: [List<Process>]) -> Total {
-  watched = watch_of(looks, interval: 6s)
-  total(watched.parents(), watched.times, none)
+  findings.overview_of(watch_of(looks, interval: 6s)).total
 }
 
 test "a child has leaked only once it has waited more than 5s" {

@@ -5,7 +5,7 @@
 import cli
 import io
 import sockets
-import ./leaks
+import ./findings { Overview }
 import ./procfs { Snapshot }
 import ./report
 import ./watch { Scope, Watch }
@@ -86,15 +86,18 @@ fn keep_watch(options: Options, signals: sockets.SignalQueue) -> Watch {
   watched
 }
 
-fn status_after_report(watched: Watch, options: Options) -> u8 {
-  if not options.fail_on_leak { return 0 }
-  leaked = leaks.total(watched.parents(), watched.times, options.leak_after)
-  if leaked.children > 0 { 1 } else { 0 }
+fn overview_for(watched: Watch, options: Options) -> Overview {
+  findings.overview_of(watched, options.leak_after)
+}
+
+fn status_after_report(overview: Overview, options: Options) -> u8 {
+  if options.fail_on_leak and overview.total.children > 0 { 1 } else { 0 }
 }
 
 pub proof fn brief_keeps_the_status(watched: Watch, options: Options) {
-  claim status_after_report(watched, options)
-    == status_after_report(watched, Options { ..options, brief: false })
+  spec full = Options { ..options, brief: false }
+  claim status_after_report(overview_for(watched, options), options)
+    == status_after_report(overview_for(watched, full), full)
 }
 
 fn main() -> u8 {
@@ -106,9 +109,10 @@ fn main() -> u8 {
     return io.report(2, "uncollected: {e}")
   }
 
-  io.write_stdout(report.render(watched, options.detail(), options.leak_after)) catch e {
+  overview = overview_for(watched, options)
+  io.write_stdout(report.render(overview, options.detail())) catch e {
     return io.report(3, "uncollected: the report was lost: {e}")
   }
 
-  status_after_report(watched, options)
+  status_after_report(overview, options)
 }

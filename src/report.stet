@@ -1,81 +1,65 @@
-// Puts what was seen into words.
+// Puts what was found into words.
 import printf
 import ./commands { Tally }
 import ./explain { Explanation, Verdict }
+import ./findings { Findings, Overview }
 import ./growth { Growth }
-import ./leaks { Leaks }
+import ./leaks
 import ./pile { Stay }
-import ./watch { Parent, Watch }
 
 // How much the report says about each parent.
 pub type Detail = brief | full | with_history
 
-pub fn render(watched: Watch, detail: Detail = :full, leak_after: Duration? = none) -> Text {
-  length = watched.times.last() else panic("a watch has at least one look")
-  var report = "Watched for {seconds(length)}, in {watched.times.size.with_noun("look")}.\n"
-  parents = watched.parents()
-  report.add("{describe_total(leaks.total(parents, watched.times, leak_after))}\n")
-  if parents.any(exited_with_lingering_child) {
-    report.add("A parent that exited may have collected its last children unseen. ")
-    report.add("They count as uncollected.\n")
-  }
+pub fn render(overview: Overview, detail: Detail) -> Text {
+  var report = opening(overview)
+  if overview.parents.is_empty() { return "{report}\nNo uncollected children were seen.\n" }
 
-  if watched.hidden > 0 {
-    report.add("Left out {watched.hidden.with_noun("process", "processes")} ")
-    report.add("that couldn't be read or had no visible parent.\n")
-  }
-
-  if parents.is_empty() { report.add("\nNo uncollected children were seen.\n") }
-  for index, (parent, leaked) in worst_first(parents, watched.times, leak_after) {
-    if detail is :brief {
-      if index == 0 { report.add("\n") }
-      report.add("{brief_line(parent, leaked, watched.times)}\n")
-      continue
+  match detail {
+    :brief => {
+      report.add("\n")
+      overview.for_each_parent(found => report.add(brief_line(found)))
     }
-
-    report.add("\n{describe_parent(parent, leaked, watched.times)}")
-    if detail is :with_history {
-      report.add(
-        section("History", parent.pile.stays().map(stay => describe_stay(stay, watched.times)))
-      )
-    }
+    :full => overview.for_each_parent(found => report.add("\n{paragraph(found)}"))
+    :with_history => overview.for_each_parent(found => {
+      report.add("\n{paragraph(found)}")
+      report.add(describe_history(found))
+    })
   }
 
   report
 }
 
-// Looks can't tell a parent that left its children from one that collected them and exited at once.
-fn exited_with_lingering_child(parent: Parent) -> Bool {
-  parent.pile.departed.any(stay => stay.outcome is :orphaned and stay.has_lingered())
-}
+fn opening(overview: Overview) -> Text {
+  length = overview.times.last() else panic("a watch has at least one look")
+  var text = "Watched for {seconds(length)}, in {overview.times.size.with_noun("look")}.\n"
+  text.add("{describe_total(overview.total)}\n")
+  if overview.has_doubtful_exit() {
+    text.add("A parent that exited may have collected its last children unseen. ")
+    text.add("They count as uncollected.\n")
+  }
 
-fn describe_parent(parent: Parent, leaked: Leaks, times: [Duration]) -> Text {
-  evidence = explain.gather(parent, times)
-  verdict = evidence.judge()
-  var text = "{heading(parent, times)}\n"
-  text.add(section("Zombies", counts(parent)))
-  text.add(section("Pile", [describe_growth(growth.measure(parent, times))]))
-  text.add(describe_verdict(verdict))
-  text.add(describe_leaks(leaked))
-  text.add(describe_commands(parent, times, leaked.limit, evidence, verdict))
+  if overview.hidden > 0 {
+    text.add("Left out {overview.hidden.with_noun("process", "processes")} ")
+    text.add("that couldn't be read or had no visible parent.\n")
+  }
+
   text
 }
 
-fn brief_line(parent: Parent, leaked: Leaks, times: [Duration]) -> Text {
-  parts = [
-    "{parent.pile.waiting.size.with_commas()} at the end, {brief_leaks(parent, leaked, times)}",
-    brief_growth(growth.measure(parent, times)),
-    brief_verdict(explain.gather(parent, times).judge()),
-  ]
-
-  "{heading(parent, times)}: {parts.join("; ")}"
+fn describe_total(total: leaks.Total) -> Text {
+  if total.children == 0 { return "No leaks seen." }
+  "Leaks: {total.children.with_noun("child", "children")}, by {total.parents.with_noun("parent")}."
 }
 
-fn brief_leaks(parent: Parent, leaked: Leaks, times: [Duration]) -> Text {
-  if leaked.children.is_empty() { return "0 leaked" }
+fn brief_line(found: Findings) -> Text {
+  worst = if found.worst_command() is some(name) { " (worst: {name})" } else { "" }
+  parts = [
+    "{found.tally.final.with_commas()} at the end, {found.tally.leaks.with_commas()} leaked{worst}",
+    brief_growth(found.growth),
+    brief_verdict(found.verdict),
+  ]
 
-  breakdown = commands.break_down(parent.pile, times, leaked.limit)
-  "{leaked.children.size.with_commas()} leaked (worst: {breakdown.named[0].name})"
+  "{heading(found)}: {parts.join("; ")}\n"
 }
 
 fn brief_growth(measured: Growth?) -> Text {
@@ -89,115 +73,42 @@ fn brief_verdict(verdict: Verdict) -> Text {
   verdict.best.map(fit => title(fit.explanation)).join(", ")
 }
 
-fn worst_first(
-  take parents: List<Parent>,
-  times: [Duration],
-  leak_after: Duration?,
-) -> List<(Parent, Leaks)> {
-  // No parent is dropped or listed twice.
-  claim is_permutation(result.map(entry => entry.0.id), (old parents).map(parent => parent.id))
-
-  var listed = List<(Parent, Leaks)>()
-  for parent in take parents {
-    leaked = leaks.find(parent.pile, times, leak_after)
-    listed.push((parent, leaked))
-  }
-
-  listed.sort_by(
-    ((parent, leaked)) => (-leaked.children.size, -parent.pile.waiting.size, parent.id.pid)
-  )
-  listed
-}
-
-fn describe_total(total: leaks.Total) -> Text {
-  if total.children == 0 { return "No leaks seen." }
-  "Leaks: {total.children.with_noun("child", "children")}, by {total.parents.with_noun("parent")}."
-}
-
-fn describe_leaks(leaked: Leaks) -> Text {
-  if leaked.children.is_empty() { return "" }
-
-  children = leaked.children.size.with_noun("child", "children")
-  section("Leaked", ["{children}, each left for more than {seconds(leaked.limit)}"])
-}
-
-fn heading(parent: Parent, times: [Duration]) -> Text {
-  who = name_of(parent.name, parent.id.pid)
-  if parent.has_exited { "{who}, which exited at {seconds(times[parent.until + 1])}" } else { who }
-}
-
-// Lays out lines in a column, with the label beside the first.
-fn section(label: Str, lines: [Text]) -> Text {
-  var text = ""
-  for index, line in lines {
-    margin = if index == 0 { "{label}:" } else { "" }
-    text.add("  {margin.pad_end(10)}{line}\n")
-  }
-
+fn paragraph(found: Findings) -> Text {
+  var text = "{heading(found)}\n"
+  text.add(describe_counts(found))
+  text.add(section("Pile", [describe_growth(found.growth)]))
+  text.add(describe_verdict(found.verdict))
+  text.add(describe_leaks(found))
+  text.add(describe_commands(found))
   text
 }
 
-fn counts(parent: Parent) -> List<Text> {
-  pile = parent.pile
-  var lines: List<Text> = [
-    equation(pile.starting, pile.arrivals, pile.departed.size, pile.waiting.size),
-  ]
-  orphaned = pile.departed.size - pile.collected()
+fn heading(found: Findings) -> Text {
+  parent = found.parent
+  who = name_of(parent.name, parent.id.pid)
+  if not parent.has_exited { return who }
+  "{who}, which exited at {seconds(found.times[parent.until + 1])}"
+}
+
+fn describe_counts(found: Findings) -> Text {
+  var lines: List<Text> = [equation(found.tally)]
+  orphaned = found.tally.departures - found.parent.pile.collected()
   if orphaned > 0 {
     lines.push("{orphaned.with_commas()} of those departed only when the parent exited")
   }
 
-  lines
+  section("Zombies", lines)
 }
 
-fn equation(starting: Int, arrivals: Int, departures: Int, final: Int) -> Text {
+fn equation(tally: Tally) -> Text {
   terms = [
-    "{starting.with_commas()} at the start",
-    "+ {arrivals.with_commas()} arrived",
-    "- {departures.with_commas()} departed",
-    "= {final.with_commas()} at the end",
+    "{tally.starting.with_commas()} at the start",
+    "+ {tally.arrivals.with_commas()} arrived",
+    "- {tally.departures.with_commas()} departed",
+    "= {tally.final.with_commas()} at the end",
   ]
 
   terms.join(" ")
-}
-
-fn describe_commands(
-  parent: Parent,
-  times: [Duration],
-  limit: Duration,
-  evidence: explain.Evidence,
-  verdict: Verdict,
-) -> Text {
-  breakdown = commands.break_down(parent.pile, times, limit)
-  var lines = List<Text>()
-  for command in breakdown.named {
-    trend = describe_growth(growth.measure_part(command.stays, parent, times))
-    lines.push(describe_tally(command.name, command.tally))
-    lines.push("  {command.tally.leaks.with_commas()} leaked; {trend}")
-    lines.push("  {describe_best(evidence.judge_part(command.stays, verdict))}")
-  }
-
-  if breakdown.others > 0 {
-    lines.push(describe_tally(breakdown.others.with_noun("other command"), breakdown.rest))
-    lines.push("  {breakdown.rest.leaks.with_commas()} leaked")
-  }
-
-  section("Commands", lines)
-}
-
-fn describe_tally(name: Str, tally: Tally) -> Text {
-  "{name}: {equation(tally.starting, tally.arrivals, tally.departures, tally.final)}"
-}
-
-fn describe_best(verdict: Verdict) -> Text {
-  if verdict.lingered == 0 { return "none lingered" }
-  if verdict.best.is_empty() { return "no explanation fits" }
-
-  fits = verdict.best.map(fit => {
-    "{title(fit.explanation)} ({fit.children.with_commas()} of {verdict.lingered.with_commas()})"
-  })
-
-  "fits best: {fits.join(", ")}"
 }
 
 fn describe_growth(measured: Growth?) -> Text {
@@ -273,6 +184,46 @@ fn describe(explanation: Explanation) -> Text {
   "{title(explanation)}: {detail}"
 }
 
+fn describe_leaks(found: Findings) -> Text {
+  if found.tally.leaks == 0 { return "" }
+
+  children = found.tally.leaks.with_noun("child", "children")
+  section("Leaked", ["{children}, each left for more than {seconds(found.leak_limit)}"])
+}
+
+fn describe_commands(found: Findings) -> Text {
+  breakdown = found.breakdown()
+  var lines = List<Text>()
+  for command in breakdown.named {
+    trend = describe_growth(found.growth_of(command))
+    lines.push("{command.name}: {equation(command.tally)}")
+    lines.push("  {command.tally.leaks.with_commas()} leaked; {trend}")
+    lines.push("  {describe_best(found.verdict_on(command))}")
+  }
+
+  if breakdown.others > 0 {
+    lines.push("{breakdown.others.with_noun("other command")}: {equation(breakdown.rest)}")
+    lines.push("  {breakdown.rest.leaks.with_commas()} leaked")
+  }
+
+  section("Commands", lines)
+}
+
+fn describe_best(verdict: Verdict) -> Text {
+  if verdict.lingered == 0 { return "none lingered" }
+  if verdict.best.is_empty() { return "no explanation fits" }
+
+  fits = verdict.best.map(fit => {
+    "{title(fit.explanation)} ({fit.children.with_commas()} of {verdict.lingered.with_commas()})"
+  })
+
+  "fits best: {fits.join(", ")}"
+}
+
+fn describe_history(found: Findings) -> Text {
+  section("History", found.parent.pile.stays().map(stay => describe_stay(stay, found.times)))
+}
+
 fn describe_stay(stay: Stay, times: [Duration]) -> Text {
   child = stay.child.process
   beginning = if stay.was_there_at_start() {
@@ -288,6 +239,17 @@ fn describe_stay(stay: Stay, times: [Duration]) -> Text {
   }
 
   "{name_of(child.name, child.id.pid)}: {beginning}, {ending}"
+}
+
+// Lays out lines in a column, with the label beside the first.
+fn section(label: Str, lines: [Text]) -> Text {
+  var text = ""
+  for index, line in lines {
+    margin = if index == 0 { "{label}:" } else { "" }
+    text.add("  {margin.pad_end(10)}{line}\n")
+  }
+
+  text
 }
 
 // A process chooses its own name, so it mustn't reach the terminal as it is.

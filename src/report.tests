@@ -6,19 +6,24 @@ import ./parents {
 }
 import ./process { Process }
 import ./samples { dead, running, watch_of }
+import ./watch { Watch }
 
 const server = running(10, 1)
 
+fn report_on(watched: Watch, detail: Detail = :full, leak_after: Duration? = none) -> Text {
+  render(findings.overview_of(watched, leak_after), detail)
+}
+
 test "the largest pile comes first" {
   worker = running(20, 10, "worker")
-  report = render(watch_of([[server, worker, dead(11, 10), dead(21, 20), dead(22, 20)]]))
+  report = report_on(watch_of([[server, worker, dead(11, 10), dead(21, 20), dead(22, 20)]]))
   expect report.lines().filter(line => line.contains("(pid"))
     == ["worker (pid 20)", "server (pid 10)"]
 }
 
 test "more leaks come before a larger pile" {
   early: List<Process> = [server, running(20, 10, "worker"), dead(21, 20)]
-  report = render(watch_of([early, early + [dead(11, 10), dead(12, 10)]], interval: 6s))
+  report = report_on(watch_of([early, early + [dead(11, 10), dead(12, 10)]], interval: 6s))
   expect report.lines().filter(line => line.contains("(pid") or line.contains("Leak")) == [
     "Leaks: 1 child, by 1 parent.",
     "worker (pid 20)",
@@ -31,19 +36,19 @@ expect describe_total(leaks.Total { children: 1200, parents: 2 })
   == "Leaks: 1,200 children, by 2 parents."
 
 test "says when a parent exited, and what it left behind" {
-  report = render(watch_of([[server, dead(11, 10), dead(12, 10)], [server, dead(12, 10)], []]))
+  report = report_on(watch_of([[server, dead(11, 10), dead(12, 10)], [server, dead(12, 10)], []]))
   expect report.contains("server (pid 10), which exited at 0.20s\n")
   expect report.contains("2 at the start + 0 arrived - 2 departed = 0 at the end\n")
   expect report.contains("1 of those departed only when the parent exited\n")
 }
 
 test "a process's name can't forge a line or control the terminal" {
-  report = render(watch_of([[running(10, 1, "a\n\u{1b}[2Jb"), dead(11, 10)]]))
+  report = report_on(watch_of([[running(10, 1, "a\n\u{1b}[2Jb"), dead(11, 10)]]))
   expect report.contains("a\u{fffd}\u{fffd}[2Jb (pid 10)\n")
 }
 
 test "says what it couldn't see" {
-  expect render(watch_of([[dead(11, 0)]])) == """
+  expect report_on(watch_of([[dead(11, 0)]])) == """
     Watched for 0.00s, in 1 look.
     No leaks seen.
     Left out 1 process that couldn't be read or had no visible parent.
@@ -72,7 +77,7 @@ fn growth_with_gap(gap: (Int, Int), finish: Int) -> List<Text> {
     until: millis.size - 1,
   }
 
-  report = render(history.watch())
+  report = report_on(history.watch())
   [lines_under("Pile", report)[0], lines_under("Commands", report)[1].trim_prefix("  3 leaked; ")]
 }
 
@@ -102,7 +107,8 @@ test "shows every explanation that ties, and then the weaker ones" {
 }
 
 test "a parent whose children never linger is accused of nothing" {
-  expect render(watch_of([[server], [server, dead(11, 10)], [server]])).contains("no mistake seen")
+  expect report_on(watch_of([[server], [server, dead(11, 10)], [server]]))
+    .contains("no mistake seen")
 }
 
 type WatchLength = Int where 100 <= it <= 3000
@@ -112,7 +118,7 @@ test "no report says that a parent is growing or up if it collects within the in
   length: WatchLength,
 ) {
   lives = collect_unevenly(jobs_of(each(Traffic.all), seed, 3000), seed, 1, 100)
-  report = render(watch_lives(lives, length), each(Detail.all))
+  report = report_on(watch_lives(lives, length), each(Detail.all))
   expect not report.contains("growing by") and not report.contains("up by")
 }
 
@@ -129,7 +135,7 @@ expect describe(:late_unevenly(300ms, 2s))
   == "collects late: children were seen waiting from 0.30s to 2.00s"
 
 test "the history doesn't say that a parent collected what it left behind" {
-  expect render(watch_of([[server], [server, dead(11, 10)], []]), :with_history)
+  expect report_on(watch_of([[server], [server, dead(11, 10)], []]), :with_history)
     .ends_with("job (pid 11): seen dead at 0.10s, there until the parent exited\n")
 }
 
@@ -150,7 +156,7 @@ fn lines_under(label: Str, report: Str) -> List<Text> {
 test "a busy, late server that forgets some jobs isn't called one behind" {
   lives = forget_every_tenth(collect_after(jobs_at_random(u32(each(1..=5)), 20, 22_000), 500))
   from = each(0, 2000)
-  report = render(watch_lives(lives, 20_000, from))
+  report = report_on(watch_lives(lives, 20_000, from))
   expect lines_under("Verdict", report)[1..]
     == ["* collects late: about 0.50s after each child finishes"]
 
@@ -162,7 +168,7 @@ test "a busy, late server that forgets some jobs isn't called one behind" {
 
 test "a server that collects all its finished jobs as it starts another is one behind" {
   starts = jobs_at([500, 800, 3000, 3300, 3600, 7000, 7300, 10_000, 13_000])
-  report = render(watch_lives(sweep_at_starts(run_for(starts, 1500)), 14_000))
+  report = report_on(watch_lives(sweep_at_starts(run_for(starts, 1500)), 14_000))
   expect lines_under("Verdict", report) == [
     "one explanation fits best, accounting for 8 of the 8 children that lingered",
     "* collects one behind: a child waits until another starts",
@@ -175,7 +181,7 @@ test "a parent that collects a group as it starts the next ties between batches 
     [500, 1000, 2000].map(run => Life { started, died: started + run, collected: started + 2000 })
   })
 
-  report = render(watch_lives(lives, 7200))
+  report = report_on(watch_lives(lives, 7200))
   expect lines_under("Verdict", report) == [
     "2 explanations fit equally well, each accounting for 6 of the 6 children that lingered",
     "* collects in batches: about 2 at a time, every 2.00s or so",
@@ -189,7 +195,7 @@ test "a cleanup that spans three looks is late, and not in batches" {
     Life { started: 999 + at * 500, died: 1000 + at * 500, collected: 4000 + at / 2 * 100 }
   })
 
-  report = render(watch_lives(lives, 5000))
+  report = report_on(watch_lives(lives, 5000))
   expect lines_under("Verdict", report) == [
     "one explanation fits best, accounting for 6 of the 6 children that lingered",
     "* collects late: children were seen waiting from 0.70s to 3.00s",
@@ -199,7 +205,7 @@ test "a cleanup that spans three looks is late, and not in batches" {
 
 test "a timer that finds nothing every other time is given twice its period" {
   lives = collect_every(jobs_at([500, 1500, 4500, 5500, 8500, 9500]), 2000)
-  expect lines_under("Verdict", render(watch_lives(lives, 11_000))) == [
+  expect lines_under("Verdict", report_on(watch_lives(lives, 11_000))) == [
     "one explanation fits best, accounting for 6 of the 6 children that lingered",
     "* collects in batches: about 2 at a time, every 4.00s or so",
   ]
@@ -208,7 +214,7 @@ test "a timer that finds nothing every other time is given twice its period" {
 test "a command isn't growing unless one of its own children lingered" {
   converts = jobs_at([7000, 8000]).map(life => Life { ..life, command: "convert" })
   ping = Life { started: 10_000, died: 10_000, command: "ping" }
-  report = render(watch_lives(converts + [ping], 10_000))
+  report = report_on(watch_lives(converts + [ping], 10_000))
   expect lines_under("Pile", report) == ["growing by 18.0 a minute"]
   expect lines_under("Commands", report) == [
     "convert: 0 at the start + 2 arrived - 0 departed = 2 at the end",
@@ -333,7 +339,7 @@ fn expected_commands(history: History) -> List<Text> {
 }
 
 fn expect_true_report(history: History) {
-  report = render(history.watch(), :with_history)
+  report = report_on(history.watch(), :with_history)
   expect report.contains("No uncollected children") == model.seen_dead(history).is_empty()
   if model.seen_dead(history).is_empty() { return }
 
@@ -357,7 +363,7 @@ test "the commands are the plain model's, on histories that are known to have ea
   var printed = ""
   for seed in 0..2000 {
     history = histories.draw(u32(seed)).slowed(10).with_commands([2, 3, 12][seed % 3])
-    lines = lines_under("Commands", render(history.watch()))
+    lines = lines_under("Commands", report_on(history.watch()))
     expect lines == expected_commands(history)
     for line in lines { printed.add("{line}\n") }
   }
@@ -383,7 +389,7 @@ test "the commands are the plain model's, on histories that are known to have ea
 
 test "leaks and commands come after the weaker explanations, and before the history" {
   lives = collect_after(jobs_at([1050, 2050]), 300) + jobs_at([50])
-  report = render(watch_lives(lives, 6000), :with_history)
+  report = report_on(watch_lives(lives, 6000), :with_history)
   labels = report.lines()[4..].map(line => line[..12].trim()).filter(label => not label.is_empty())
   expect labels.join(" ") == "Zombies: Pile: Verdict: Weaker: Leaked: Commands: History:"
 }
@@ -402,7 +408,7 @@ test "the caution about exits comes once, exactly when some parent left a linger
 
     watched = histories.watch_together(drawn)
     for detail in Detail.all {
-      lines = render(watched, detail).lines()
+      lines = report_on(watched, detail).lines()
       expect lines.count(line => line == exit_caution) == min(doubtful, 1)
       expect lines[2] == if doubtful > 0 { exit_caution } else { "" }
     }
@@ -413,7 +419,7 @@ test "the caution about exits comes once, exactly when some parent left a linger
 
 test "that caution comes before the count of processes left out, even if nothing leaked" {
   look: List<Process> = [server, dead(11, 10)]
-  expect render(watch_of([look, look, [dead(11, 0)]])).lines()[1..4] == [
+  expect report_on(watch_of([look, look, [dead(11, 0)]])).lines()[1..4] == [
     "No leaks seen.",
     exit_caution,
     "Left out 1 process that couldn't be read or had no visible parent.",
@@ -422,14 +428,14 @@ test "that caution comes before the count of processes left out, even if nothing
 
 test "a brief line names every explanation that ties" {
   look: List<Process> = [server, dead(11, 10)]
-  expect render(watch_of([look, look]), :brief).lines()[3..]
+  expect report_on(watch_of([look, look]), :brief).lines()[3..]
     == ["server (pid 10): 1 at the end, 0 leaked; not growing; never collects, collects one behind"]
 }
 
 test "a brief line names the command with the most leaks, and has commas in its counts" {
   zombies = List.filled_by(1500, at => dead(1000 + at, 410, if at < 300 { "awk" } else { "sh" }))
   watched = watch_of(List.filled(61, zombies + [running(410, 1)]))
-  expect render(watched, :brief).lines()[3..]
+  expect report_on(watched, :brief).lines()[3..]
     == ["server (pid 410): 1,500 at the end, 1,500 leaked (worst: sh); not growing; never collects"]
 }
 
@@ -440,7 +446,7 @@ test "a brief report says what it couldn't see, and no name can forge a line in 
     dead(12, 10),
     dead(13, 0),
   ]
-  expect render(watch_of([look, look], interval: 6s), :brief) == """
+  expect report_on(watch_of([look, look], interval: 6s), :brief) == """
     Watched for 6.00s, in 2 looks.
     Leaks: 2 children, by 1 parent.
     Left out 1 process that couldn't be read or had no visible parent.
@@ -485,8 +491,8 @@ test "the brief report has the full one's parents, order and numbers, with each 
 
     watched = histories.watch_together(drawn)
     leak_after: Duration? = if seed % 2 == 0 { none } else { 2s }
-    brief = render(watched, :brief, leak_after)
-    expect brief == abridge(render(watched, :full, leak_after))
+    brief = report_on(watched, :brief, leak_after)
+    expect brief == abridge(report_on(watched, :full, leak_after))
     printed.add(brief)
   }
 
