@@ -62,7 +62,7 @@ fn Evidence.turns(self, trigger: Trigger) -> Turns {
     evidence: self,
     trigger,
     looks,
-    unused: looks.filter(look => count_near(@collections, look) == 0),
+    unused: distinct(looks).filter(look => count_near(@collections, look) == 0),
     // Several that go at one finish are just what a threshold looks like.
     one_serves_all: trigger is :start and not @is_busy(trigger),
   }
@@ -111,7 +111,7 @@ fn Turns.went_at_turn(self, stay: Stay) -> Bool {
 // If most looks that children wait through have a trigger, collections fall next to one by chance,
 // and that shows nothing.
 fn Evidence.is_busy(self, trigger: Trigger) -> Bool {
-  busy_looks = Set.of(@looks_with(trigger)).keys().sorted()
+  busy_looks = distinct(@looks_with(trigger))
   looks_waited = @collected.sum(stay => stay.last_seen - stay.first_seen)
   busy_looks_waited =
     @collected.sum(stay => count_between(busy_looks, stay.first_seen + 1, stay.last_seen))
@@ -123,6 +123,12 @@ fn Evidence.looks_with(self, trigger: Trigger) -> [Look] {
     :start => @parent.starts
     :finish => @parent.finishes
   }
+}
+
+// The `looks` have to be sorted.
+fn distinct(take looks: List<Look>) -> List<Look> {
+  looks.dedup()
+  looks
 }
 
 fn count_near(looks: [Look], look: Look) -> Int {
