@@ -9,6 +9,10 @@ pub type Scope =
   | whole_machine
   | trees(roots: List<Identity>)  // These processes and their descendants.
 
+// The look that first saw a process, alive or dead, which is as close as the watcher gets to its
+// birth.
+type Birth = Look
+
 // A process that has been seen with a zombie.
 pub data Parent {
   id: Identity,
@@ -30,12 +34,12 @@ pub type Watch {
   pub readonly scope: Scope,
   pub readonly times: List<Duration> = [],  // When each look began, counted from the first.
   pub readonly hidden: Int = 0,  // The processes that the latest look couldn't read or place.
-  watched: Map<Identity, Look> = Map(),  // When each process that's in scope was first seen.
+  in_scope: Map<Identity, Birth> = Map(),  // The processes that are being watched.
   running: Map<Identity, Parent> = Map(),
   exited: List<Parent> = [],
 }
   claim every id, parent in @running {
-    parent.id == id and not parent.has_exited and @watched.has(id)
+    parent.id == id and not parent.has_exited and @in_scope.has(id)
   }
   claim every parent in @exited { parent.has_exited and parent.pile.waiting.is_empty() }
 
@@ -66,7 +70,7 @@ pub fn Watch.observe(edit self, at: Duration, snapshot: Snapshot) {
   }
 
   // No watched process's first zombie is missed.
-  claim every id, _ in @watched {
+  claim every id, _ in @in_scope {
     if is_alive(snapshot, id) and not (old @running).has(id) and not @running.has(id) {
       every child: Identity { not is_zombie_of(snapshot, child, id) }
     }
@@ -77,9 +81,9 @@ pub fn Watch.observe(edit self, at: Duration, snapshot: Snapshot) {
   claim @has_closed(old self, snapshot)
 
   // The right processes are watched. One stays so while it lasts, and its ID passes nothing on.
-  claim covers_scope(@watched, @scope, snapshot)
-  claim every id, _ in old @watched { @watched.has(id) == is_present(snapshot, id) }
-  claim keeps_to_scope(@watched, old @watched, @scope, snapshot)
+  claim covers_scope(@in_scope, @scope, snapshot)
+  claim every id, _ in old @in_scope { @in_scope.has(id) == is_present(snapshot, id) }
+  claim keeps_to_scope(@in_scope, old @in_scope, @scope, snapshot)
 
   look = @times.size
   @times.push(at)
@@ -87,14 +91,14 @@ pub fn Watch.observe(edit self, at: Duration, snapshot: Snapshot) {
   spec earlier = @running
 
   children = children_by_parent(snapshot)
-  watched = @processes_in_scope(snapshot, children, look)
-  for id, first_seen in watched {
+  in_scope = @processes_in_scope(snapshot, children, look)
+  for id, born in in_scope {
     invariant every other, parent in @running {
-      parent.id == other and not parent.has_exited and watched.has(other)
+      parent.id == other and not parent.has_exited and in_scope.has(other)
     }
 
     invariant every other: Identity {
-      if watched.has(other)
+      if in_scope.has(other)
           and not _rest.has(other)
           and is_alive(snapshot, other)
           and not just_exited.has(other) {
@@ -110,15 +114,15 @@ pub fn Watch.observe(edit self, at: Duration, snapshot: Snapshot) {
         edit @running,
         found,
         children.get(id.pid) else [],
-        @watched,
-        first_seen,
+        @in_scope,
+        born,
         look,
         proof_only(snapshot),
       )
     }
   }
 
-  @watched = watched
+  @in_scope = in_scope
   @hidden = snapshot.unreadable
   if @scope is :whole_machine { @hidden += zombies_of_unseen_parents(snapshot) }
 }
@@ -127,8 +131,8 @@ fn observe_parent(
   edit running: Map<Identity, Parent>,
   found: Process,
   children: [Process],
-  known: Map<Identity, Look>,
-  first_seen: Look,
+  was_in_scope: Map<Identity, Birth>,
+  born: Birth,
   look: Look,
   snapshot: ProofOnly<Snapshot>,
 ) {
@@ -147,33 +151,40 @@ fn observe_parent(
 
   if zombies.is_empty() and not running.has(found.id) { return }
 
-  since = max(first_seen - 1, 0)
+  since = max(born - 1, 0)
   edit parent =
     running.get_or_insert(found.id, Parent { id: found.id, name: "", since, until: look })
   parent.name = found.name  // It changes at an exec.
   parent.until = look
-  parent.note_overtaken(children, known)
-  parent.note_starts_and_finishes(children, known, look)
+  parent.note_overtaken(children, was_in_scope)
+  parent.note_starts_and_finishes(children, was_in_scope, look)
   parent.pile.update(look, zombies)
 }
 
 // The pile and the running children have to be as the previous look left them. `known` has the look
 // that first saw each of those, which is as close as the watcher gets to its birth.
-fn Parent.note_overtaken(edit self, children: [Process], known: Map<Identity, Look>) {
+fn Parent.note_overtaken(edit self, children: [Process], was_in_scope: Map<Identity, Birth>) {
   claim identical(self, Parent { ..old self, overtaken: @overtaken })
   claim every id: Identity {
-    @overtaken.has(id) == ((old @overtaken).has(id) or is_overtaken(id, old self, children, known))
+    @overtaken.has(id)
+      == ((old @overtaken).has(id) or is_overtaken(id, old self, children, was_in_scope))
   }
 
   present = Set.of(children.map(child => child.id))
   collected = (@running_children.keys() + @pile.waiting.keys()).filter(id => not present.has(id))
   prove every id: Identity { present.has(id) == children.any(child => child.id == id) }
   prove every id: Identity { collected.has(id) == has_gone(id, self, children) }
-  latest_birth = collected.map(id => known[id]).max() else return
-  prove any other, born in known { born == latest_birth and has_gone(other, self, children) }
-  prove every other, born in known { not has_gone(other, self, children) or born <= latest_birth }
+  latest_birth = collected.map(id => was_in_scope[id]).max() else return
+  prove any other, born in was_in_scope { born == latest_birth and has_gone(other, self, children) }
+  prove every other, born in was_in_scope {
+    not has_gone(other, self, children) or born <= latest_birth
+  }
+
   stayed = @pile.waiting.filter((id, stay) => stay.first_seen < latest_birth and present.has(id))
-  prove every id: Identity { stayed.has(id) == is_overtaken(id, self, children, known) }
+  prove every id: Identity {
+    stayed.has(id) == is_overtaken(id, self, children, was_in_scope)
+  }
+
   @overtaken.extend(stayed.keys())
 }
 
@@ -181,7 +192,7 @@ fn Parent.note_overtaken(edit self, children: [Process], known: Map<Identity, Lo
 fn Parent.note_starts_and_finishes(
   edit self,
   children: [Process],
-  known: Map<Identity, Look>,
+  was_in_scope: Map<Identity, Birth>,
   look: Look,
 ) {
   claim @id == old @id
@@ -192,7 +203,7 @@ fn Parent.note_starts_and_finishes(
   // A zombie that's adopted finishes for its new parent too, which gets a SIGCHLD for it.
   newly_dead = children.count(child => child.is_finished() and not @pile.waiting.has(child.id))
   never_seen_dead = @running_children.difference(Set.of(children.map(child => child.id))).size
-  @starts.grow_by(children.count(child => not known.has(child.id)), look)
+  @starts.grow_by(children.count(child => not was_in_scope.has(child.id)), look)
   @finishes.grow_by(newly_dead + never_seen_dead, look)
   @running_children =
     Set.of(children.filter(child => not child.is_finished()).map(child => child.id))
@@ -234,31 +245,30 @@ fn has_exited(snapshot: Snapshot, parent: Parent) -> Bool {
   })
 }
 
-// Returns when each process that's in scope was first seen. A descendant stays in scope after the
-// process between it and its root has exited.
+// A descendant stays in scope after the process between it and its root has exited.
 fn Watch.processes_in_scope(
   self,
   snapshot: Snapshot,
   children: Map<Int, List<Process>>,
   look: Look,
-) -> Map<Identity, Look> {
+) -> Map<Identity, Birth> {
   proved require groups_children(children, snapshot)
   claim every id, _ in result { is_present(snapshot, id) }
-  claim every id, _ in @watched { result.has(id) == is_present(snapshot, id) }
+  claim every id, _ in @in_scope { result.has(id) == is_present(snapshot, id) }
   claim covers_scope(result, @scope, snapshot)
-  claim keeps_to_scope(result, @watched, @scope, snapshot)
+  claim keeps_to_scope(result, @in_scope, @scope, snapshot)
 
   var to_visit = match @scope {
     :whole_machine => snapshot.processes.map((_, found) => found.id)
     :trees(roots) =>
-      (roots + @watched.keys()).filter(id => snapshot.processes.get(id.pid)?.id == id)
+      (roots + @in_scope.keys()).filter(id => snapshot.processes.get(id.pid)?.id == id)
   }
 
-  var in_scope = Map<Identity, Look>()
+  var in_scope = Map<Identity, Birth>()
   while to_visit.pop() is some(id) {
     invariant every other in to_visit { is_present(snapshot, other) }
     invariant every other, _ in in_scope { is_present(snapshot, other) }
-    invariant every other, _ in @watched {
+    invariant every other, _ in @in_scope {
       not is_present(snapshot, other) or in_scope.has(other) or to_visit.has(other)
     }
 
@@ -278,11 +288,11 @@ fn Watch.processes_in_scope(
       }
     }
 
-    invariant every other in to_visit { belongs(other, in_scope, @watched, @scope, snapshot) }
-    invariant keeps_to_scope(in_scope, @watched, @scope, snapshot)
+    invariant every other in to_visit { belongs(other, in_scope, @in_scope, @scope, snapshot) }
+    invariant keeps_to_scope(in_scope, @in_scope, @scope, snapshot)
 
     if in_scope.has(id) { continue }
-    in_scope[id] = @watched.get(id) else look
+    in_scope[id] = @in_scope.get(id) else look
     own = child_ids(children, id, proof_only(snapshot))
     spec waiting = to_visit
     to_visit.extend(own)
@@ -290,8 +300,8 @@ fn Watch.processes_in_scope(
       to_visit.has(other) == (waiting.has(other) or own.has(other))
     }
 
-    prove every other in own { belongs(other, in_scope, @watched, @scope, snapshot) }
-    prove every other in waiting { belongs(other, in_scope, @watched, @scope, snapshot) }
+    prove every other in own { belongs(other, in_scope, @in_scope, @scope, snapshot) }
+    prove every other in waiting { belongs(other, in_scope, @in_scope, @scope, snapshot) }
   }
 
   in_scope

@@ -63,13 +63,13 @@ spec fn is_closed_from(closed: Parent, before: Parent) -> Bool {
 }
 
 // Every process is watched, or else every named one and every child of a watched one.
-spec fn covers_scope(watched: Map<Identity, Look>, scope: Scope, snapshot: Snapshot) -> Bool {
+spec fn covers_scope(in_scope: Map<Identity, Birth>, scope: Scope, snapshot: Snapshot) -> Bool {
   match scope {
-    :whole_machine => every _, found in snapshot.processes { watched.has(found.id) }
-    :trees(roots) => (every root in roots { watched.has(root) == is_present(snapshot, root) })
-      and every parent, _ in watched {
+    :whole_machine => every _, found in snapshot.processes { in_scope.has(found.id) }
+    :trees(roots) => (every root in roots { in_scope.has(root) == is_present(snapshot, root) })
+      and every parent, _ in in_scope {
         every _, found in snapshot.processes {
-          not is_child(snapshot, found.id, parent) or watched.has(found.id)
+          not is_child(snapshot, found.id, parent) or in_scope.has(found.id)
         }
       }
   }
@@ -78,28 +78,28 @@ spec fn covers_scope(watched: Map<Identity, Look>, scope: Scope, snapshot: Snaps
 // It was named, or was watched before, or is the child of a watched process.
 spec fn belongs(
   id: Identity,
-  watched: Map<Identity, Look>,
-  before: Map<Identity, Look>,
+  in_scope: Map<Identity, Birth>,
+  was_in_scope: Map<Identity, Birth>,
   scope: Scope,
   snapshot: Snapshot,
 ) -> Bool {
   :trees(roots) = scope else return true
   roots.has(id)
-    or before.has(id)
+    or was_in_scope.has(id)
     or snapshot.processes.get(id.pid) is some(found)
       and snapshot.processes.get(found.parent_pid) is some(parent)
-      and watched.has(parent.id)
+      and in_scope.has(parent.id)
       and id.started >= parent.id.started
 }
 
 spec fn keeps_to_scope(
-  watched: Map<Identity, Look>,
-  before: Map<Identity, Look>,
+  in_scope: Map<Identity, Birth>,
+  was_in_scope: Map<Identity, Birth>,
   scope: Scope,
   snapshot: Snapshot,
 ) -> Bool {
-  every id, _ in watched {
-    is_present(snapshot, id) and belongs(id, watched, before, scope, snapshot)
+  every id, _ in in_scope {
+    is_present(snapshot, id) and belongs(id, in_scope, was_in_scope, scope, snapshot)
   }
 }
 
@@ -134,11 +134,13 @@ spec fn is_overtaken(
   id: Identity,
   before: Parent,
   children: [Process],
-  known: Map<Identity, Look>,
+  was_in_scope: Map<Identity, Birth>,
 ) -> Bool {
   before.pile.waiting.get(id) is some(stay)
     and children.any(child => child.id == id)
-    and any other, born in known { born > stay.first_seen and has_gone(other, before, children) }
+    and any other, born in was_in_scope {
+      born > stay.first_seen and has_gone(other, before, children)
+    }
 }
 
 spec fn has_gone(id: Identity, before: Parent, children: [Process]) -> Bool {
