@@ -155,58 +155,77 @@ fn observe_parent(
   edit parent =
     running.get_or_insert(found.id, Parent { id: found.id, name: "", since, until: look })
   parent.name = found.name  // It changes at an exec.
-  parent.until = look
-  parent.note_overtaken(children, was_in_scope)
-  parent.note_starts_and_finishes(children, was_in_scope, look)
-  parent.pile.update(look, zombies)
+  parent.advance(look, children, zombies, was_in_scope)
 }
 
-// The pile and the running children have to be as the previous look left them. `known` has the look
-// that first saw each of those, which is as close as the watcher gets to its birth.
-fn Parent.note_overtaken(edit self, children: [Process], was_in_scope: Map<Identity, Birth>) {
-  claim identical(self, Parent { ..old self, overtaken: @overtaken })
+// Takes a parent from the previous look to this one.
+fn Parent.advance(
+  edit self,
+  look: Look,
+  children: [Process],
+  zombies: Map<Identity, Zombie>,
+  was_in_scope: Map<Identity, Birth>,
+) {
+  proved require every id, zombie in zombies { zombie.process.id == id }
+  claim @id == old @id and @has_exited == old @has_exited and @until == look
+  claim every id: Identity { @pile.waiting.has(id) == zombies.has(id) }
+  claim @pile.follows(old @pile, look)
   claim every id: Identity {
     @overtaken.has(id)
       == ((old @overtaken).has(id) or is_overtaken(id, old self, children, was_in_scope))
   }
 
-  present = Set.of(children.map(child => child.id))
-  collected = (@running_children.keys() + @pile.waiting.keys()).filter(id => not present.has(id))
-  prove every id: Identity { present.has(id) == children.any(child => child.id == id) }
-  prove every id: Identity { collected.has(id) == has_gone(id, self, children) }
-  latest_birth = collected.map(id => was_in_scope[id]).max() else return
-  prove any other, born in was_in_scope { born == latest_birth and has_gone(other, self, children) }
-  prove every other, born in was_in_scope {
-    not has_gone(other, self, children) or born <= latest_birth
-  }
-
-  stayed = @pile.waiting.filter((id, stay) => stay.first_seen < latest_birth and present.has(id))
-  prove every id: Identity {
-    stayed.has(id) == is_overtaken(id, self, children, was_in_scope)
-  }
-
-  @overtaken.extend(stayed.keys())
+  changes = @changes_in(children, was_in_scope)
+  @until = look
+  @starts.grow_by(changes.starts, look)
+  @finishes.grow_by(changes.finishes, look)
+  @overtaken.extend(changes.overtaken)
+  @running_children = changes.running
+  @pile.update(look, zombies)
 }
 
-// The pile has to be as the previous look left it.
-fn Parent.note_starts_and_finishes(
-  edit self,
-  children: [Process],
-  was_in_scope: Map<Identity, Birth>,
-  look: Look,
-) {
-  claim @id == old @id
-    and @until == old @until
-    and @has_exited == old @has_exited
-    and identical(@pile, old @pile)
+// What a parent's children have done since the previous look.
+data Changes { starts: Int, finishes: Int, overtaken: List<Identity>, running: Set<Identity> }
+
+fn Parent.changes_in(self, children: [Process], was_in_scope: Map<Identity, Birth>) -> Changes {
+  claim every id: Identity {
+    result.overtaken.has(id) == is_overtaken(id, self, children, was_in_scope)
+  }
+
+  present = Set.of(children.map(child => child.id))
+  gone = (@running_children.keys() + @pile.waiting.keys()).filter(id => not present.has(id))
+  prove every id: Identity { present.has(id) == children.any(child => child.id == id) }
+  prove every id: Identity { gone.has(id) == has_gone(id, self, children) }
 
   // A zombie that's adopted finishes for its new parent too, which gets a SIGCHLD for it.
   newly_dead = children.count(child => child.is_finished() and not @pile.waiting.has(child.id))
-  never_seen_dead = @running_children.difference(Set.of(children.map(child => child.id))).size
-  @starts.grow_by(children.count(child => not was_in_scope.has(child.id)), look)
-  @finishes.grow_by(newly_dead + never_seen_dead, look)
-  @running_children =
-    Set.of(children.filter(child => not child.is_finished()).map(child => child.id))
+  never_seen_dead = gone.count(id => @running_children.has(id))
+  Changes {
+    starts: children.count(child => not was_in_scope.has(child.id)),
+    finishes: newly_dead + never_seen_dead,
+    overtaken: @overtaken_by(gone, present, was_in_scope),
+    running: Set.of(children.filter(child => not child.is_finished()).map(child => child.id)),
+  }
+}
+
+// Returns the zombies that are still `present`, and were dead before one that has `gone` was born.
+fn Parent.overtaken_by(
+  self,
+  gone: [Identity],
+  present: Set<Identity>,
+  was_in_scope: Map<Identity, Birth>,
+) -> List<Identity> {
+  claim every id: Identity {
+    result.has(id)
+      == (@pile.waiting.get(id) is some(stay)
+        and present.has(id)
+        and any other, born in was_in_scope { born > stay.first_seen and gone.has(other) })
+  }
+
+  latest_birth = gone.map(id => was_in_scope[id]).max() else return []
+  prove any other, born in was_in_scope { born == latest_birth and gone.has(other) }
+  prove every other, born in was_in_scope { not gone.has(other) or born <= latest_birth }
+  @pile.waiting.filter((id, stay) => stay.first_seen < latest_birth and present.has(id)).keys()
 }
 
 // Returns the parents that have exited since the previous look.
