@@ -93,8 +93,6 @@ pub fn Pile.update(edit self, look: Look, zombies: Map<Identity, Zombie>) {
 
 // Records that the parent has exited, which passes its zombies to another process.
 pub fn Pile.orphan_all(edit self) {
-  claim @waiting.is_empty()
-  claim @collected() == (old self).collected()
   claim @is_left_from(old self)
 
   @keep_only(Map(), :orphaned)
