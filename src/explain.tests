@@ -2,13 +2,14 @@ import ./histories { History }
 import ./model
 import ./samples { dead, running, watch_of }
 import ./parents {
-  Life, Traffic, collect_after, collect_at_finishes, collect_at_starts, collect_at_threshold,
+  Traffic, collect_after, collect_at_finishes, collect_at_starts, collect_at_threshold,
   collect_every, collect_in_turn, collect_unevenly, jobs, jobs_at, jobs_at_random, jobs_of, run_for,
-  sweep_at_starts, watch_lives,
+  sweep_at_starts, watch_children,
 }
+import ./simulated { Child, index_of }
 
-fn verdict_on(lives: [Life], length: Int, from: Int = 0) -> Verdict {
-  watched = watch_lives(lives, length, from)
+fn verdict_on(children: [Child], length: Int, from: Int = 0) -> Verdict {
+  watched = watch_children(children, length, from)
   gather(watched.parents()[0], watched.times).judge()
 }
 
@@ -21,8 +22,8 @@ fn kind_of(explanation: Explanation) -> Text {
   }
 }
 
-fn best_kinds(lives: [Life], length: Int, from: Int = 0) -> List<Text> {
-  verdict_on(lives, length, from).best.map(fit => kind_of(fit.explanation))
+fn best_kinds(children: [Child], length: Int, from: Int = 0) -> List<Text> {
+  verdict_on(children, length, from).best.map(fit => kind_of(fit.explanation))
 }
 
 test "a parent that never collects" (seed: u32) {
@@ -66,13 +67,13 @@ test "a prompt parent is accused of nothing" (seed: u32) {
 }
 
 test "a few leaks aren't hidden by many prompt collections" (seed: u32) {
-  lives = collect_after(jobs(seed, 5, 100, 5000), 60) + jobs_at([1050, 2050, 3050])
-  expect best_kinds(lives, 5000) == ["never"]
+  children = collect_after(jobs(seed, 5, 100, 5000), 60) + jobs_at([1050, 2050, 3050])
+  expect best_kinds(children, 5000) == ["never"]
 }
 
 test "a parent that has stopped collecting isn't excused as late" {
-  lives = collect_after(jobs_at([50]), 300) + jobs_at([1050, 2050, 3050])
-  expect best_kinds(lives, 5000) == ["never"]
+  children = collect_after(jobs_at([50]), 300) + jobs_at([1050, 2050, 3050])
+  expect best_kinds(children, 5000) == ["never"]
 }
 
 test "one child collected and one abandoned is a tie" {
@@ -85,8 +86,8 @@ test "a parent that collects on a timer" (seed: u32) {
 }
 
 test "batches have a size and a period" {
-  lives = collect_every(jobs_at([150, 450, 750, 1150, 1450, 1750, 2150]), 1000)
-  expect verdict_on(lives, 2500).best == [Fit { explanation: :in_batches(3, 1s), children: 7 }]
+  children = collect_every(jobs_at([150, 450, 750, 1150, 1450, 1750, 2150]), 1000)
+  expect verdict_on(children, 2500).best == [Fit { explanation: :in_batches(3, 1s), children: 7 }]
 }
 
 type Threshold = Int where 3 <= it <= 30
@@ -95,8 +96,8 @@ test "if a look sees every child dead, the size of a batch is the parent's thres
   seed: u32,
   count: Threshold,
 ) {
-  lives = collect_at_threshold(jobs(seed, 110, 300, 10_000), count, pause: 100)
-  expect verdict_on(lives, 10_000).best
+  children = collect_at_threshold(jobs(seed, 110, 300, 10_000), count, pause: 100)
+  expect verdict_on(children, 10_000).best
     .any(fit => { fit.explanation is :in_batches(size, _) and size == count })
 }
 
@@ -108,8 +109,8 @@ test "a child that didn't linger adds to a batch's size only if it went at one o
 }
 
 test "a batch that a look splits is still one batch" {
-  lives = collect_every(jobs_at([150]), 990) + collect_every(jobs_at([450, 750]), 1010)
-  expect verdict_on(lives, 2000).best == [Fit { explanation: :in_batches(3, none), children: 3 }]
+  children = collect_every(jobs_at([150]), 990) + collect_every(jobs_at([450, 750]), 1010)
+  expect verdict_on(children, 2000).best == [Fit { explanation: :in_batches(3, none), children: 3 }]
 }
 
 test "a busy stream of late collections isn't batches" (seed: u32) {
@@ -117,8 +118,8 @@ test "a busy stream of late collections isn't batches" (seed: u32) {
 }
 
 test "children that die together and go together are late or in batches" {
-  lives = collect_after(jobs_at([150, 150, 150, 2150, 2150, 2150]), 1000)
-  expect best_kinds(lives, 4000) == ["late", "batches"]
+  children = collect_after(jobs_at([150, 150, 150, 2150, 2150, 2150]), 1000)
+  expect best_kinds(children, 4000) == ["late", "batches"]
 }
 
 type Lag = Int where 1 <= it <= 3
@@ -129,10 +130,10 @@ test "a parent that's one behind, or more after missed signals" (seed: u32, lag:
 }
 
 test "tells collecting at the next start from collecting at the next finish" (seed: u32) {
-  lives = jobs(seed, 700, 2500, 25_000).map(life => Life { ..life, died: life.died + 450 })
-  expect verdict_on(collect_at_starts(lives), 25_000).best.map(fit => fit.explanation)
+  children = jobs(seed, 700, 2500, 25_000).map(child => Child { ..child, died: child.died + 450 })
+  expect verdict_on(collect_at_starts(children), 25_000).best.map(fit => fit.explanation)
     == [:one_behind([:start])]
-  expect verdict_on(collect_at_finishes(lives), 25_000).best.map(fit => fit.explanation)
+  expect verdict_on(collect_at_finishes(children), 25_000).best.map(fit => fit.explanation)
     == [:one_behind([:finish])]
 }
 
@@ -152,18 +153,18 @@ test "a parent that collects one child for each zombie that it adopts is one beh
 }
 
 test "signals that merge leave a parent further behind" {
-  lives = [
-    Life { started: 50, died: 50, collected: 650 },
-    Life { started: 650, died: 650, collected: 2050 },
-    Life { started: 650, died: 650, collected: 2450 },
-    Life { started: 2050, died: 2050, collected: 4050 },
+  children = [
+    Child { started: 50, died: 50, collected: 650 },
+    Child { started: 650, died: 650, collected: 2050 },
+    Child { started: 650, died: 650, collected: 2450 },
+    Child { started: 2050, died: 2050, collected: 4050 },
   ] + jobs_at([2450, 4050])
-  expect best_kinds(lives, 5000) == ["one behind"]
+  expect best_kinds(children, 5000) == ["one behind"]
 }
 
 test "under regular traffic, one behind can't be told from late" {
-  lives = collect_at_finishes(jobs(0, 500, 500, 5000))
-  expect best_kinds(lives, 5000) == ["late", "one behind"]
+  children = collect_at_finishes(jobs(0, 500, 500, 5000))
+  expect best_kinds(children, 5000) == ["late", "one behind"]
 }
 
 test "late still ties when the watch is shorter than the delay" {
@@ -175,8 +176,8 @@ test "late still ties when the watch is shorter than the delay" {
 }
 
 test "one behind still ties when a child is collected just after the first look" {
-  lives = collect_at_finishes(jobs(0, 500, 500, 8000), 2)
-  expect best_kinds(lives, 5000, from: each(1400, 1500)) == ["late", "one behind"]
+  children = collect_at_finishes(jobs(0, 500, 500, 8000), 2)
+  expect best_kinds(children, 5000, from: each(1400, 1500)) == ["late", "one behind"]
 }
 
 test "a lone zombie of an idle parent is never collected, or one behind" {
@@ -185,13 +186,13 @@ test "a lone zombie of an idle parent is never collected, or one behind" {
 }
 
 test "a lone zombie that later children overtake isn't one behind" {
-  lives = jobs_at([0]) + [Life { started: 550, died: 950, collected: 951 }]
-  expect best_kinds(lives, 3000) == ["never"]
+  children = jobs_at([0]) + [Child { started: 550, died: 950, collected: 951 }]
+  expect best_kinds(children, 3000) == ["never"]
 }
 
 test "nor is one that later children overtake, when a look catches each of them dead" {
-  lives = jobs_at([0]) + collect_after(jobs_at([590, 1190]), 20)
-  expect best_kinds(lives, 3000) == ["never"]
+  children = jobs_at([0]) + collect_after(jobs_at([590, 1190]), 20)
+  expect best_kinds(children, 3000) == ["never"]
 }
 
 test "counts the looks in a range" (looks: List<Lag>, first: Lag, last: Lag) {
@@ -200,8 +201,8 @@ test "counts the looks in a range" (looks: List<Lag>, first: Lag, last: Lag) {
 }
 
 test "a delay that varies is late, however busy the parent is" (seed: u32, is_busy: Bool) {
-  lives = jobs(seed, 5, if is_busy { 120 } else { 1000 }, 12_000)
-  expect best_kinds(collect_unevenly(lives, seed, 300, 2000), 12_000) == ["late"]
+  children = jobs(seed, 5, if is_busy { 120 } else { 1000 }, 12_000)
+  expect best_kinds(collect_unevenly(children, seed, 300, 2000), 12_000) == ["late"]
 }
 
 test "a parent that can't keep up is late, and not one that never collects" (seed: u32) {
@@ -209,29 +210,29 @@ test "a parent that can't keep up is late, and not one that never collects" (see
 }
 
 test "an uneven delay is given as a range" {
-  lives = collect_after(jobs_at([50]), 300) + collect_after(jobs_at([1050]), 2000)
-  expect verdict_on(lives, 4000).best
+  children = collect_after(jobs_at([50]), 300) + collect_after(jobs_at([1050]), 2000)
+  expect verdict_on(children, 4000).best
     == [Fit { explanation: :late_unevenly(300ms, 2s), children: 2 }]
 }
 
 type Time = Int where 0 <= it <= 1500
 
 test "any history with a lingering child gets an explanation" (drawn: List<(Time, Time, Time?)>) {
-  lives = jobs_at([0]) + drawn.map(((started, ran, waited)) => Life {
+  children = jobs_at([0]) + drawn.map(((started, ran, waited)) => Child {
     started,
     died: started + ran,
     collected: waited.map(wait => started + ran + wait),
   })
 
-  verdict = verdict_on(lives, 3000)
+  verdict = verdict_on(children, 3000)
   expect not verdict.best.is_empty()
   expect verdict.best.all(fit => 1 <= fit.children <= verdict.lingered)
 }
 
 test "uneven collections that fall in pairs by chance aren't batches" {
   seed: u32 = each(2805, 3240, 5487)
-  lives = collect_unevenly(jobs(seed, 5, 1000, 12_000), seed, 300, 2000)
-  expect best_kinds(lives, 12_000) == ["late"]
+  children = collect_unevenly(jobs(seed, 5, 1000, 12_000), seed, 300, 2000)
+  expect best_kinds(children, 12_000) == ["late"]
 }
 
 // The tests below ask that a parent's real mistake is among the best, whatever else is. Each watch
@@ -244,8 +245,8 @@ test "a steady delay is among the best, whenever and however briefly it's watche
   from: Millis,
   length: Millis,
 ) {
-  lives = collect_after(jobs_of(each(Traffic.all), seed, 12_000), delay)
-  watched = watch_lives(lives, length, from)
+  children = collect_after(jobs_of(each(Traffic.all), seed, 12_000), delay)
+  watched = watch_children(children, length, from)
   [parent] = watched.parents() else return
 
   // A child that has waited far longer than any that was seen to go may fairly be called a leak.
@@ -255,7 +256,7 @@ test "a steady delay is among the best, whenever and however briefly it's watche
     return
   }
 
-  expect best_kinds(lives, length, from).has("late")
+  expect best_kinds(children, length, from).has("late")
 }
 
 test "being behind is among the best, whenever and however briefly it's watched" (
@@ -264,12 +265,12 @@ test "being behind is among the best, whenever and however briefly it's watched"
   after: Millis,
   length: Millis,
 ) {
-  lives = collect_at_finishes(jobs_of(each(Traffic.all), seed, 20_000), lag)
-  from = lives[lag].died + after  // Before that, it's still falling behind.
-  [parent] = watch_lives(lives, length, from).parents() else return
+  children = collect_at_finishes(jobs_of(each(Traffic.all), seed, 20_000), lag)
+  from = children[lag].died + after  // Before that, it's still falling behind.
+  [parent] = watch_children(children, length, from).parents() else return
   if parent.pile.departed.all(stay => stay.last_seen == stay.first_seen) { return }
 
-  expect best_kinds(lives, length, from).has("one behind")
+  expect best_kinds(children, length, from).has("one behind")
 }
 
 test "one behind accounts for every child of a parent that collects all it can at each start" (
@@ -277,8 +278,8 @@ test "one behind accounts for every child of a parent that collects all it can a
   run: Millis,
   from: Millis,
 ) {
-  lives = run_for(jobs_at_random(seed, each(200, 1000, 3000), 26_000), run)
-  watched = watch_lives(sweep_at_starts(lives), 20_000, from)
+  children = run_for(jobs_at_random(seed, each(200, 1000, 3000), 26_000), run)
+  watched = watch_children(sweep_at_starts(children), 20_000, from)
   [parent] = watched.parents() else return
   if parent.pile.departed.all(stay => stay.last_seen == stay.first_seen) { return }
 
@@ -291,14 +292,14 @@ test "one behind accounts for every child of a parent that collects all it can a
 }
 
 test "the collections may come first, with a look between them and the start" {
-  lives = sweep_at_starts(run_for(jobs_at([1, 301, 601, 3001]), 1500), offset: -1)
-  expect best_kinds(lives, 4000) == ["batches", "one behind"]
+  children = sweep_at_starts(run_for(jobs_at([1, 301, 601, 3001]), 1500), offset: -1)
+  expect best_kinds(children, 4000) == ["batches", "one behind"]
 }
 
 test "it's the only best, with long jobs that start at random" {
-  lives = run_for(jobs_at_random(u32(each(1..=20)), 1000, 60_000), 1500)
+  children = run_for(jobs_at_random(u32(each(1..=20)), 1000, 60_000), 1500)
   offset = each(0, 50)  // A look can fall between a start and its collections.
-  expect verdict_on(sweep_at_starts(lives, offset), 60_000).best.map(fit => fit.explanation)
+  expect verdict_on(sweep_at_starts(children, offset), 60_000).best.map(fit => fit.explanation)
     == [:one_behind([:start])]
 }
 
@@ -306,16 +307,16 @@ test "a timer or a threshold isn't one behind, even if a job starts at every bat
   seed: u32,
   run: Millis,
 ) {
-  lives = run_for(jobs(seed, 20, 300, 20_000), run)
-  batched = each(collect_every(lives, 2000), collect_at_threshold(lives, 10))
-  batches = Set.of(batched.filter_map(life => life.collected)).keys()
-  still_running = batches.map(time => Life { started: time, died: 60_000 })
+  children = run_for(jobs(seed, 20, 300, 20_000), run)
+  batched = each(collect_every(children, 2000), collect_at_threshold(children, 10))
+  batches = Set.of(batched.filter_map(child => child.collected)).keys()
+  still_running = batches.map(time => Child { started: time, died: 60_000 })
   expect best_kinds(batched + still_running, 20_000) == ["batches"]
 }
 
 test "nor is a quick timer, whose every look is next to a batch" {
-  lives = collect_every(jobs_at_random(u32(each(1..=5)), 20, 10_000), 300)
-  expect not best_kinds(lives, 10_000).has("one behind")
+  children = collect_every(jobs_at_random(u32(each(1..=5)), 20, 10_000), 300)
+  expect not best_kinds(children, 10_000).has("one behind")
 }
 
 test "nor is a busy parent that's so slightly late that each child goes near the next start" {
@@ -328,25 +329,25 @@ test "nor is a late parent whose bursts each sit through one start, and go at th
   expect best_kinds(collect_after(jobs_at(bursts), 1000), 4000, from: 1200) == ["late", "batches"]
 }
 
-// The best scores for just the children that are at these places in `lives`.
-fn best_for_part(lives: [Life], places: [Int], length: Int) -> Text {
-  watched = watch_lives(lives, length)
+// The best scores for just the children that are at these places in `children`.
+fn best_for_part(children: [Child], places: [Int], length: Int) -> Text {
+  watched = watch_children(children, length)
   parent = watched.parents()[0]
-  stays = parent.pile.stays().filter(stay => places.has(stay.child.process.id.pid - 11))
+  stays = parent.pile.stays().filter(stay => places.has(index_of(stay.child.process.id)))
   evidence = gather(parent, watched.times)
   verdict = evidence.judge_part(stays, evidence.judge())
   verdict.best.map(fit => "{kind_of(fit.explanation)} {fit.children}").join(", ")
 }
 
 test "a part with one child in each of the parent's batches is collected in batches" {
-  lives = collect_every(jobs_at([150, 450, 750, 1150, 1450, 1750]), 1000)
-  expect best_for_part(lives, [0, 5], 2500) == "batches 2"
+  children = collect_every(jobs_at([150, 450, 750, 1150, 1450, 1750]), 1000)
+  expect best_for_part(children, [0, 5], 2500) == "batches 2"
 }
 
 test "a part is held to the parent's delay, so nothing may fit it" {
-  lives = collect_after(jobs_at([150, 150, 150]), 1000) + collect_after(jobs_at([2050]), 300)
-  expect best_for_part(lives, [0, 1], 3000) == "late 2, batches 2"
-  expect best_for_part(lives, [3], 3000) == ""
+  children = collect_after(jobs_at([150, 150, 150]), 1000) + collect_after(jobs_at([2050]), 300)
+  expect best_for_part(children, [0, 1], 3000) == "late 2, batches 2"
+  expect best_for_part(children, [3], 3000) == ""
 }
 
 test "a part isn't given an explanation that wasn't offered for the parent" {
@@ -354,14 +355,14 @@ test "a part isn't given an explanation that wasn't offered for the parent" {
 }
 
 test "where starts and finishes tie for the parent, a part gets its better score and not both" {
-  lives = [
-    Life { started: 0, died: 150, collected: 550 },     // It goes as the next starts.
-    Life { started: 550, died: 950, collected: 1550 },  // It goes as the next finishes.
-    Life { started: 0, died: 1550, collected: 1551 },
+  children = [
+    Child { started: 0, died: 150, collected: 550 },     // It goes as the next starts.
+    Child { started: 550, died: 950, collected: 1550 },  // It goes as the next finishes.
+    Child { started: 0, died: 1550, collected: 1551 },
   ]
 
-  expect best_for_part(lives, [each(0, 1)], 2000) == "late 1, one behind 1"
-  expect best_for_part(lives, [0, 1], 2000) == "late 2"
+  expect best_for_part(children, [each(0, 1)], 2000) == "late 1, one behind 1"
+  expect best_for_part(children, [0, 1], 2000) == "late 2"
 }
 
 test "no child that stays while later ones come and go counts for one behind" {
@@ -376,7 +377,7 @@ test "no child that stays while later ones come and go counts for one behind" {
     [fit] = behind else continue
 
     overtaken = parent.pile.stays().filter(stay => {
-      model.is_overtaken(history, history.children[stay.child.process.id.pid - 11])
+      model.is_overtaken(history, history.children[index_of(stay.child.process.id)])
     })
 
     expect fit.children <= verdict.lingered - overtaken.size

@@ -1,16 +1,18 @@
 // Drawn histories of one parent. Their events are given as the numbers of looks.
 import random
 import ./process { Process }
-import ./samples { dead, running, snapshot_of }
+import ./samples { snapshot_of }
+import ./simulated { Child, usual_parent }
 import ./watch { Watch }
-
-// It's running from `started`, a zombie from `died`, and no longer there from `gone`.
-pub data Child { started: Int, died: Int, gone: Int, command: Text = "job" }
 
 pub data History {
   times: List<Duration>,
   children: List<Child>,
   until: Int,  // The last look that finds the parent running. Its children go when it does.
+}
+
+fn History.processes_at(self, look: Int, parent: Int = usual_parent) -> List<Process> {
+  if look > @until { [] } else { simulated.processes_at(@children, look, parent) }
 }
 
 pub fn History.watch(self) -> Watch {
@@ -46,21 +48,6 @@ pub fn History.with_commands(self, count: Int) -> History {
   History { ..self, children }
 }
 
-fn History.processes_at(self, look: Int, parent: Int = 10) -> List<Process> {
-  if look > @until { return [] }
-
-  var processes: List<Process> = [running(parent, 1)]
-  for index, child in @children {
-    if not (child.started <= look < child.gone) { continue }
-    pid = parent + 1 + index
-    processes.push(
-      if look < child.died { running(pid, parent) } else { dead(pid, parent, child.command) }
-    )
-  }
-
-  processes
-}
-
 type Habit =
   | never_waits
   | is_prompt
@@ -82,7 +69,7 @@ pub fn draw(seed: u32) -> History {
   unplanned = List
     .filled_by(rng.between(1, 12), _ => {
       started = max(rng.between(-2, times.size), 0)
-      Child { started, died: started + rng.between(0, longest_run), gone: 1000 }
+      Child { started, died: started + rng.between(0, longest_run) }
     })
     .sorted_by(child => child.started)
 
@@ -93,20 +80,22 @@ pub fn draw(seed: u32) -> History {
   for at, child in unplanned {
     habit = if rng.below(5) == 0 { Habit.all[rng.below(Habit.all.size)] } else { usual }
     next = unplanned.get(at + 1)
-    gone = match habit {
-      :never_waits => child.gone
+    due: Int? = match habit {
+      :never_waits => none
       :is_prompt => child.died
       :delays => child.died + period
       :dawdles => child.died + rng.between(1, 12)
       :uses_timer => (child.died + 1).round_up(period)
-      :waits_at_start => next?.started else child.gone
-      :waits_at_finish => next?.died else child.gone
+      :waits_at_start => next?.started
+      :waits_at_finish => next?.died
     }
 
     slip = if rng.below(4) == 0 { rng.between(-2, 2) } else { 0 }
-    children.push(
-      if gone > stops_at { child } else { Child { ..child, gone: max(gone + slip, child.died) } }
-    )
+    if due is some(look) and look <= stops_at {
+      children.push(Child { ..child, collected: max(look + slip, child.died) })
+    } else {
+      children.push(child)
+    }
   }
 
   until = if rng.below(4) == 0 { rng.below(times.size) } else { times.size - 1 }
@@ -117,11 +106,11 @@ pub fn draw(seed: u32) -> History {
 pub fn with_every_tie() -> List<History> {
   // The draws miss two ties, of "in batches" with "never" and with "one behind".
   batch: List<Child> = [
-    Child { started: 0, died: 1, gone: 7 },
-    Child { started: 0, died: 5, gone: 7 },
+    Child { started: 0, died: 1, collected: 7 },
+    Child { started: 0, died: 5, collected: 7 },
   ]
-  leaked = Child { started: 0, died: 0, gone: 1000 }
-  started_then = Child { started: 7, died: 1000, gone: 1000 }
+  leaked = Child { started: 0, died: 0 }
+  started_then = Child { started: 7, died: 21 }  // It outlasts the watch.
   rare = [leaked, started_then].map(other => History {
     times: List.filled_by(21, look => 100ms * look),
     children: batch + [other, other],

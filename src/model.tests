@@ -3,7 +3,8 @@
 // however alike they look.
 import ./explain { Explanation, Fit, Trigger }
 import ./growth { Growth }
-import ./histories { Child, History }
+import ./histories { History }
+import ./simulated { Child }
 
 // Returns each explanation that's offered and that accounts for some child.
 pub fn fits(history: History) -> List<Fit> {
@@ -26,17 +27,20 @@ pub fn exits_with_lingering_child(history: History) -> Bool {
 // It was still there when a child that was born after its death had come and gone.
 pub fn is_overtaken(history: History, child: Child) -> Bool {
   history.children.any(other => {
-    child.died < other.started < other.gone and history.looks_dead(child).has(other.gone)
+    other.collected is some(gone)
+      and child.died < other.started < gone
+      and history.looks_dead(child).has(gone)
   })
 }
 
 pub fn leak_limit(history: History) -> Duration {
-  collected = seen_dead(history).filter(child => child.gone <= history.until)
+  collected = seen_dead(history).filter(child => child.is_gone_by(history.until))
   collected.map(child => history.wait(child) * 2).filter(limit => limit > 5s).max() else 5s
 }
 
 pub fn leaked(history: History, limit: Duration) -> List<Child> {
-  seen_dead(history).filter(child => child.gone > history.until and history.wait(child) > limit)
+  seen_dead(history)
+    .filter(child => not child.is_gone_by(history.until) and history.wait(child) > limit)
 }
 
 // Returns each explanation that's offered for the parent, with its score for one command.
@@ -51,7 +55,7 @@ pub fn command_growth(history: History, command: Str) -> Growth? {
   if history.until == 0 { return none }
 
   own = history.children.filter(child => child.command == command)
-  sizes = history.looks().map(look => own.count(child => child.died <= look < child.gone))
+  sizes = history.looks().map(look => own.count(child => child.is_zombie_at(look)))
   last = sizes[history.until]
   if last > sizes[0] and not own.any(child => lingering(history).has(child)) { return none }
 
@@ -65,8 +69,8 @@ pub fn command_growth(history: History, command: Str) -> Growth? {
 }
 
 fn History.accounted_for(self, explanation: Explanation, own: [Child]) -> Int {
-  went = own.filter(child => child.gone <= @until)
-  expected = own.count(child => child.gone > @until and @is_still_expected(child))
+  went = own.filter(child => child.is_gone_by(@until))
+  expected = own.count(child => not child.is_gone_by(@until) and @is_still_expected(child))
   match explanation {
     :never_collects(_) => own.size - went.size
     :late(delay) => went.count(child => @is_on_time(child, delay)) + expected
@@ -79,22 +83,28 @@ fn History.accounted_for(self, explanation: Explanation, own: [Child]) -> Int {
   }
 }
 
+fn Child.gone(self) -> Int { @collected else panic("it was collected") }
+
 fn History.looks(self) -> List<Int> { List.filled_by(@until + 1, look => look) }
 
 fn History.looks_dead(self, child: Child) -> List<Int> {
-  @looks().filter(look => child.died <= look < child.gone)
+  @looks().filter(look => child.is_zombie_at(look))
 }
 
-fn History.collected(self) -> List<Child> { lingering(self).filter(child => child.gone <= @until) }
+fn History.collected(self) -> List<Child> {
+  lingering(self).filter(child => child.is_gone_by(@until))
+}
 
-fn History.left(self) -> List<Child> { lingering(self).filter(child => child.gone > @until) }
+fn History.left(self) -> List<Child> {
+  lingering(self).filter(child => not child.is_gone_by(@until))
+}
 
 fn History.wait(self, child: Child) -> Duration {
-  @times[min(child.gone, @until)] - @times[child.died]
+  @times[min(child.collected else @until, @until)] - @times[child.died]
 }
 
 fn History.collections_at(self, look: Int) -> Int {
-  @collected().count(child => child.gone == look)
+  @collected().count(child => child.collected == look)
 }
 
 // Counts the uncollected children that "late" and "in batches" still expect to go.
@@ -138,8 +148,8 @@ fn History.steady_fit(self) -> Fit? {
 }
 
 fn History.is_on_time(self, child: Child, delay: Duration) -> Bool {
-  at_least = @times[child.gone - 1] - @times[child.died]
-  at_most = if child.died == 0 { 24h } else { @times[child.gone] - @times[child.died - 1] }
+  at_least = @times[child.gone() - 1] - @times[child.died]
+  at_most = if child.died == 0 { 24h } else { @times[child.gone()] - @times[child.died - 1] }
   at_least * 10 <= delay * 11 and at_most * 10 >= delay * 9
 }
 
@@ -155,13 +165,13 @@ fn History.batch_at(self, look: Int) -> Int? {
 fn History.batched(self) -> Int { @looks().filter_map(look => @batch_at(look)).sum() }
 
 fn History.is_batched(self, child: Child) -> Bool {
-  @batch_at(child.gone) is not none or @batch_at(child.gone - 1) is not none
+  @batch_at(child.gone()) is not none or @batch_at(child.gone() - 1) is not none
 }
 
 fn History.size_of_batch_at(self, look: Int) -> Int? {
   _ = try @batch_at(look)
   last = if @collections_at(look + 1) > 0 { look + 1 } else { look }
-  seen_dead(self).count(child => look <= child.gone <= last)
+  seen_dead(self).count(child => child.collected is some(gone) and look <= gone <= last)
 }
 
 fn History.batch_fit(self) -> Fit? {
@@ -175,28 +185,28 @@ fn History.batch_fit(self) -> Fit? {
 fn History.triggers_at(self, trigger: Trigger, look: Int) -> Int {
   @children.count(child => {
     at = if trigger is :start { child.started } else { child.died }
-    at == look and look <= @until and child.started < child.gone
+    at == look and look <= @until and child.is_there_at(child.started)
   })
 }
 
 fn History.went_on(self, trigger: Trigger, child: Child) -> Bool {
-  [-1, 0, 1].sum(offset => @triggers_at(trigger, child.gone + offset))
-      >= @collections_at(child.gone)
+  [-1, 0, 1].sum(offset => @triggers_at(trigger, child.gone() + offset))
+      >= @collections_at(child.gone())
     or trigger is :start and @went_on_next_start(child) and not @is_busy(:start)
 }
 
 fn History.went_on_next_start(self, child: Child) -> Bool {
   next = @looks().first_where(look => look > child.died and @triggers_at(:start, look) > 0)
-  next is some(look) and (look - child.gone).abs() <= 1
+  next is some(look) and (look - child.gone()).abs() <= 1
 }
 
 // A trigger at its first or last look as a zombie may have come before its death, or have ended it.
 fn History.was_passed_over(self, trigger: Trigger, child: Child) -> Bool {
   looks = @looks_dead(child)
-  ahead = seen_dead(self).filter(other => other.died <= child.died and other.gone <= @until)
+  ahead = seen_dead(self).filter(other => other.died <= child.died and other.is_gone_by(@until))
   looks[1..looks.size - 1].any(look => {
     @triggers_at(trigger, look) > 0
-      and (@collected() + ahead).all(other => (other.gone - look).abs() > 1)
+      and (@collected() + ahead).all(other => (other.gone() - look).abs() > 1)
   })
 }
 
@@ -210,7 +220,7 @@ fn History.behind(self, trigger: Trigger) -> List<Child>? {
 
 fn History.follows(self, trigger: Trigger) -> Bool {
   behind = @behind(trigger) else return false
-  @is_three_quarters(behind.count(child => child.gone <= @until)) and not @is_busy(trigger)
+  @is_three_quarters(behind.count(child => child.is_gone_by(@until))) and not @is_busy(trigger)
 }
 
 fn History.is_busy(self, trigger: Trigger) -> Bool {

@@ -1,11 +1,12 @@
-import ./histories { Child, History }
+import ./histories { History }
 import ./model
 import ./parents {
-  Life, Traffic, collect_after, collect_every, collect_unevenly, forget_every_tenth, jobs_of,
-  jobs_at, jobs_at_random, run_for, sweep_at_starts, watch_lives,
+  Traffic, collect_after, collect_every, collect_unevenly, forget_every_tenth, jobs_of, jobs_at,
+  jobs_at_random, run_for, sweep_at_starts, watch_children,
 }
 import ./process { Process }
 import ./samples { dead, running, watch_of }
+import ./simulated { Child }
 import ./watch { Watch }
 
 const server = running(10, 1)
@@ -73,7 +74,7 @@ fn growth_with_gap(gap: (Int, Int), finish: Int) -> List<Text> {
   died = millis.count(time => time < finish)
   history = History {
     times: millis.map(time => Duration.from_ms(time)),
-    children: List.filled(3, Child { started: died, died, gone: 1000 }),
+    children: List.filled(3, Child { started: died, died }),
     until: millis.size - 1,
   }
 
@@ -117,8 +118,8 @@ test "no report says that a parent is growing or up if it collects within the in
   seed: u32,
   length: WatchLength,
 ) {
-  lives = collect_unevenly(jobs_of(each(Traffic.all), seed, 3000), seed, 1, 100)
-  report = report_on(watch_lives(lives, length), each(Detail.all))
+  children = collect_unevenly(jobs_of(each(Traffic.all), seed, 3000), seed, 1, 100)
+  report = report_on(watch_children(children, length), each(Detail.all))
   expect not report.contains("growing by") and not report.contains("up by")
 }
 
@@ -154,13 +155,13 @@ fn lines_under(label: Str, report: Str) -> List<Text> {
 }
 
 test "a busy, late server that forgets some jobs isn't called one behind" {
-  lives = forget_every_tenth(collect_after(jobs_at_random(u32(each(1..=5)), 20, 22_000), 500))
+  children = forget_every_tenth(collect_after(jobs_at_random(u32(each(1..=5)), 20, 22_000), 500))
   from = each(0, 2000)
-  report = report_on(watch_lives(lives, 20_000, from))
+  report = report_on(watch_children(children, 20_000, from))
   expect lines_under("Verdict", report)[1..]
     == ["* collects late: about 0.50s after each child finishes"]
 
-  leaked = lives.count(life => life.collected is none and life.died <= from + 14_900)
+  leaked = children.count(child => child.collected is none and child.died <= from + 14_900)
   [name, growth, best, ..] = lines_under("Commands", report) else panic("there's a command")
   expect name.starts_with("false: ") and growth.starts_with("  {leaked} leaked; ")
   expect best.starts_with("  fits best: never collects (") and not best.contains(", ")
@@ -168,7 +169,7 @@ test "a busy, late server that forgets some jobs isn't called one behind" {
 
 test "a server that collects all its finished jobs as it starts another is one behind" {
   starts = jobs_at([500, 800, 3000, 3300, 3600, 7000, 7300, 10_000, 13_000])
-  report = report_on(watch_lives(sweep_at_starts(run_for(starts, 1500)), 14_000))
+  report = report_on(watch_children(sweep_at_starts(run_for(starts, 1500)), 14_000))
   expect lines_under("Verdict", report) == [
     "one explanation fits best, accounting for 8 of the 8 children that lingered",
     "* collects one behind: a child waits until another starts",
@@ -177,11 +178,11 @@ test "a server that collects all its finished jobs as it starts another is one b
 }
 
 test "a parent that collects a group as it starts the next ties between batches and one behind" {
-  lives = [1000, 3000, 5000, 7000].flat_map(started => {
-    [500, 1000, 2000].map(run => Life { started, died: started + run, collected: started + 2000 })
+  children = [1000, 3000, 5000, 7000].flat_map(started => {
+    [500, 1000, 2000].map(run => Child { started, died: started + run, collected: started + 2000 })
   })
 
-  report = report_on(watch_lives(lives, 7200))
+  report = report_on(watch_children(children, 7200))
   expect lines_under("Verdict", report) == [
     "2 explanations fit equally well, each accounting for 6 of the 6 children that lingered",
     "* collects in batches: about 2 at a time, every 2.00s or so",
@@ -191,11 +192,11 @@ test "a parent that collects a group as it starts the next ties between batches 
 }
 
 test "a cleanup that spans three looks is late, and not in batches" {
-  lives = List.filled_by(6, at => {
-    Life { started: 999 + at * 500, died: 1000 + at * 500, collected: 4000 + at / 2 * 100 }
+  children = List.filled_by(6, at => {
+    Child { started: 999 + at * 500, died: 1000 + at * 500, collected: 4000 + at / 2 * 100 }
   })
 
-  report = report_on(watch_lives(lives, 5000))
+  report = report_on(watch_children(children, 5000))
   expect lines_under("Verdict", report) == [
     "one explanation fits best, accounting for 6 of the 6 children that lingered",
     "* collects late: children were seen waiting from 0.70s to 3.00s",
@@ -204,17 +205,17 @@ test "a cleanup that spans three looks is late, and not in batches" {
 }
 
 test "a timer that finds nothing every other time is given twice its period" {
-  lives = collect_every(jobs_at([500, 1500, 4500, 5500, 8500, 9500]), 2000)
-  expect lines_under("Verdict", report_on(watch_lives(lives, 11_000))) == [
+  children = collect_every(jobs_at([500, 1500, 4500, 5500, 8500, 9500]), 2000)
+  expect lines_under("Verdict", report_on(watch_children(children, 11_000))) == [
     "one explanation fits best, accounting for 6 of the 6 children that lingered",
     "* collects in batches: about 2 at a time, every 4.00s or so",
   ]
 }
 
 test "a command isn't growing unless one of its own children lingered" {
-  converts = jobs_at([7000, 8000]).map(life => Life { ..life, command: "convert" })
-  ping = Life { started: 10_000, died: 10_000, command: "ping" }
-  report = report_on(watch_lives(converts + [ping], 10_000))
+  converts = jobs_at([7000, 8000]).map(child => Child { ..child, command: "convert" })
+  ping = Child { started: 10_000, died: 10_000, command: "ping" }
+  report = report_on(watch_children(converts + [ping], 10_000))
   expect lines_under("Pile", report) == ["growing by 18.0 a minute"]
   expect lines_under("Commands", report) == [
     "convert: 0 at the start + 2 arrived - 0 departed = 2 at the end",
@@ -238,9 +239,9 @@ fn expected_title(fit: explain.Fit) -> Text {
 fn expect_counts(history: History, report: Str) {
   seen = model.seen_dead(history)
   starting = seen.count(child => child.died == 0)
-  left = seen.count(child => child.gone > history.until)
+  left = seen.count(child => not child.is_gone_by(history.until))
   orphaned = if history.until + 1 < history.times.size { left } else { 0 }
-  departed = seen.count(child => child.gone <= history.until) + orphaned
+  departed = seen.count(child => child.is_gone_by(history.until)) + orphaned
   var lines: List<Text> = [
     "{starting} at the start + {seen.size - starting} arrived - {departed} departed = {left - orphaned} at the end",
   ]
@@ -295,7 +296,7 @@ fn expect_leaks(history: History, report: Str) {
 
 fn final_pile(history: History, own: [Child]) -> Int {
   if history.until + 1 < history.times.size { return 0 }
-  own.count(child => child.gone > history.until)
+  own.count(child => not child.is_gone_by(history.until))
 }
 
 fn expected_sum(history: History, own: [Child]) -> Text {
@@ -388,8 +389,8 @@ test "the commands are the plain model's, on histories that are known to have ea
 }
 
 test "leaks and commands come after the weaker explanations, and before the history" {
-  lives = collect_after(jobs_at([1050, 2050]), 300) + jobs_at([50])
-  report = report_on(watch_lives(lives, 6000), :with_history)
+  children = collect_after(jobs_at([1050, 2050]), 300) + jobs_at([50])
+  report = report_on(watch_children(children, 6000), :with_history)
   labels = report.lines()[4..].map(line => line[..12].trim()).filter(label => not label.is_empty())
   expect labels.join(" ") == "Zombies: Pile: Verdict: Weaker: Leaked: Commands: History:"
 }
