@@ -7,27 +7,19 @@ import ./parents {
   sweep_at_starts, watch_children,
 }
 import ./simulated { Child, index_of }
+import ./wording { title_of }
 
 fn verdict_on(children: [Child], length: Int, from: Int = 0) -> Verdict {
   watched = watch_children(children, length, from)
   gather(watched.parents()[0], watched.times).judge()
 }
 
-fn kind_of(explanation: Explanation) -> Text {
-  match explanation {
-    :never_collects(_) => "never"
-    :late(_) | :late_unevenly(_, _) => "late"
-    :in_batches(_, _) => "batches"
-    :one_behind(_) => "one behind"
-  }
-}
-
-fn best_kinds(children: [Child], length: Int, from: Int = 0) -> List<Text> {
-  verdict_on(children, length, from).best.map(fit => kind_of(fit.explanation))
+fn best_titles(children: [Child], length: Int, from: Int = 0) -> List<Text> {
+  verdict_on(children, length, from).best.map(fit => title_of(fit.explanation))
 }
 
 test "a parent that never collects" (seed: u32) {
-  expect best_kinds(jobs(seed, 20, 900, 5000), 5000) == ["never"]
+  expect best_titles(jobs(seed, 20, 900, 5000), 5000) == ["never collects"]
 }
 
 test "never says how long the oldest child has waited" {
@@ -53,7 +45,7 @@ test "a steady delay accounts for every child, and is measured to within a look"
 }
 
 test "a parent that collects late" (seed: u32) {
-  expect best_kinds(collect_after(jobs(seed, 20, 900, 15_000), 1250), 15_000) == ["late"]
+  expect best_titles(collect_after(jobs(seed, 20, 900, 15_000), 1250), 15_000) == ["collects late"]
 }
 
 test "a child that was dead before the watch may be collected sooner than the rest" {
@@ -68,21 +60,23 @@ test "a prompt parent is accused of nothing" (seed: u32) {
 
 test "a few leaks aren't hidden by many prompt collections" (seed: u32) {
   children = collect_after(jobs(seed, 5, 100, 5000), 60) + jobs_at([1050, 2050, 3050])
-  expect best_kinds(children, 5000) == ["never"]
+  expect best_titles(children, 5000) == ["never collects"]
 }
 
 test "a parent that has stopped collecting isn't excused as late" {
   children = collect_after(jobs_at([50]), 300) + jobs_at([1050, 2050, 3050])
-  expect best_kinds(children, 5000) == ["never"]
+  expect best_titles(children, 5000) == ["never collects"]
 }
 
 test "one child collected and one abandoned is a tie" {
-  expect best_kinds(collect_after(jobs_at([50]), 300) + jobs_at([1050]), 5000).has("late")
-  expect best_kinds(collect_after(jobs_at([50]), 300) + jobs_at([1050]), 5000).has("never")
+  expect best_titles(collect_after(jobs_at([50]), 300) + jobs_at([1050]), 5000).has("collects late")
+  expect best_titles(collect_after(jobs_at([50]), 300) + jobs_at([1050]), 5000)
+    .has("never collects")
 }
 
 test "a parent that collects on a timer" (seed: u32) {
-  expect best_kinds(collect_every(jobs(seed, 20, 500, 9000), 2000), 9000) == ["batches"]
+  expect best_titles(collect_every(jobs(seed, 20, 500, 9000), 2000), 9000)
+    == ["collects in batches"]
 }
 
 test "batches have a size and a period" {
@@ -114,19 +108,19 @@ test "a batch that a look splits is still one batch" {
 }
 
 test "a busy stream of late collections isn't batches" (seed: u32) {
-  expect best_kinds(collect_after(jobs(seed, 5, 80, 4000), 1000), 4000) == ["late"]
+  expect best_titles(collect_after(jobs(seed, 5, 80, 4000), 1000), 4000) == ["collects late"]
 }
 
 test "children that die together and go together are late or in batches" {
   children = collect_after(jobs_at([150, 150, 150, 2150, 2150, 2150]), 1000)
-  expect best_kinds(children, 4000) == ["late", "batches"]
+  expect best_titles(children, 4000) == ["collects late", "collects in batches"]
 }
 
 type Lag = Int where 1 <= it <= 3
 
 test "a parent that's one behind, or more after missed signals" (seed: u32, lag: Lag) {
-  expect best_kinds(collect_at_finishes(jobs(seed, 20, 1500, 25_000), lag), 25_000)
-    == ["one behind"]
+  expect best_titles(collect_at_finishes(jobs(seed, 20, 1500, 25_000), lag), 25_000)
+    == ["collects one behind"]
 }
 
 test "tells collecting at the next start from collecting at the next finish" (seed: u32) {
@@ -159,40 +153,41 @@ test "signals that merge leave a parent further behind" {
     Child { started: 650, died: 650, collected: 2450 },
     Child { started: 2050, died: 2050, collected: 4050 },
   ] + jobs_at([2450, 4050])
-  expect best_kinds(children, 5000) == ["one behind"]
+  expect best_titles(children, 5000) == ["collects one behind"]
 }
 
 test "under regular traffic, one behind can't be told from late" {
   children = collect_at_finishes(jobs(0, 500, 500, 5000))
-  expect best_kinds(children, 5000) == ["late", "one behind"]
+  expect best_titles(children, 5000) == ["collects late", "collects one behind"]
 }
 
 test "late still ties when the watch is shorter than the delay" {
   regular = collect_after(jobs(0, 1000, 1000, 14_000), 6000)
-  expect best_kinds(regular, 5000, from: 6500) == ["late", "one behind"]
+  expect best_titles(regular, 5000, from: 6500) == ["collects late", "collects one behind"]
 
   together = collect_after(jobs_at([150, 150, 150]), 6000)
-  expect best_kinds(together, 5000, from: 3000) == ["late", "batches"]
+  expect best_titles(together, 5000, from: 3000) == ["collects late", "collects in batches"]
 }
 
 test "one behind still ties when a child is collected just after the first look" {
   children = collect_at_finishes(jobs(0, 500, 500, 8000), 2)
-  expect best_kinds(children, 5000, from: each(1400, 1500)) == ["late", "one behind"]
+  expect best_titles(children, 5000, from: each(1400, 1500))
+    == ["collects late", "collects one behind"]
 }
 
 test "a lone zombie of an idle parent is never collected, or one behind" {
-  expect best_kinds(jobs_at([0]), 3000) == ["never", "one behind"]
-  expect best_kinds(jobs_at([0, 0]), 3000) == ["never"]
+  expect best_titles(jobs_at([0]), 3000) == ["never collects", "collects one behind"]
+  expect best_titles(jobs_at([0, 0]), 3000) == ["never collects"]
 }
 
 test "a lone zombie that later children overtake isn't one behind" {
   children = jobs_at([0]) + [Child { started: 550, died: 950, collected: 951 }]
-  expect best_kinds(children, 3000) == ["never"]
+  expect best_titles(children, 3000) == ["never collects"]
 }
 
 test "nor is one that later children overtake, when a look catches each of them dead" {
   children = jobs_at([0]) + collect_after(jobs_at([590, 1190]), 20)
-  expect best_kinds(children, 3000) == ["never"]
+  expect best_titles(children, 3000) == ["never collects"]
 }
 
 test "counts the looks in a range" (looks: List<Lag>, first: Lag, last: Lag) {
@@ -202,11 +197,11 @@ test "counts the looks in a range" (looks: List<Lag>, first: Lag, last: Lag) {
 
 test "a delay that varies is late, however busy the parent is" (seed: u32, is_busy: Bool) {
   children = jobs(seed, 5, if is_busy { 120 } else { 1000 }, 12_000)
-  expect best_kinds(collect_unevenly(children, seed, 300, 2000), 12_000) == ["late"]
+  expect best_titles(collect_unevenly(children, seed, 300, 2000), 12_000) == ["collects late"]
 }
 
 test "a parent that can't keep up is late, and not one that never collects" (seed: u32) {
-  expect best_kinds(collect_in_turn(jobs(seed, 20, 600, 10_000), 900), 10_000) == ["late"]
+  expect best_titles(collect_in_turn(jobs(seed, 20, 600, 10_000), 900), 10_000) == ["collects late"]
 }
 
 test "an uneven delay is given as a range" {
@@ -232,7 +227,7 @@ test "any history with a lingering child gets an explanation" (drawn: List<(Time
 test "uneven collections that fall in pairs by chance aren't batches" {
   seed: u32 = each(2805, 3240, 5487)
   children = collect_unevenly(jobs(seed, 5, 1000, 12_000), seed, 300, 2000)
-  expect best_kinds(children, 12_000) == ["late"]
+  expect best_titles(children, 12_000) == ["collects late"]
 }
 
 // The tests below ask that a parent's real mistake is among the best, whatever else is. Each watch
@@ -256,7 +251,7 @@ test "a steady delay is among the best, whenever and however briefly it's watche
     return
   }
 
-  expect best_kinds(children, length, from).has("late")
+  expect best_titles(children, length, from).has("collects late")
 }
 
 test "being behind is among the best, whenever and however briefly it's watched" (
@@ -270,7 +265,7 @@ test "being behind is among the best, whenever and however briefly it's watched"
   [parent] = watch_children(children, length, from).parents() else return
   if parent.pile.departed.all(stay => stay.last_seen == stay.first_seen) { return }
 
-  expect best_kinds(children, length, from).has("one behind")
+  expect best_titles(children, length, from).has("collects one behind")
 }
 
 test "one behind accounts for every child of a parent that collects all it can at each start" (
@@ -293,7 +288,7 @@ test "one behind accounts for every child of a parent that collects all it can a
 
 test "the collections may come first, with a look between them and the start" {
   children = sweep_at_starts(run_for(jobs_at([1, 301, 601, 3001]), 1500), offset: -1)
-  expect best_kinds(children, 4000) == ["batches", "one behind"]
+  expect best_titles(children, 4000) == ["collects in batches", "collects one behind"]
 }
 
 test "it's the only best, with long jobs that start at random" {
@@ -311,22 +306,24 @@ test "a timer or a threshold isn't one behind, even if a job starts at every bat
   batched = each(collect_every(children, 2000), collect_at_threshold(children, 10))
   batches = Set.of(batched.filter_map(child => child.collected)).keys()
   still_running = batches.map(time => Child { started: time, died: 60_000 })
-  expect best_kinds(batched + still_running, 20_000) == ["batches"]
+  expect best_titles(batched + still_running, 20_000) == ["collects in batches"]
 }
 
 test "nor is a quick timer, whose every look is next to a batch" {
   children = collect_every(jobs_at_random(u32(each(1..=5)), 20, 10_000), 300)
-  expect not best_kinds(children, 10_000).has("one behind")
+  expect not best_titles(children, 10_000).has("collects one behind")
 }
 
 test "nor is a busy parent that's so slightly late that each child goes near the next start" {
   rush = jobs_at(List.filled(20, 3050))
-  expect best_kinds(collect_after(jobs(0, 20, 20, 6000) + rush, 200), 4000, from: 1000) == ["late"]
+  expect best_titles(collect_after(jobs(0, 20, 20, 6000) + rush, 200), 4000, from: 1000)
+    == ["collects late"]
 }
 
 test "nor is a late parent whose bursts each sit through one start, and go at the next" {
   bursts = List.filled_by(12, at => List.filled(2 + at % 3, 50 + at * 500)).flat_map(times => times)
-  expect best_kinds(collect_after(jobs_at(bursts), 1000), 4000, from: 1200) == ["late", "batches"]
+  expect best_titles(collect_after(jobs_at(bursts), 1000), 4000, from: 1200)
+    == ["collects late", "collects in batches"]
 }
 
 // The best scores for just the children that are at these places in `children`.
@@ -336,22 +333,22 @@ fn best_for_part(children: [Child], places: [Int], length: Int) -> Text {
   stays = parent.pile.stays().filter(stay => places.has(index_of(stay.child.process.id)))
   evidence = gather(parent, watched.times)
   verdict = evidence.judge_part(stays, evidence.judge())
-  verdict.best.map(fit => "{kind_of(fit.explanation)} {fit.children}").join(", ")
+  verdict.best.map(fit => "{title_of(fit.explanation)} {fit.children}").join(", ")
 }
 
 test "a part with one child in each of the parent's batches is collected in batches" {
   children = collect_every(jobs_at([150, 450, 750, 1150, 1450, 1750]), 1000)
-  expect best_for_part(children, [0, 5], 2500) == "batches 2"
+  expect best_for_part(children, [0, 5], 2500) == "collects in batches 2"
 }
 
 test "a part is held to the parent's delay, so nothing may fit it" {
   children = collect_after(jobs_at([150, 150, 150]), 1000) + collect_after(jobs_at([2050]), 300)
-  expect best_for_part(children, [0, 1], 3000) == "late 2, batches 2"
+  expect best_for_part(children, [0, 1], 3000) == "collects late 2, collects in batches 2"
   expect best_for_part(children, [3], 3000) == ""
 }
 
 test "a part isn't given an explanation that wasn't offered for the parent" {
-  expect best_for_part(jobs_at([0, 0]), [0], 3000) == "never 1"
+  expect best_for_part(jobs_at([0, 0]), [0], 3000) == "never collects 1"
 }
 
 test "where starts and finishes tie for the parent, a part gets its better score and not both" {
@@ -361,8 +358,8 @@ test "where starts and finishes tie for the parent, a part gets its better score
     Child { started: 0, died: 1550, collected: 1551 },
   ]
 
-  expect best_for_part(children, [each(0, 1)], 2000) == "late 1, one behind 1"
-  expect best_for_part(children, [0, 1], 2000) == "late 2"
+  expect best_for_part(children, [each(0, 1)], 2000) == "collects late 1, collects one behind 1"
+  expect best_for_part(children, [0, 1], 2000) == "collects late 2"
 }
 
 test "no child that stays while later ones come and go counts for one behind" {
@@ -412,12 +409,12 @@ test "the model agrees where each explanation wins, and where any two tie" {
   var outcomes = Set<Text>()
   for history in histories.with_every_tie() {
     best = compare_with_model(history)
-    outcomes.add(best.map(fit => kind_of(fit.explanation)).join(" = "))
+    outcomes.add(best.map(fit => title_of(fit.explanation)).join(" = "))
   }
 
-  kinds = ["never", "late", "batches", "one behind"]
-  for at, kind in kinds {
-    expect outcomes.has(kind)
-    for other in kinds[at + 1..] { expect outcomes.has("{kind} = {other}") }
+  titles = ["never collects", "collects late", "collects in batches", "collects one behind"]
+  for at, title in titles {
+    expect outcomes.has(title)
+    for other in titles[at + 1..] { expect outcomes.has("{title} = {other}") }
   }
 }

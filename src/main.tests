@@ -6,6 +6,7 @@ import server/scenarios {
 }
 import ./process { Process }
 import ./samples { dead, exiting, headless, reborn, running, stat_files }
+import ./wording { exit_caution, headings, paragraph_on, parents_and_leaks }
 
 fn put(found: Process) {
   for (path, contents) in stat_files(found) { write_file(path, contents) }
@@ -213,12 +214,6 @@ fn end_process(parent: Process, remains: Remains) {
   }
 }
 
-// The lines of the report about one parent.
-fn paragraph_on(heading: Str, report: Str) -> List<Text> {
-  paragraphs = report.split_text("\n\n").filter(paragraph => paragraph.starts_with(heading))
-  paragraphs.flat_map(paragraph => paragraph.lines().map(line => "{line}"))
-}
-
 test "a parent that exits at any point in a look gets no credit" with scenarios {
   with_instant_server(() => {
     // A look goes in order of name, so it may see a zombie before the parent, or none at all.
@@ -285,8 +280,7 @@ test "a process that takes a parent's ID during a look isn't given its zombies" 
     })
 
     expect watcher.wait_for_exit(1m) == 0
-    expect watcher.stdout().lines().filter(line => line.contains("(pid"))
-      == ["leaker (pid 20), which exited at 2.00s"]
+    expect headings(watcher.stdout()) == ["leaker (pid 20), which exited at 2.00s"]
   })
 }
 
@@ -301,7 +295,7 @@ test "a parent isn't given the zombie of one that takes its ID during a look" wi
     })
 
     expect watcher.wait_for_exit(1m) == 0
-    expect watcher.stdout().lines().filter(line => line.contains("(pid")) == ["other (pid 10)"]
+    expect headings(watcher.stdout()) == ["other (pid 10)"]
   })
 }
 
@@ -364,10 +358,10 @@ fn watch_scene(command_line: Str, scene: fn()) -> CommandResult {
 }
 
 // A job finishes each second. The three that fail are forgotten, and the rest are collected late.
-fn forget_failed_jobs(parent_pid: Int) {
+fn forget_failed_jobs() {
   for pid in 11..=19 {
     has_failed = pid <= 13
-    put(dead(pid, parent_pid, if has_failed { "false" } else { "true" }))
+    put(dead(pid, 10, if has_failed { "false" } else { "true" }))
     wait(400ms)
     if not has_failed { remove(pid) }
     wait(600ms)
@@ -378,7 +372,7 @@ test "a late parent's leaks are reported, and change the status only with --fail
     with scenarios {
   with_instant_server(() => {
     (command_line, status) = each(("10 --for 10s", 0), ("10 --for 10s --fail-on-leak", 1))
-    result = watch_scene(command_line, () => forget_failed_jobs(10))
+    result = watch_scene(command_line, forget_failed_jobs)
     expect result.exit_code == status and result.stderr == ""
     expect result.stdout == """
       Watched for 10.00s, in 101 looks.
@@ -451,10 +445,6 @@ fn report_on_adopted_zombie(length: Duration) -> Text {
   })
 
   result.stdout
-}
-
-fn parents_and_leaks(report: Str) -> List<Str> {
-  report.lines().filter(line => line.contains("(pid") or line.contains("Leak"))
 }
 
 test "a worker's leak still counts after it has exited" with scenarios {
@@ -545,23 +535,16 @@ test "a child's command is its name once it's dead" with scenarios {
   })
 }
 
-fn with_server_410(scene: fn()) {
-  with_instant_server(() => {
-    put(running(410, 1))
-    scene()
-  })
-}
-
 test "--brief gives a parent one line, and the same status as the full report" with scenarios {
-  with_server_410(() => {
+  with_instant_server(() => {
     (option, status) = each(("", 0), (" --fail-on-leak", 1))
-    result = watch_scene("410 --brief --for 10s{option}", () => forget_failed_jobs(410))
+    result = watch_scene("10 --brief --for 10s{option}", forget_failed_jobs)
     expect result.exit_code == status and result.stderr == ""
     expect result.stdout == """
       Watched for 10.00s, in 101 looks.
       Leaks: 3 children, by 1 parent.
 
-      server (pid 410): 3 at the end, 3 leaked (worst: false); up by 18.0 a minute; collects late
+      server (pid 10): 3 at the end, 3 leaked (worst: false); up by 18.0 a minute; collects late
 
       """
   })
@@ -569,77 +552,77 @@ test "--brief gives a parent one line, and the same status as the full report" w
 
 // The worker's children finish at 1s and 6s, and it exits at 8s. The server's finish at 7s and 9s.
 fn report_on_two_forgetful_parents(command_line: Str) -> Text {
-  put(running(415, 410, "worker"))
+  put(running(15, 10, "worker"))
   result = watch_scene(command_line, () => {
-    put(dead(416, 415))
+    put(dead(16, 15))
     wait(5s)
-    put(dead(417, 415))
+    put(dead(17, 15))
     wait(1s)
-    put(dead(418, 410, "sh"))
+    put(dead(18, 10, "sh"))
     wait(1s)
-    for pid in 415..=417 { remove(pid) }
+    for pid in 15..=17 { remove(pid) }
     wait(1s)
-    put(dead(419, 410, "sh"))
+    put(dead(19, 10, "sh"))
   })
 
   result.stdout
 }
 
 test "a worker that leaked and exited has the first brief line" with scenarios {
-  with_server_410(() => {
-    expect report_on_two_forgetful_parents("410 --brief --for 10s").lines()[1..] == [
+  with_instant_server(() => {
+    expect report_on_two_forgetful_parents("10 --brief --for 10s").lines()[1..] == [
       "Leaks: 1 child, by 1 parent.",
       exit_caution,
       "",
-      "worker (pid 415), which exited at 8.00s: 0 at the end, 1 leaked (worst: job); growing by 15.2 a minute; never collects",
-      "server (pid 410): 2 at the end, 0 leaked; growing by 12.0 a minute; never collects",
+      "worker (pid 15), which exited at 8.00s: 0 at the end, 1 leaked (worst: job); growing by 15.2 a minute; never collects",
+      "server (pid 10): 2 at the end, 0 leaked; growing by 12.0 a minute; never collects",
     ]
   })
 }
 
 test "--leak-after changes the brief lines' leaks, and so their order" with scenarios {
-  with_server_410(() => {
-    report = report_on_two_forgetful_parents("410 --brief --for 10s --leak-after 500ms")
+  with_instant_server(() => {
+    report = report_on_two_forgetful_parents("10 --brief --for 10s --leak-after 500ms")
     expect report.lines()[1..] == [
       "Leaks: 4 children, by 2 parents.",
       exit_caution,
       "",
-      "server (pid 410): 2 at the end, 2 leaked (worst: sh); growing by 12.0 a minute; never collects",
-      "worker (pid 415), which exited at 8.00s: 0 at the end, 2 leaked (worst: job); growing by 15.2 a minute; never collects",
+      "server (pid 10): 2 at the end, 2 leaked (worst: sh); growing by 12.0 a minute; never collects",
+      "worker (pid 15), which exited at 8.00s: 0 at the end, 2 leaked (worst: job); growing by 15.2 a minute; never collects",
     ]
   })
 }
 
 test "a brief line accuses a prompt parent of nothing" with scenarios {
-  with_server_410(() => {
-    result = watch_scene("410 --brief --for 5s", () => {
+  with_instant_server(() => {
+    result = watch_scene("10 --brief --for 5s", () => {
       wait(1s)
-      put(dead(411, 410))
+      put(dead(11, 10))
       wait(100ms)
-      remove(411)
+      remove(11)
     })
 
     expect result.stdout.lines()[3..]
-      == ["server (pid 410): 0 at the end, 0 leaked; not growing; no mistake seen"]
+      == ["server (pid 10): 0 at the end, 0 leaked; not growing; no mistake seen"]
   })
 }
 
 test "after just one look, a brief line's growth is unknown" with scenarios {
-  with_server_410(() => {
-    for pid in [411, 412] { put(dead(pid, 410)) }
-    watcher = start_command("410 --brief --every 10s")
+  with_instant_server(() => {
+    for pid in [11, 12] { put(dead(pid, 10)) }
+    watcher = start_command("10 --brief --every 10s")
     wait(1s)
     watcher.signal(:int)
     expect watcher.wait_for_exit(1s) == 0
     expect watcher.stdout().lines()[3..]
-      == ["server (pid 410): 2 at the end, 0 leaked; growth unknown; no mistake seen"]
+      == ["server (pid 10): 2 at the end, 0 leaked; growth unknown; no mistake seen"]
   })
 }
 
 test "--brief changes nothing if no zombie was seen" with scenarios {
-  with_server_410(() => {
-    result = run_command("410 --brief --for 1s")
-    expect result == run_command("410 --for 1s")
+  with_instant_server(() => {
+    result = run_command("10 --brief --for 1s")
+    expect result == run_command("10 --for 1s")
     expect result.stdout.ends_with("\n\nNo uncollected children were seen.\n")
   })
 }
@@ -659,9 +642,6 @@ test "--help describes --brief" with scenarios {
     expect help.lines().any(line => line.contains("--brief") and line.contains("one line"))
   })
 }
-
-const exit_caution =
-  "A parent that exited may have collected its last children unseen. They count as uncollected."
 
 // A script's jobs finish at 1s, 1s and 8s. It collects the last at once, and exits after `pause`.
 fn run_three_jobs(collects_the_rest: Bool, pause: Duration) {

@@ -8,6 +8,7 @@ import ./process { Process }
 import ./samples { dead, running, watch_of }
 import ./simulated { Child }
 import ./watch { Watch }
+import ./wording { exit_caution, headings, lines_under, parents_and_leaks, title_of }
 
 const server = running(10, 1)
 
@@ -18,14 +19,13 @@ fn report_on(watched: Watch, detail: Detail = :full, leak_after: Duration? = non
 test "the largest pile comes first" {
   worker = running(20, 10, "worker")
   report = report_on(watch_of([[server, worker, dead(11, 10), dead(21, 20), dead(22, 20)]]))
-  expect report.lines().filter(line => line.contains("(pid"))
-    == ["worker (pid 20)", "server (pid 10)"]
+  expect headings(report) == ["worker (pid 20)", "server (pid 10)"]
 }
 
 test "more leaks come before a larger pile" {
   early: List<Process> = [server, running(20, 10, "worker"), dead(21, 20)]
   report = report_on(watch_of([early, early + [dead(11, 10), dead(12, 10)]], interval: 6s))
-  expect report.lines().filter(line => line.contains("(pid") or line.contains("Leak")) == [
+  expect parents_and_leaks(report) == [
     "Leaks: 1 child, by 1 parent.",
     "worker (pid 20)",
     "  Leaked:   1 child, each left for more than 5.00s",
@@ -142,18 +142,6 @@ test "the history doesn't say that a parent collected what it left behind" {
 
 expect describe(:late(4ms)) == "collects late: about 0.004s after each child finishes"
 
-// The lines that a report has beside this label, without their margin.
-fn lines_under(label: Str, report: Str) -> List<Text> {
-  var lines = List<Text>(), is_inside = false
-  for line in report.lines().filter(line => line.starts_with("  ")) {
-    margin = line[..12].trim()
-    if not margin.is_empty() { is_inside = margin == "{label}:" }
-    if is_inside { lines.push(line[12..]) }
-  }
-
-  lines
-}
-
 test "a busy, late server that forgets some jobs isn't called one behind" {
   children = forget_every_tenth(collect_after(jobs_at_random(u32(each(1..=5)), 20, 22_000), 500))
   from = each(0, 2000)
@@ -227,15 +215,6 @@ test "a command isn't growing unless one of its own children lingered" {
   ]
 }
 
-fn expected_title(fit: explain.Fit) -> Text {
-  match fit.explanation {
-    :never_collects(_) => "never collects"
-    :late(_) | :late_unevenly(_, _) => "collects late"
-    :in_batches(_, _) => "collects in batches"
-    :one_behind(_) => "collects one behind"
-  }
-}
-
 fn expect_counts(history: History, report: Str) {
   seen = model.seen_dead(history)
   starting = seen.count(child => child.died == 0)
@@ -273,11 +252,12 @@ fn expect_verdict(history: History, report: Str) {
 
   expect verdict[0].starts_with(opening)
   expect verdict[0].contains(" accounting for {most} of the {lingered} child")
-  expect verdict[1..].map(line => "{line.cut(':').0}") == best.map(fit => "* {expected_title(fit)}")
+  expect verdict[1..].map(line => "{line.cut(':').0}")
+    == best.map(fit => "* {title_of(fit.explanation)}")
 
   weaker = fits.filter(fit => fit.children < most).sorted_by(fit => -fit.children)
   expect lines_under("Weaker", report).join("")
-    == weaker.map(fit => "{expected_title(fit)} ({fit.children})").join(", ")
+    == weaker.map(fit => "{title_of(fit.explanation)} ({fit.children})").join(", ")
 }
 
 fn expect_leaks(history: History, report: Str) {
@@ -313,7 +293,8 @@ fn expected_best(history: History, command: Str) -> Text {
   if fits.all(fit => fit.children == 0) { return "no explanation fits" }
 
   best = fits.filter(fit => not fits.any(other => other.children > fit.children))
-  "fits best: " + best.map(fit => "{expected_title(fit)} ({fit.children} of {lingered})").join(", ")
+  "fits best: "
+    + best.map(fit => "{title_of(fit.explanation)} ({fit.children} of {lingered})").join(", ")
 }
 
 fn expected_commands(history: History) -> List<Text> {
@@ -395,9 +376,6 @@ test "leaks and commands come after the weaker explanations, and before the hist
   expect labels.join(" ") == "Zombies: Pile: Verdict: Weaker: Leaked: Commands: History:"
 }
 
-const exit_caution =
-  "A parent that exited may have collected its last children unseen. They count as uncollected."
-
 test "the caution about exits comes once, exactly when some parent left a lingering child" {
   var doubtful_counts = Set<Int>()
   for seed in 0..500 {
@@ -434,10 +412,10 @@ test "a brief line names every explanation that ties" {
 }
 
 test "a brief line names the command with the most leaks, and has commas in its counts" {
-  zombies = List.filled_by(1500, at => dead(1000 + at, 410, if at < 300 { "awk" } else { "sh" }))
-  watched = watch_of(List.filled(61, zombies + [running(410, 1)]))
+  zombies = List.filled_by(1500, at => dead(1000 + at, 10, if at < 300 { "awk" } else { "sh" }))
+  watched = watch_of(List.filled(61, zombies + [server]))
   expect report_on(watched, :brief).lines()[3..]
-    == ["server (pid 410): 1,500 at the end, 1,500 leaked (worst: sh); not growing; never collects"]
+    == ["server (pid 10): 1,500 at the end, 1,500 leaked (worst: sh); not growing; never collects"]
 }
 
 test "a brief report says what it couldn't see, and no name can forge a line in it" {

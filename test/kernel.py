@@ -42,14 +42,25 @@ def wait_until_finished(pid):
     os.waitid(os.P_PID, pid, os.WEXITED | os.WNOWAIT)
 
 
+def command_line(*arguments):
+    return [os.environ["PROGRAM"], *map(str, arguments)]
+
+
+def run(*arguments, stdout=subprocess.PIPE):
+    command = command_line(*arguments)
+    return subprocess.run(command, stdout=stdout, stderr=subprocess.PIPE, text=True, timeout=50)
+
+
 def watch(*options):
-    command = [os.environ["PROGRAM"], str(os.getpid()), *options]
-    return subprocess.check_output(command, text=True, timeout=50)
+    """Watches this script, and returns the report. The exit status has to be 0."""
+    ended = run(os.getpid(), *options)
+    assert ended.returncode == 0, ended
+    return ended.stdout
 
 
 def start_busy_watcher(pid):
     """Starts a watcher that's nearly always in the middle of a look, and waits for its first."""
-    command = [os.environ["PROGRAM"], str(pid), "--every", "1ms"]
+    command = command_line(pid, "--every", "1ms")
     watcher = subprocess.Popen(command, stdout=subprocess.PIPE, stderr=subprocess.PIPE, text=True)
     expect(watcher.stderr.readline(), "Press Ctrl-C")
     return watcher
@@ -126,39 +137,34 @@ def a_large_pile_is_counted_exactly():
 
 def a_lost_report_is_a_failure():
     with open("/dev/full", "w") as full:
-        command = [os.environ["PROGRAM"], "--for", "1ms"]
-        ended = subprocess.run(command, stdout=full, stderr=subprocess.PIPE, text=True, timeout=50)
+        ended = run("--for", "1ms", stdout=full)
     assert ended.returncode == 3, ended
     expect(ended.stderr, "the report was lost")
 
 
 def a_script_can_check_a_fix():
-    command = [os.environ["PROGRAM"], str(os.getpid())]
-    command += ["--for", "500ms", "--leak-after", "100ms", "--fail-on-leak"]
+    options = ["--for", "500ms", "--leak-after", "100ms", "--fail-on-leak"]
     child = os.posix_spawnp("false", ["false"], os.environ)
     wait_until_finished(child)
 
-    leaking = subprocess.run(command, capture_output=True, text=True, timeout=50)
+    leaking = run(os.getpid(), *options)
     assert leaking.returncode == 1, leaking
     expect(leaking.stdout, "Leaks: 1 child, by 1 parent.")
     expect(leaking.stdout, "Commands: false: 1 at the start + 0 arrived - 0 departed = 1 at the end")
 
     # A lost report outranks the leak.
     with open("/dev/full", "w") as full:
-        lost = subprocess.run(command, stdout=full, stderr=subprocess.PIPE, timeout=50)
+        lost = run(os.getpid(), *options, stdout=full)
     assert lost.returncode == 3, lost
 
     os.waitpid(child, 0)
-    expect(subprocess.check_output(command, text=True, timeout=50), "No leaks seen.")
+    expect(watch(*options), "No leaks seen.")
 
 
 def a_brief_report_ends_with_the_same_status():
     def statuses(pid, *options, stdout=subprocess.DEVNULL):
-        command = [os.environ["PROGRAM"], str(pid), "--for", "300ms", "--leak-after", "50ms", *options]
-        return [
-            subprocess.run(command + form, stdout=stdout, stderr=subprocess.PIPE, timeout=50).returncode
-            for form in ([], ["--brief"])
-        ]
+        arguments = [pid, "--for", "300ms", "--leak-after", "50ms", *options]
+        return [run(*arguments, *form, stdout=stdout).returncode for form in ([], ["--brief"])]
 
     child = fork()
     wait_until_finished(child)
