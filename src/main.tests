@@ -1,32 +1,13 @@
 // These tests run the real main on a simulated machine, whose /proc they change as it watches.
-import sim
 import server/scenarios {
-  CommandResult, main_host, remove_file, run_command, set_disk_fault, start_command, wait,
-  write_file,
+  CommandResult, main_host, run_command, set_disk_fault, start_command, wait,
 }
 import ./process { Process }
-import ./samples { dead, exiting, headless, reborn, running, stat_files }
+import ./samples { dead, exiting, headless, reborn, running }
+import ./scenes {
+  during_next_look, forget_failed_jobs, put, remove, watch_scene, with_instant_server, with_server,
+}
 import ./wording { exit_caution, headings, paragraph_on, parents_and_leaks }
-
-fn put(found: Process) {
-  for (path, contents) in stat_files(found) { write_file(path, contents) }
-}
-
-fn remove(pid: Int) { remove_file("/proc/{pid}/stat") }
-
-fn with_server(scene: fn()) {
-  scenarios.run(main, autostart: false, () => {
-    put(running(1, 0, "init"))
-    put(running(10, 1))
-    scene()
-  })
-}
-
-// For a test of exact times. Reads take none, so the looks are just an interval apart.
-fn with_instant_server(scene: fn()) {
-  sim.set_max_delay(0ms)
-  with_server(scene)
-}
 
 test "reports on the named process when the time is up" with scenarios {
   with_instant_server(() => {
@@ -194,14 +175,6 @@ test "a parent that's slow to exit didn't collect the zombies that vanish meanwh
   })
 }
 
-// Holds the next look just after it has read this process, and changes the machine meanwhile.
-fn during_next_look(after_pid: Int, change: fn()) {
-  set_disk_fault(:stalled("/proc/{after_pid}/stat"))
-  wait(1s)
-  change()
-  set_disk_fault(:ok)
-}
-
 // What a look may find in a parent's place after it has begun to exit.
 type Remains = nothing | a_zombie | exiting_threads | a_new_process
 
@@ -345,27 +318,6 @@ test "no child that goes within the interval lingers, wherever and however long 
     expect watcher.wait_for_exit(1m) == 0
     expect watcher.stdout().contains("no mistake seen")
   })
-}
-
-// Watches from 0s, while the scene changes the machine. The scene begins 50 ms before the look at
-// 1s, so that none of its changes races with a look.
-fn watch_scene(command_line: Str, scene: fn()) -> CommandResult {
-  watcher = start_command(command_line)
-  wait(950ms)
-  scene()
-  exit_code = watcher.wait_for_exit(1m) else panic("the watch ends")
-  CommandResult { exit_code, stdout: watcher.stdout(), stderr: watcher.stderr() }
-}
-
-// A job finishes each second. The three that fail are forgotten, and the rest are collected late.
-fn forget_failed_jobs() {
-  for pid in 11..=19 {
-    has_failed = pid <= 13
-    put(dead(pid, 10, if has_failed { "false" } else { "true" }))
-    wait(400ms)
-    if not has_failed { remove(pid) }
-    wait(600ms)
-  }
 }
 
 test "a late parent's leaks are reported, and change the status only with --fail-on-leak"
