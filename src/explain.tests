@@ -18,11 +18,11 @@ fn best_titles(children: [Child], length: Int, from: Int = 0) -> List<Text> {
   verdict_on(children, length, from).best.map(fit => title_of(fit.explanation))
 }
 
-test "a parent that never collects" (seed: u32) {
+test "never collects is the only best for a parent that collects nothing" (seed: u32) {
   expect best_titles(jobs(seed, 20, 900, 5000), 5000) == ["never collects"]
 }
 
-test "never says how long the oldest child has waited" {
+test "never collects gives how long the oldest child has waited" {
   expect verdict_on(jobs_at([0, 450, 950]), 2000) == Verdict {
     lingered: 3,
     best: [Fit { explanation: :never_collects(2s), children: 3 }],
@@ -44,7 +44,7 @@ test "a steady delay accounts for every child, and is measured to within a look"
   })
 }
 
-test "a parent that collects late" (seed: u32) {
+test "late is the only best for a parent with a steady delay" (seed: u32) {
   expect best_titles(collect_after(jobs(seed, 20, 900, 15_000), 1250), 15_000) == ["collects late"]
 }
 
@@ -74,7 +74,7 @@ test "one child collected and one abandoned is a tie" {
     .has("never collects")
 }
 
-test "a parent that collects on a timer" (seed: u32) {
+test "in batches is the only best for a parent that collects on a timer" (seed: u32) {
   expect best_titles(collect_every(jobs(seed, 20, 500, 9000), 2000), 9000)
     == ["collects in batches"]
 }
@@ -118,12 +118,15 @@ test "children that die together and go together are late or in batches" {
 
 type Lag = Int where 1 <= it <= 3
 
-test "a parent that's one behind, or more after missed signals" (seed: u32, lag: Lag) {
+test "one behind is the only best for a parent that's one to three children behind" (
+  seed: u32,
+  lag: Lag,
+) {
   expect best_titles(collect_at_finishes(jobs(seed, 20, 1500, 25_000), lag), 25_000)
     == ["collects one behind"]
 }
 
-test "tells collecting at the next start from collecting at the next finish" (seed: u32) {
+test "collecting at the next start is told from collecting at the next finish" (seed: u32) {
   children = jobs(seed, 700, 2500, 25_000).map(child => Child { ..child, died: child.died + 450 })
   expect verdict_on(collect_at_starts(children), 25_000).best.map(fit => fit.explanation)
     == [:one_behind([:start])]
@@ -161,7 +164,7 @@ test "under regular traffic, one behind can't be told from late" {
   expect best_titles(children, 5000) == ["collects late", "collects one behind"]
 }
 
-test "late still ties when the watch is shorter than the delay" {
+test "late is among the best when the watch is shorter than the delay" {
   regular = collect_after(jobs(0, 1000, 1000, 14_000), 6000)
   expect best_titles(regular, 5000, from: 6500) == ["collects late", "collects one behind"]
 
@@ -169,7 +172,7 @@ test "late still ties when the watch is shorter than the delay" {
   expect best_titles(together, 5000, from: 3000) == ["collects late", "collects in batches"]
 }
 
-test "one behind still ties when a child is collected just after the first look" {
+test "one behind is among the best when a child is collected just after the first look" {
   children = collect_at_finishes(jobs(0, 500, 500, 8000), 2)
   expect best_titles(children, 5000, from: each(1400, 1500))
     == ["collects late", "collects one behind"]
@@ -185,12 +188,12 @@ test "a lone zombie that later children overtake isn't one behind" {
   expect best_titles(children, 3000) == ["never collects"]
 }
 
-test "nor is one that later children overtake, when a look catches each of them dead" {
+test "a lone zombie isn't one behind when the children that overtake it are seen dead" {
   children = jobs_at([0]) + collect_after(jobs_at([590, 1190]), 20)
   expect best_titles(children, 3000) == ["never collects"]
 }
 
-test "counts the looks in a range" (looks: List<Lag>, first: Lag, last: Lag) {
+test "count_between counts the looks in a range" (looks: List<Lag>, first: Lag, last: Lag) {
   sorted = looks.map(look => Int(look)).sorted()
   expect count_between(sorted, first, last) == looks.count(look => first <= look <= last)
 }
@@ -286,12 +289,12 @@ test "one behind accounts for every child of a parent that collects all it can a
   })
 }
 
-test "the collections may come first, with a look between them and the start" {
+test "collections that come a look before their start can still be one behind" {
   children = sweep_at_starts(run_for(jobs_at([1, 301, 601, 3001]), 1500), offset: -1)
   expect best_titles(children, 4000) == ["collects in batches", "collects one behind"]
 }
 
-test "it's the only best, with long jobs that start at random" {
+test "one behind is the only best for a parent that collects long jobs at random starts" {
   children = run_for(jobs_at_random(u32(each(1..=20)), 1000, 60_000), 1500)
   offset = each(0, 50)  // A look can fall between a start and its collections.
   expect verdict_on(sweep_at_starts(children, offset), 60_000).best.map(fit => fit.explanation)
@@ -309,18 +312,18 @@ test "a timer or a threshold isn't one behind, even if a job starts at every bat
   expect best_titles(batched + still_running, 20_000) == ["collects in batches"]
 }
 
-test "nor is a quick timer, whose every look is next to a batch" {
+test "a quick timer isn't one behind, though every look is next to a batch" {
   children = collect_every(jobs_at_random(u32(each(1..=5)), 20, 10_000), 300)
   expect not best_titles(children, 10_000).has("collects one behind")
 }
 
-test "nor is a busy parent that's so slightly late that each child goes near the next start" {
+test "a busy, slightly late parent isn't one behind, though each child goes near a start" {
   rush = jobs_at(List.filled(20, 3050))
   expect best_titles(collect_after(jobs(0, 20, 20, 6000) + rush, 200), 4000, from: 1000)
     == ["collects late"]
 }
 
-test "nor is a late parent whose bursts each sit through one start, and go at the next" {
+test "a late parent isn't one behind if its bursts sit through one start and go at the next" {
   bursts = List.filled_by(12, at => List.filled(2 + at % 3, 50 + at * 500)).flat_map(times => times)
   expect best_titles(collect_after(jobs_at(bursts), 1000), 4000, from: 1200)
     == ["collects late", "collects in batches"]
@@ -336,22 +339,22 @@ fn best_for_part(children: [Child], places: [Int], length: Int) -> Text {
   verdict.best.map(fit => "{title_of(fit.explanation)} {fit.children}").join(", ")
 }
 
-test "a part with one child in each of the parent's batches is collected in batches" {
+test "a command with one child in each of the parent's batches is collected in batches" {
   children = collect_every(jobs_at([150, 450, 750, 1150, 1450, 1750]), 1000)
   expect best_for_part(children, [0, 5], 2500) == "collects in batches 2"
 }
 
-test "a part is held to the parent's delay, so nothing may fit it" {
+test "a command is held to the parent's delay, so nothing may fit it" {
   children = collect_after(jobs_at([150, 150, 150]), 1000) + collect_after(jobs_at([2050]), 300)
   expect best_for_part(children, [0, 1], 3000) == "collects late 2, collects in batches 2"
   expect best_for_part(children, [3], 3000) == ""
 }
 
-test "a part isn't given an explanation that wasn't offered for the parent" {
+test "a command isn't given an explanation that wasn't offered for the parent" {
   expect best_for_part(jobs_at([0, 0]), [0], 3000) == "never collects 1"
 }
 
-test "where starts and finishes tie for the parent, a part gets its better score and not both" {
+test "where starts and finishes tie for the parent, a command gets its better score and not both" {
   children = [
     Child { started: 0, died: 150, collected: 550 },     // It goes as the next starts.
     Child { started: 550, died: 950, collected: 1550 },  // It goes as the next finishes.

@@ -28,7 +28,7 @@ expect growth_of([0, 2, 0, 0, 1]) is none
 expect growth_of([1, 0, 1]) == Growth { change: 0, over: 200ms, trend: :unchanged }
 expect growth_of([2, 0, 1]) == Growth { change: -1, over: 200ms, trend: :shrinking }
 
-test "covers only the time that the parent was running" {
+test "growth covers only the time that the parent was running" {
   expect growth_of_looks([[], [], look_with(1), look_with(2), [], []])
     == Growth { change: 2, over: 200ms, trend: :growing }
 }
@@ -52,7 +52,7 @@ test "a part of the pile is measured over all of the parent's time" {
 
 type SmallSize = Int where 0 <= it <= 4
 
-test "agrees with the pile's size at each look" (
+test "growth agrees with the pile's size at each look" (
   first: SmallSize,
   middle: List<SmallSize>,
   last: SmallSize,

@@ -32,7 +32,7 @@ test "a slow collection raises the limit to twice its wait" {
   expect leaks_in(watch_children(children, 11_100)) == (8s, [1])
 }
 
-test "so does a child that was seen dead just once, if the looks are far apart" {
+test "a child that didn't linger raises the limit, if the looks are far apart" {
   left: List<Process> = [server, dead(11, 10)]
   expect leaks_in(watch_of([left + [dead(12, 10)], left, left], interval: 4s)) == (8s, [])
 }

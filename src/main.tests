@@ -62,7 +62,7 @@ test "stops when the last of the named processes exits" with scenarios {
   })
 }
 
-test "a long interval doesn't end the watch early, and pass a leak" with scenarios {
+test "a long interval doesn't end the watch early, which would hide a leak" with scenarios {
   with_instant_server(() => {
     put(dead(11, 10))
     (options, opening) = each(
@@ -87,7 +87,7 @@ test "a watch ends with the first look that begins at or after --for" with scena
   })
 }
 
-test "a signal, or the exit of the named process, still ends it early" with scenarios {
+test "a signal, or the exit of the named process, ends a watch before --for" with scenarios {
   with_instant_server(() => {
     watcher = start_command("10 --for 1m --every 4s")
     wait(5s)
@@ -222,7 +222,7 @@ test "a parent that exits at any point in a look gets no credit" with scenarios 
   })
 }
 
-test "a parent that collects during a look, and lives on, does get the credit" with scenarios {
+test "a parent that collects during a look, and lives on, gets the credit" with scenarios {
   with_instant_server(() => {
     for pid in [11, 12, 13] { put(dead(pid, 10)) }
     watcher = start_command("10 --for 5s --every 1s")
@@ -364,7 +364,7 @@ test "a slow parent has twice its longest wait before a child has leaked" with s
   })
 }
 
-test "--leak-after replaces that limit" with scenarios {
+test "--leak-after replaces a slow parent's limit" with scenarios {
   with_instant_server(() => {
     result = watch_scene(
       "10 --for 10s --fail-on-leak --leak-after 2s",
@@ -622,7 +622,8 @@ test "the report admits that a script may have collected its last children as it
   })
 }
 
-test "a short pause before the exit settles it" with scenarios {
+test "a script that pauses between collecting and exiting has no leak and no caution"
+    with scenarios {
   with_instant_server(() => {
     result = watch_scene("10 --fail-on-leak{each("", " --brief")}", () => {
       run_three_jobs(collects_the_rest: true, pause: 300ms)
@@ -682,7 +683,8 @@ test "a prompt parent isn't growing because the last look caught a child" with s
   })
 }
 
-test "nor is a worker that's seen at just one look, and its exit brings no caution" with scenarios {
+test "a worker that's seen at just one look isn't growing, and its exit brings no caution"
+    with scenarios {
   with_instant_server(() => {
     result = watch_scene("10 --for 3s --every 1s --brief", () => {
       put(running(20, 10, "worker"))

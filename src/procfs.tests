@@ -122,7 +122,7 @@ test "a process with a running thread is read as running, however its threads co
   for seed in 0..5000 { expect is_read_as_running(u32(seed), are_all_exiting: false) }
 }
 
-test "a process whose threads are all exiting isn't, however they go" {
+test "a process whose threads are all exiting isn't read as running, however they go" {
   for seed in 0..5000 {
     expect not is_read_as_running(u32(seed), are_all_exiting: true)
   }

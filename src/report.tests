@@ -16,13 +16,13 @@ fn report_on(watched: Watch, detail: Detail = :full, leak_after: Duration? = non
   render(findings.overview_of(watched, leak_after), detail)
 }
 
-test "the largest pile comes first" {
+test "the parent with the largest pile is listed first" {
   worker = running(20, 10, "worker")
   report = report_on(watch_of([[server, worker, dead(11, 10), dead(21, 20), dead(22, 20)]]))
   expect headings(report) == ["worker (pid 20)", "server (pid 10)"]
 }
 
-test "more leaks come before a larger pile" {
+test "a parent with more leaks is listed before one with a larger pile" {
   early: List<Process> = [server, running(20, 10, "worker"), dead(21, 20)]
   report = report_on(watch_of([early, early + [dead(11, 10), dead(12, 10)]], interval: 6s))
   expect parents_and_leaks(report) == [
@@ -36,7 +36,7 @@ test "more leaks come before a larger pile" {
 expect describe_total(leaks.Total { children: 1200, parents: 2 })
   == "Leaks: 1,200 children, by 2 parents."
 
-test "says when a parent exited, and what it left behind" {
+test "the report says when a parent exited, and what it left behind" {
   report = report_on(watch_of([[server, dead(11, 10), dead(12, 10)], [server, dead(12, 10)], []]))
   expect report.contains("server (pid 10), which exited at 0.20s\n")
   expect report.contains("2 at the start + 0 arrived - 2 departed = 0 at the end\n")
@@ -48,7 +48,7 @@ test "a process's name can't forge a line or control the terminal" {
   expect report.contains("a\u{fffd}\u{fffd}[2Jb (pid 10)\n")
 }
 
-test "says what it couldn't see" {
+test "the report says how many processes it left out" {
   expect report_on(watch_of([[dead(11, 0)]])) == """
     Watched for 0.00s, in 1 look.
     No leaks seen.
@@ -59,7 +59,7 @@ test "says what it couldn't see" {
     """
 }
 
-test "gives a rate in a unit that suits it" {
+test "a rate of growth is given in a unit that suits it" {
   expect describe_growth(Growth { change: 5, over: 30s, trend: :growing })
     == "growing by 10.0 a minute"
   expect describe_growth(Growth { change: -3, over: 2h, trend: :shrinking })
@@ -92,7 +92,7 @@ test "a pile that filled late is growing, though earlier looks were missed" {
   expect growth_with_gap((1000, 10_000), finish: 12_000) == [expected, expected]
 }
 
-test "shows every explanation that ties, and then the weaker ones" {
+test "a verdict shows every explanation that ties, and then the weaker ones" {
   never_fit = explain.Fit { explanation: :never_collects(4s), children: 2 }
   late_fit = explain.Fit { explanation: :late(300ms), children: 2 }
   expect describe_verdict(Verdict { lingered: 4, best: [never_fit, late_fit], others: [] }).lines()
@@ -107,7 +107,7 @@ test "shows every explanation that ties, and then the weaker ones" {
     .ends_with("  Weaker:   collects late (1)\n")
 }
 
-test "a parent whose children never linger is accused of nothing" {
+test "the report sees no mistake in a parent whose children never linger" {
   expect report_on(watch_of([[server], [server, dead(11, 10)], [server]]))
     .contains("no mistake seen")
 }
@@ -335,7 +335,7 @@ test "the report shows every best explanation, and counts that are what happened
   expect_true_report(histories.draw(seed).slowed(each(1, 10)).with_commands(each(1, 3, 12)))
 }
 
-test "the same, on the histories that are known to include every tie" {
+test "the report is the plain model's, on histories that are known to include every tie" {
   set_time_limit(120s)
   for history in histories.with_every_tie() { expect_true_report(history) }
 }
@@ -396,7 +396,7 @@ test "the caution about exits comes once, exactly when some parent left a linger
   expect doubtful_counts.has_all(Set.of([0, 1, 2]))
 }
 
-test "that caution comes before the count of processes left out, even if nothing leaked" {
+test "the caution about exits comes before the processes left out, even if nothing leaked" {
   look: List<Process> = [server, dead(11, 10)]
   expect report_on(watch_of([look, look, [dead(11, 0)]])).lines()[1..4] == [
     "No leaks seen.",
