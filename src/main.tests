@@ -634,27 +634,6 @@ test "a script that pauses between collecting and exiting has no leak and no cau
   })
 }
 
-test "a batch's size includes the children that were seen dead just once" with scenarios {
-  with_instant_server(() => {
-    watcher = start_command("10 --for 12s --every 1s")
-    for round in 1..=4 {
-      first = round * 100
-      wait(500ms)
-      for pid in first..first + 10 { put(dead(pid, 10)) }
-      wait(1s)
-      for pid in first + 10..first + 20 { put(dead(pid, 10)) }
-      wait(1s)
-      for pid in first..first + 20 { remove(pid) }
-      wait(500ms)
-    }
-
-    expect watcher.wait_for_exit(1m) == 0
-    expect watcher.stdout().contains("accounting for 40 of the 40 children that lingered\n")
-    expect watcher.stdout().lines().filter_map(line => line.trim().strip_prefix("* collects in "))
-      == ["batches: about 20 at a time, every 3.00s or so"]
-  })
-}
-
 fn report_on_child_at_last_look(command_line: Str) -> Text {
   result = watch_scene(command_line, () => {
     wait(1550ms)

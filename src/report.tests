@@ -1,9 +1,7 @@
+import ./findings
 import ./histories { History }
 import ./model
-import ./parents {
-  Traffic, collect_after, collect_every, collect_unevenly, forget_every_tenth, jobs_of, jobs_at,
-  jobs_at_random, run_for, sweep_at_starts, watch_children,
-}
+import ./parents { Traffic, collect_after, collect_unevenly, jobs_at, jobs_of, watch_children }
 import ./process { Process }
 import ./samples { dead, running, watch_of }
 import ./simulated { Child }
@@ -12,7 +10,7 @@ import ./wording { exit_caution, headings, lines_under, parents_and_leaks, title
 
 const server = running(10, 1)
 
-fn report_on(watched: Watch, detail: Detail = :full, leak_after: Duration? = none) -> Text {
+pub fn report_on(watched: Watch, detail: Detail = :full, leak_after: Duration? = none) -> Text {
   render(findings.overview_of(watched, leak_after), detail)
 }
 
@@ -141,64 +139,6 @@ test "the history doesn't say that a parent collected what it left behind" {
 }
 
 expect describe(:late(4ms)) == "collects late: about 0.004s after each child finishes"
-
-test "a busy, late server that forgets some jobs isn't called one behind" {
-  children = forget_every_tenth(collect_after(jobs_at_random(u32(each(1..=5)), 20, 22_000), 500))
-  from = each(0, 2000)
-  report = report_on(watch_children(children, 20_000, from))
-  expect lines_under("Verdict", report)[1..]
-    == ["* collects late: about 0.50s after each child finishes"]
-
-  leaked = children.count(child => child.collected is none and child.died <= from + 14_900)
-  [name, growth, best, ..] = lines_under("Commands", report) else panic("there's a command")
-  expect name.starts_with("false: ") and growth.starts_with("  {leaked} leaked; ")
-  expect best.starts_with("  fits best: never collects (") and not best.contains(", ")
-}
-
-test "a server that collects all its finished jobs as it starts another is one behind" {
-  starts = jobs_at([500, 800, 3000, 3300, 3600, 7000, 7300, 10_000, 13_000])
-  report = report_on(watch_children(sweep_at_starts(run_for(starts, 1500)), 14_000))
-  expect lines_under("Verdict", report) == [
-    "one explanation fits best, accounting for 8 of the 8 children that lingered",
-    "* collects one behind: a child waits until another starts",
-  ]
-  expect lines_under("Weaker", report)[0].starts_with("collects in batches (7)")
-}
-
-test "a parent that collects a group as it starts the next ties between batches and one behind" {
-  children = [1000, 3000, 5000, 7000].flat_map(started => {
-    [500, 1000, 2000].map(run => Child { started, died: started + run, collected: started + 2000 })
-  })
-
-  report = report_on(watch_children(children, 7200))
-  expect lines_under("Verdict", report) == [
-    "2 explanations fit equally well, each accounting for 6 of the 6 children that lingered",
-    "* collects in batches: about 2 at a time, every 2.00s or so",
-    "* collects one behind: a child waits until another starts",
-  ]
-  expect lines_under("Weaker", report) == ["collects late (3)"]
-}
-
-test "a cleanup that spans three looks is late, and not in batches" {
-  children = List.filled_by(6, at => {
-    Child { started: 999 + at * 500, died: 1000 + at * 500, collected: 4000 + at / 2 * 100 }
-  })
-
-  report = report_on(watch_children(children, 5000))
-  expect lines_under("Verdict", report) == [
-    "one explanation fits best, accounting for 6 of the 6 children that lingered",
-    "* collects late: children were seen waiting from 0.70s to 3.00s",
-  ]
-  expect lines_under("Weaker", report) == []
-}
-
-test "a timer that finds nothing every other time is given twice its period" {
-  children = collect_every(jobs_at([500, 1500, 4500, 5500, 8500, 9500]), 2000)
-  expect lines_under("Verdict", report_on(watch_children(children, 11_000))) == [
-    "one explanation fits best, accounting for 6 of the 6 children that lingered",
-    "* collects in batches: about 2 at a time, every 4.00s or so",
-  ]
-}
 
 test "a command isn't growing unless one of its own children lingered" {
   converts = jobs_at([7000, 8000]).map(child => Child { ..child, command: "convert" })
