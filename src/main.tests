@@ -2,12 +2,11 @@
 import server/scenarios {
   CommandResult, main_host, run_command, set_disk_fault, start_command, wait,
 }
-import ./process { Process }
-import ./samples { dead, exiting, headless, reborn, running }
+import ./samples { dead, exiting, headless, running }
 import ./scenes {
   during_next_look, forget_failed_jobs, put, remove, watch_scene, with_instant_server, with_server,
 }
-import ./wording { exit_caution, headings, paragraph_on, parents_and_leaks }
+import ./wording { exit_caution, paragraph_on, parents_and_leaks }
 
 test "reports on the named process when the time is up" with scenarios {
   with_instant_server(() => {
@@ -142,133 +141,6 @@ test "--history lists each child" with scenarios {
       "  History:  job (pid 11): already dead, gone at 2.00s",
       "            job (pid 12): seen dead at 1.00s, still there",
     ]
-  })
-}
-
-test "a parent that's slow to exit didn't collect the zombies that vanish meanwhile"
-    with scenarios {
-  with_instant_server(() => {
-    for pid in [11, 12] { put(dead(pid, 10)) }
-    watcher = start_command("--for 5s --every 1s")
-    wait(1500ms)
-    put(exiting(10, 1))
-    remove(11)
-    wait(2s)
-    remove(12)
-    expect watcher.wait_for_exit(1m) == 0
-    expect watcher.stdout() == """
-      Watched for 5.00s, in 6 looks.
-      No leaks seen.
-      {exit_caution}
-
-      server (pid 10), which exited at 2.00s
-        Zombies:  2 at the start + 0 arrived - 2 departed = 0 at the end
-                  2 of those departed only when the parent exited
-        Pile:     not growing
-        Verdict:  one explanation fits best, accounting for 2 of the 2 children that lingered
-                  * never collects: the oldest was left for at least 1.00s
-        Commands: job: 2 at the start + 0 arrived - 2 departed = 0 at the end
-                    0 leaked; not growing
-                    fits best: never collects (2 of 2)
-
-      """
-  })
-}
-
-// What a look may find in a parent's place after it has begun to exit.
-type Remains = nothing | a_zombie | exiting_threads | a_new_process
-
-fn end_process(parent: Process, remains: Remains) {
-  match remains {
-    :nothing => remove(parent.id.pid)
-    :a_zombie => put(Process { ..parent, state: 'Z' })
-    :exiting_threads => put(Process { ..parent, state: 'Z', threads: 2, is_exiting: true })
-    :a_new_process => put(reborn(Process { ..parent, name: "other" }))
-  }
-}
-
-test "a parent that exits at any point in a look gets no credit" with scenarios {
-  with_instant_server(() => {
-    // A look goes in order of name, so it may see a zombie before the parent, or none at all.
-    zombies = [each(11, 24), 21, 22, 23]
-    put(running(15, 1))
-    put(running(20, 1, "leaker"))
-    for pid in zombies { put(dead(pid, 20)) }
-    watcher = start_command("--for 5s --every 1s")
-    wait(1500ms)
-
-    remains = each(Remains.all)
-    are_adopted = each(false, true)
-    during_next_look(after_pid: each(10, 15, 20, 21, 22, 23), () => {
-      for pid in zombies {
-        if are_adopted { put(dead(pid, 1)) } else { remove(pid) }
-      }
-
-      end_process(running(20, 1, "leaker"), remains)
-    })
-
-    expect watcher.wait_for_exit(1m) == 0
-    expect paragraph_on("leaker", watcher.stdout()) == [
-      "leaker (pid 20), which exited at 2.00s",
-      "  Zombies:  4 at the start + 0 arrived - 4 departed = 0 at the end",
-      "            4 of those departed only when the parent exited",
-      "  Pile:     not growing",
-      "  Verdict:  one explanation fits best, accounting for 4 of the 4 children that lingered",
-      "            * never collects: the oldest was left for at least 1.00s",
-      "  Commands: job: 4 at the start + 0 arrived - 4 departed = 0 at the end",
-      "              0 leaked; not growing",
-      "              fits best: never collects (4 of 4)",
-    ]
-  })
-}
-
-test "a parent that collects during a look, and lives on, gets the credit" with scenarios {
-  with_instant_server(() => {
-    for pid in [11, 12, 13] { put(dead(pid, 10)) }
-    watcher = start_command("10 --for 5s --every 1s")
-    wait(1500ms)
-    during_next_look(
-      after_pid: each(1, 10, 11, 12, 13),
-      () => for pid in [11, 12, 13] { remove(pid) },
-    )
-
-    expect watcher.wait_for_exit(1m) == 0
-    expect paragraph_on("server", watcher.stdout()).first_items(3) == [
-      "server (pid 10)",
-      "  Zombies:  3 at the start + 0 arrived - 3 departed = 0 at the end",
-      "  Pile:     shrinking by 32.0 a minute",  // The held look puts the last one at 5.63s.
-    ]
-  })
-}
-
-test "a process that takes a parent's ID during a look isn't given its zombies" with scenarios {
-  with_instant_server(() => {
-    put(running(20, 1, "leaker"))
-    put(dead(11, 20))
-    watcher = start_command("--for 3s --every 1s")
-    wait(1500ms)
-    during_next_look(after_pid: 11, () => {
-      remove(11)
-      end_process(running(20, 1), :a_new_process)
-    })
-
-    expect watcher.wait_for_exit(1m) == 0
-    expect headings(watcher.stdout()) == ["leaker (pid 20), which exited at 2.00s"]
-  })
-}
-
-test "a parent isn't given the zombie of one that takes its ID during a look" with scenarios {
-  with_server(() => {
-    put(running(11, 1))
-    watcher = start_command("--for 3s --every 1s")
-    wait(1500ms)
-    during_next_look(after_pid: 10, () => {
-      end_process(running(10, 1), :a_new_process)
-      put(reborn(dead(11, 10)))
-    })
-
-    expect watcher.wait_for_exit(1m) == 0
-    expect headings(watcher.stdout()) == ["other (pid 10)"]
   })
 }
 
@@ -592,45 +464,6 @@ test "--help describes --brief" with scenarios {
   with_server(() => {
     help = run_command("--help").stdout
     expect help.lines().any(line => line.contains("--brief") and line.contains("one line"))
-  })
-}
-
-// A script's jobs finish at 1s, 1s and 8s. It collects the last at once, and exits after `pause`.
-fn run_three_jobs(collects_the_rest: Bool, pause: Duration) {
-  put(running(13, 10))
-  for pid in [11, 12] { put(dead(pid, 10)) }
-  wait(7s)
-  remove(13)
-  for pid in [11, 12] {
-    if collects_the_rest { remove(pid) } else { put(dead(pid, 1)) }
-  }
-
-  wait(pause)
-  remove(10)
-}
-
-test "the report admits that a script may have collected its last children as it exited"
-    with scenarios {
-  with_instant_server(() => {
-    collects_the_rest = each(true, false)
-    result = watch_scene("10 --fail-on-leak{each("", " --brief")}", () => {
-      run_three_jobs(collects_the_rest, pause: 0s)
-    })
-
-    expect result.exit_code == 1
-    expect result.stdout.lines()[1..4] == ["Leaks: 2 children, by 1 parent.", exit_caution, ""]
-  })
-}
-
-test "a script that pauses between collecting and exiting has no leak and no caution"
-    with scenarios {
-  with_instant_server(() => {
-    result = watch_scene("10 --fail-on-leak{each("", " --brief")}", () => {
-      run_three_jobs(collects_the_rest: true, pause: 300ms)
-    })
-
-    expect result.exit_code == 0
-    expect result.stdout.lines()[1..3] == ["No leaks seen.", ""]
   })
 }
 

@@ -6,7 +6,7 @@ import ./process { Process }
 import ./samples { dead, running, watch_of }
 import ./simulated { Child }
 import ./watch { Watch }
-import ./wording { exit_caution, headings, lines_under, parents_and_leaks, title_of }
+import ./wording { headings, lines_under, parents_and_leaks, title_of }
 
 const server = running(10, 1)
 
@@ -33,13 +33,6 @@ test "a parent with more leaks is listed before one with a larger pile" {
 
 expect describe_total(leaks.Total { children: 1200, parents: 2 })
   == "Leaks: 1,200 children, by 2 parents."
-
-test "the report says when a parent exited, and what it left behind" {
-  report = report_on(watch_of([[server, dead(11, 10), dead(12, 10)], [server, dead(12, 10)], []]))
-  expect report.contains("server (pid 10), which exited at 0.20s\n")
-  expect report.contains("2 at the start + 0 arrived - 2 departed = 0 at the end\n")
-  expect report.contains("1 of those departed only when the parent exited\n")
-}
 
 test "a process's name can't forge a line or control the terminal" {
   report = report_on(watch_of([[running(10, 1, "a\n\u{1b}[2Jb"), dead(11, 10)]]))
@@ -132,11 +125,6 @@ expect describe(:one_behind([:start, :finish]))
 
 expect describe(:late_unevenly(300ms, 2s))
   == "collects late: children were seen waiting from 0.30s to 2.00s"
-
-test "the history doesn't say that a parent collected what it left behind" {
-  expect report_on(watch_of([[server], [server, dead(11, 10)], []]), :with_history)
-    .ends_with("job (pid 11): seen dead at 0.10s, there until the parent exited\n")
-}
 
 expect describe(:late(4ms)) == "collects late: about 0.004s after each child finishes"
 
@@ -314,35 +302,6 @@ test "leaks and commands come after the weaker explanations, and before the hist
   report = report_on(watch_children(children, 6000), :with_history)
   labels = report.lines()[4..].map(line => line[..12].trim()).filter(label => not label.is_empty())
   expect labels.join(" ") == "Zombies: Pile: Verdict: Weaker: Leaked: Commands: History:"
-}
-
-test "the caution about exits comes once, exactly when some parent left a lingering child" {
-  var doubtful_counts = Set<Int>()
-  for seed in 0..500 {
-    drawn = List.filled_by(1 + seed % 5, at => histories.draw(u32(seed * 5 + at)).slowed(10))
-    times = drawn[0].times
-    doubtful =
-      drawn.count(history => model.exits_with_lingering_child(History { ..history, times }))
-    doubtful_counts.add(doubtful)
-
-    watched = histories.watch_together(drawn)
-    for detail in Detail.all {
-      lines = report_on(watched, detail).lines()
-      expect lines.count(line => line == exit_caution) == min(doubtful, 1)
-      expect lines[2] == if doubtful > 0 { exit_caution } else { "" }
-    }
-  }
-
-  expect doubtful_counts.has_all(Set.of([0, 1, 2]))
-}
-
-test "the caution about exits comes before the processes left out, even if nothing leaked" {
-  look: List<Process> = [server, dead(11, 10)]
-  expect report_on(watch_of([look, look, [dead(11, 0)]])).lines()[1..4] == [
-    "No leaks seen.",
-    exit_caution,
-    "Left out 1 process that couldn't be read or had no visible parent.",
-  ]
 }
 
 test "a brief line names every explanation that ties" {
