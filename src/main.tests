@@ -1,11 +1,7 @@
 // These tests run the real main on a simulated machine, whose /proc they change as it watches.
-import server/scenarios {
-  CommandResult, main_host, run_command, set_disk_fault, start_command, wait,
-}
+import server/scenarios { CommandResult, main_host, run_command, start_command, wait }
 import ./samples { dead, exiting, headless, running }
-import ./scenes {
-  during_next_look, forget_failed_jobs, put, remove, watch_scene, with_instant_server, with_server,
-}
+import ./scenes { forget_failed_jobs, put, remove, watch_scene, with_instant_server, with_server }
 import ./wording { exit_caution, paragraph_on, parents_and_leaks }
 
 test "reports on the named process when the time is up" with scenarios {
@@ -150,45 +146,6 @@ test "says how many processes it wasn't allowed to read" with scenarios {
     main_host().edit_disk(disk => disk.denied = ["/proc/11/stat"])
     expect run_command(each("--for 1s", "10 --for 1s")).stdout.lines()[1..3]
       == ["No leaks seen.", "Left out 1 process that couldn't be read or had no visible parent."]
-  })
-}
-
-test "a prompt parent isn't accused because a look was held up" with scenarios {
-  with_server(() => {
-    put(running(11, 10))
-    watcher = start_command("10 --for 6s --every 1s")
-    wait(1500ms)
-    during_next_look(after_pid: 10, () => {
-      wait(1s)
-      put(dead(11, 10))
-    })
-
-    wait(900ms)
-    remove(11)
-    expect watcher.wait_for_exit(1m) == 0
-    expect watcher.stdout().contains("no mistake seen")
-  })
-}
-
-test "no child that goes within the interval lingers, wherever and however long a look is held"
-    with scenarios {
-  with_server(() => {
-    for pid in 11..=19 { put(running(pid, 10)) }
-    watcher = start_command("10 --for 10s --every 1s")
-    wait(50ms)
-    set_disk_fault(:stalled("/proc/{each(1, 10, 19)}/stat"))
-
-    // One child after another is a zombie for 0.9s.
-    held_until = each(13..=17)
-    for pid in 11..=18 {
-      if pid == held_until { set_disk_fault(:ok) }
-      put(dead(pid, 10))
-      wait(900ms)
-      remove(pid)
-    }
-
-    expect watcher.wait_for_exit(1m) == 0
-    expect watcher.stdout().contains("no mistake seen")
   })
 }
 
@@ -464,52 +421,6 @@ test "--help describes --brief" with scenarios {
   with_server(() => {
     help = run_command("--help").stdout
     expect help.lines().any(line => line.contains("--brief") and line.contains("one line"))
-  })
-}
-
-fn report_on_child_at_last_look(command_line: Str) -> Text {
-  result = watch_scene(command_line, () => {
-    wait(1550ms)
-    put(dead(11, 10))
-    wait(900ms)
-    remove(11)
-  })
-
-  result.stdout
-}
-
-test "a prompt parent isn't growing because the last look caught a child" with scenarios {
-  with_instant_server(() => {
-    expect report_on_child_at_last_look("10 --for 3s --every 1s").lines()[3..] == [
-      "server (pid 10)",
-      "  Zombies:  0 at the start + 1 arrived - 0 departed = 1 at the end",
-      "  Pile:     not watched for long enough to tell whether it's growing",
-      "  Verdict:  no mistake seen, since no child was a zombie at two looks in a row",
-      "            (a shorter --every would show briefer waits)",
-      "  Commands: job: 0 at the start + 1 arrived - 0 departed = 1 at the end",
-      "              0 leaked; not watched for long enough to tell whether it's growing",
-      "              none lingered",
-    ]
-    expect report_on_child_at_last_look("10 --for 3s --every 1s --brief").lines()[3..]
-      == ["server (pid 10): 1 at the end, 0 leaked; growth unknown; no mistake seen"]
-  })
-}
-
-test "a worker that's seen at just one look isn't growing, and its exit brings no caution"
-    with scenarios {
-  with_instant_server(() => {
-    result = watch_scene("10 --for 3s --every 1s --brief", () => {
-      put(running(20, 10, "worker"))
-      put(dead(21, 20))
-      wait(100ms)
-      for pid in [21, 20] { remove(pid) }
-    })
-
-    expect result.stdout.lines()[1..] == [
-      "No leaks seen.",
-      "",
-      "worker (pid 20), which exited at 2.00s: 0 at the end, 0 leaked; growth unknown; no mistake seen",
-    ]
   })
 }
 

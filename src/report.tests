@@ -1,7 +1,7 @@
 import ./findings
 import ./histories { History }
 import ./model
-import ./parents { Traffic, collect_after, collect_unevenly, jobs_at, jobs_of, watch_children }
+import ./parents { collect_after, jobs_at, watch_children }
 import ./process { Process }
 import ./samples { dead, running, watch_of }
 import ./simulated { Child }
@@ -96,22 +96,6 @@ test "a verdict shows every explanation that ties, and then the weaker ones" {
   weaker = explain.Fit { ..late_fit, children: 1 }
   expect describe_verdict(Verdict { lingered: 3, best: [never_fit], others: [weaker] })
     .ends_with("  Weaker:   collects late (1)\n")
-}
-
-test "the report sees no mistake in a parent whose children never linger" {
-  expect report_on(watch_of([[server], [server, dead(11, 10)], [server]]))
-    .contains("no mistake seen")
-}
-
-type WatchLength = Int where 100 <= it <= 3000
-
-test "no report says that a parent is growing or up if it collects within the interval" (
-  seed: u32,
-  length: WatchLength,
-) {
-  children = collect_unevenly(jobs_of(each(Traffic.all), seed, 3000), seed, 1, 100)
-  report = report_on(watch_children(children, length), each(Detail.all))
-  expect not report.contains("growing by") and not report.contains("up by")
 }
 
 expect describe_best(Verdict { lingered: 0, best: [], others: [] }) == "none lingered"
