@@ -2,7 +2,7 @@
 import server/scenarios { CommandResult, main_host, run_command, start_command, wait }
 import ./samples { dead, exiting, headless, running }
 import ./scenes { forget_failed_jobs, put, remove, watch_scene, with_instant_server, with_server }
-import ./wording { exit_caution, paragraph_on, parents_and_leaks }
+import ./wording { paragraph_on, parents_and_leaks }
 
 test "reports on the named process when the time is up" with scenarios {
   with_instant_server(() => {
@@ -313,114 +313,6 @@ test "a child's command is its name once it's dead" with scenarios {
       "              1 leaked; up by 6.0 a minute overall, but no higher than in the first half of the watch",
       "              fits best: never collects (1 of 1), collects one behind (1 of 1)",
     ]
-  })
-}
-
-test "--brief gives a parent one line, and the same status as the full report" with scenarios {
-  with_instant_server(() => {
-    (option, status) = each(("", 0), (" --fail-on-leak", 1))
-    result = watch_scene("10 --brief --for 10s{option}", forget_failed_jobs)
-    expect result.exit_code == status and result.stderr == ""
-    expect result.stdout == """
-      Watched for 10.00s, in 101 looks.
-      Leaks: 3 children, by 1 parent.
-
-      server (pid 10): 3 at the end, 3 leaked (worst: false); up by 18.0 a minute; collects late
-
-      """
-  })
-}
-
-// The worker's children finish at 1s and 6s, and it exits at 8s. The server's finish at 7s and 9s.
-fn report_on_two_forgetful_parents(command_line: Str) -> Text {
-  put(running(15, 10, "worker"))
-  result = watch_scene(command_line, () => {
-    put(dead(16, 15))
-    wait(5s)
-    put(dead(17, 15))
-    wait(1s)
-    put(dead(18, 10, "sh"))
-    wait(1s)
-    for pid in 15..=17 { remove(pid) }
-    wait(1s)
-    put(dead(19, 10, "sh"))
-  })
-
-  result.stdout
-}
-
-test "a worker that leaked and exited has the first brief line" with scenarios {
-  with_instant_server(() => {
-    expect report_on_two_forgetful_parents("10 --brief --for 10s").lines()[1..] == [
-      "Leaks: 1 child, by 1 parent.",
-      exit_caution,
-      "",
-      "worker (pid 15), which exited at 8.00s: 0 at the end, 1 leaked (worst: job); growing by 15.2 a minute; never collects",
-      "server (pid 10): 2 at the end, 0 leaked; growing by 12.0 a minute; never collects",
-    ]
-  })
-}
-
-test "--leak-after changes the brief lines' leaks, and so their order" with scenarios {
-  with_instant_server(() => {
-    report = report_on_two_forgetful_parents("10 --brief --for 10s --leak-after 500ms")
-    expect report.lines()[1..] == [
-      "Leaks: 4 children, by 2 parents.",
-      exit_caution,
-      "",
-      "server (pid 10): 2 at the end, 2 leaked (worst: sh); growing by 12.0 a minute; never collects",
-      "worker (pid 15), which exited at 8.00s: 0 at the end, 2 leaked (worst: job); growing by 15.2 a minute; never collects",
-    ]
-  })
-}
-
-test "a brief line accuses a prompt parent of nothing" with scenarios {
-  with_instant_server(() => {
-    result = watch_scene("10 --brief --for 5s", () => {
-      wait(1s)
-      put(dead(11, 10))
-      wait(100ms)
-      remove(11)
-    })
-
-    expect result.stdout.lines()[3..]
-      == ["server (pid 10): 0 at the end, 0 leaked; not growing; no mistake seen"]
-  })
-}
-
-test "after just one look, a brief line's growth is unknown" with scenarios {
-  with_instant_server(() => {
-    for pid in [11, 12] { put(dead(pid, 10)) }
-    watcher = start_command("10 --brief --every 10s")
-    wait(1s)
-    watcher.signal(:int)
-    expect watcher.wait_for_exit(1s) == 0
-    expect watcher.stdout().lines()[3..]
-      == ["server (pid 10): 2 at the end, 0 leaked; growth unknown; no mistake seen"]
-  })
-}
-
-test "--brief changes nothing if no zombie was seen" with scenarios {
-  with_instant_server(() => {
-    result = run_command("10 --brief --for 1s")
-    expect result == run_command("10 --for 1s")
-    expect result.stdout.ends_with("\n\nNo uncollected children were seen.\n")
-  })
-}
-
-test "refuses --brief with --history, before the watch begins" with scenarios {
-  with_server(() => {
-    watcher = start_command(each("--brief --history --for 10s", "10 --history --brief"))
-    expect watcher.wait_for_exit(1s) == 2
-    expect watcher.stdout() == "" and not watcher.stderr().contains("Watching")
-    expect watcher.stderr().contains("--brief can't be used with --history")
-  })
-}
-
-test "--help describes --brief" with scenarios {
-  with_server(() => {
-    help = run_command("--help").stdout
-    expect help.lines().any(line => line.contains("--brief") and line.contains("one line"))
   })
 }
 

@@ -287,95 +287,3 @@ test "leaks and commands come after the weaker explanations, and before the hist
   labels = report.lines()[4..].map(line => line[..12].trim()).filter(label => not label.is_empty())
   expect labels.join(" ") == "Zombies: Pile: Verdict: Weaker: Leaked: Commands: History:"
 }
-
-test "a brief line names every explanation that ties" {
-  look: List<Process> = [server, dead(11, 10)]
-  expect report_on(watch_of([look, look]), :brief).lines()[3..]
-    == ["server (pid 10): 1 at the end, 0 leaked; not growing; never collects, collects one behind"]
-}
-
-test "a brief line names the command with the most leaks, and has commas in its counts" {
-  zombies = List.filled_by(1500, at => dead(1000 + at, 10, if at < 300 { "awk" } else { "sh" }))
-  watched = watch_of(List.filled(61, zombies + [server]))
-  expect report_on(watched, :brief).lines()[3..]
-    == ["server (pid 10): 1,500 at the end, 1,500 leaked (worst: sh); not growing; never collects"]
-}
-
-test "a brief report says what it couldn't see, and no name can forge a line in it" {
-  look: List<Process> = [
-    running(10, 1, "a\nb"),
-    dead(11, 10, "c\n\u{1b}d"),
-    dead(12, 10),
-    dead(13, 0),
-  ]
-  expect report_on(watch_of([look, look], interval: 6s), :brief) == """
-    Watched for 6.00s, in 2 looks.
-    Leaks: 2 children, by 1 parent.
-    Left out 1 process that couldn't be read or had no visible parent.
-
-    a\u{fffd}b (pid 10): 2 at the end, 2 leaked (worst: c\u{fffd}\u{fffd}d); not growing; never collects
-
-    """
-}
-
-// Works out a parent's brief line from just the text of its paragraph in the full report.
-fn abridge_parent(paragraph: Str) -> Text {
-  final = lines_under("Zombies", paragraph)[0].split_text("= ").list()[1]
-  leaked = if lines_under("Leaked", paragraph) is [line] {
-    "{line.cut(' ').0} leaked (worst: {lines_under("Commands", paragraph)[0].cut(':').0})"
-  } else {
-    "0 leaked"
-  }
-
-  trend = lines_under("Pile", paragraph)[0]
-    .replace(" overall, but no higher than in the first half of the watch", "")
-    .replace("not watched for long enough to tell whether it's growing", "growth unknown")
-  best = lines_under("Verdict", paragraph)
-    .filter_map(line => "{(try line.strip_prefix("* ")).cut(':').0}")
-  verdict = if best.is_empty() { "no mistake seen" } else { best.join(", ") }
-  "{paragraph.lines()[0]}: {final}, {leaked}; {trend}; {verdict}\n"
-}
-
-fn abridge(full: Str) -> Text {
-  if full.ends_with("No uncollected children were seen.\n") { return full }
-
-  paragraphs = full.split_text("\n\n").list()
-  "{paragraphs[0]}\n\n{paragraphs[1..].map(abridge_parent).join("")}"
-}
-
-test "the brief report has the full one's parents, order and numbers, with each kind of line" {
-  set_time_limit(120s)
-  var printed = ""
-  for seed in 0..500 {
-    drawn = List.filled_by(1 + seed % 5, at => {
-      histories.draw(u32(seed * 5 + at)).slowed(10).with_commands([1, 3, 12][seed % 3])
-    })
-
-    watched = histories.watch_together(drawn)
-    leak_after: Duration? = if seed % 2 == 0 { none } else { 2s }
-    brief = report_on(watched, :brief, leak_after)
-    expect brief == abridge(report_on(watched, :full, leak_after))
-    printed.add(brief)
-  }
-
-  kinds = [
-    "No uncollected children",
-    "which exited at",
-    " 0 leaked; ",
-    "(worst: c1)",
-    "(worst: c3)",
-    "; growing by",
-    "; up by",
-    "; not growing",
-    "; shrinking by",
-    "; growth unknown",
-    "; no mistake seen\n",
-    "; never collects\n",
-    "; collects late\n",
-    "; collects in batches\n",
-    "; collects one behind\n",
-    "; never collects, collects",
-    "; collects late, collects",
-  ]
-  expect kinds.filter(kind => not printed.contains(kind)) == []
-}
