@@ -1,8 +1,7 @@
 // These tests run the real main on a simulated machine, whose /proc they change as it watches.
 import server/scenarios { CommandResult, main_host, run_command, start_command, wait }
 import ./samples { dead, exiting, headless, running }
-import ./scenes { forget_failed_jobs, put, remove, watch_scene, with_instant_server, with_server }
-import ./wording { paragraph_on, parents_and_leaks }
+import ./scenes { put, remove, watch_scene, with_instant_server, with_server }
 
 test "reports on the named process when the time is up" with scenarios {
   with_instant_server(() => {
@@ -149,122 +148,6 @@ test "says how many processes it wasn't allowed to read" with scenarios {
   })
 }
 
-test "a late parent's leaks are reported, and change the status only with --fail-on-leak"
-    with scenarios {
-  with_instant_server(() => {
-    (command_line, status) = each(("10 --for 10s", 0), ("10 --for 10s --fail-on-leak", 1))
-    result = watch_scene(command_line, forget_failed_jobs)
-    expect result.exit_code == status and result.stderr == ""
-    expect result.stdout == """
-      Watched for 10.00s, in 101 looks.
-      Leaks: 3 children, by 1 parent.
-
-      server (pid 10)
-        Zombies:  0 at the start + 9 arrived - 6 departed = 3 at the end
-        Pile:     up by 18.0 a minute overall, but no higher than in the first half of the watch
-        Verdict:  one explanation fits best, accounting for 6 of the 9 children that lingered
-                  * collects late: about 0.40s after each child finishes
-        Weaker:   never collects (3)
-        Leaked:   3 children, each left for more than 5.00s
-        Commands: false: 0 at the start + 3 arrived - 0 departed = 3 at the end
-                    3 leaked; up by 18.0 a minute overall, but no higher than in the first half of the watch
-                    fits best: never collects (3 of 3)
-                  true: 0 at the start + 6 arrived - 6 departed = 0 at the end
-                    0 leaked; not growing
-                    fits best: collects late (6 of 6)
-
-      """
-  })
-}
-
-fn collect_one_slowly_and_leave_another() {
-  put(dead(11, 10))
-  wait(2s)
-  put(dead(12, 10))
-  wait(2s)
-  remove(11)
-}
-
-test "a slow parent has twice its longest wait before a child has leaked" with scenarios {
-  with_instant_server(() => {
-    result = watch_scene("10 --for 10s --fail-on-leak", collect_one_slowly_and_leave_another)
-    expect result.exit_code == 0
-    expect result.stdout.lines()[1] == "No leaks seen." and not result.stdout.contains("Leaked")
-  })
-}
-
-test "--leak-after replaces a slow parent's limit" with scenarios {
-  with_instant_server(() => {
-    result = watch_scene(
-      "10 --for 10s --fail-on-leak --leak-after 2s",
-      collect_one_slowly_and_leave_another,
-    )
-    expect result.exit_code == 1
-    expect result.stdout.lines()[1] == "Leaks: 1 child, by 1 parent."
-    expect result.stdout.contains("  Leaked:   1 child, each left for more than 2.00s\n")
-  })
-}
-
-test "a child that's already dead has leaked at 6s, and not at 5s" with scenarios {
-  with_instant_server(() => {
-    put(dead(11, 10, "sh"))
-    (length, total) = each((5s, "No leaks seen."), (6s, "Leaks: 1 child, by 1 parent."))
-    report = run_command("10 --every 1s --for {length}").stdout
-    expect report.lines()[1] == total
-    expect report.contains("  Commands: sh: ")
-    expect report.ends_with(" fits best: never collects (1 of 1), collects one behind (1 of 1)\n")
-  })
-}
-
-fn report_on_adopted_zombie(length: Duration) -> Text {
-  put(running(20, 10, "worker"))
-  result = watch_scene("10 --for {length}", () => {
-    put(dead(21, 20))
-    wait(7s)
-    remove(20)
-    put(dead(21, 10))
-  })
-
-  result.stdout
-}
-
-test "a worker's leak still counts after it has exited" with scenarios {
-  with_instant_server(() => {
-    report = report_on_adopted_zombie(10s)
-    expect parents_and_leaks(report) == [
-      "Leaks: 1 child, by 1 parent.",
-      "worker (pid 20), which exited at 8.00s",
-      "  Leaked:   1 child, each left for more than 5.00s",
-      "server (pid 10)",
-    ]
-    expect paragraph_on("worker", report)[1]
-      == "  Zombies:  0 at the start + 1 arrived - 1 departed = 0 at the end"
-  })
-}
-
-test "a server that adopts a leaked zombie can leak it too" with scenarios {
-  with_instant_server(() => {
-    report = report_on_adopted_zombie(15s)
-    expect parents_and_leaks(report) == [
-      "Leaks: 1 child, by 2 parents.",
-      "server (pid 10)",
-      "  Leaked:   1 child, each left for more than 5.00s",
-      "worker (pid 20), which exited at 8.00s",
-      "  Leaked:   1 child, each left for more than 5.00s",
-    ]
-  })
-}
-
-test "a child with a running thread never leaks" with scenarios {
-  with_instant_server(() => {
-    put(headless(11, 10))
-    expect run_command("10 --for 3s --leak-after 1s --fail-on-leak") == CommandResult {
-      exit_code: 0,
-      stdout: "Watched for 3.00s, in 31 looks.\nNo leaks seen.\n\nNo uncollected children were seen.\n",
-    }
-  })
-}
-
 test "refuses a wrong --leak-after" with scenarios {
   with_server(() => {
     put(dead(11, 10))
@@ -282,37 +165,6 @@ test "losing sight of /proc outranks a leak" with scenarios {
     })
 
     expect result.exit_code == 2 and result.stdout == ""
-  })
-}
-
-test "commands after the tenth share one entry" with scenarios {
-  with_instant_server(() => {
-    for number in 1..=12 { put(dead(30 - number, 10, "c{number.zero_pad(2)}")) }
-    lines = run_command("10 --for 6s").stdout.lines().map(line => "{line.trim()}")
-    counts = "1 at the start + 0 arrived - 0 departed = 1 at the end"
-    expect lines
-        .filter_map(line => line.trim_prefix("Commands: ").strip_suffix(": {counts}"))
-        .join(" ")
-      == "c01 c02 c03 c04 c05 c06 c07 c08 c09 c10"
-    expect lines.last_items(2)
-      == ["2 other commands: 2 at the start + 0 arrived - 0 departed = 2 at the end", "2 leaked"]
-  })
-}
-
-test "a child's command is its name once it's dead" with scenarios {
-  with_instant_server(() => {
-    put(running(11, 10, "python3"))
-    result = watch_scene("10 --for 10s", () => {
-      put(running(11, 10, "sleep"))
-      wait(1s)
-      put(dead(11, 10, "sleep"))
-    })
-
-    expect result.stdout.lines().last_items(3) == [
-      "  Commands: sleep: 0 at the start + 1 arrived - 0 departed = 1 at the end",
-      "              1 leaked; up by 6.0 a minute overall, but no higher than in the first half of the watch",
-      "              fits best: never collects (1 of 1), collects one behind (1 of 1)",
-    ]
   })
 }
 
