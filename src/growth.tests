@@ -1,6 +1,15 @@
+import ./histories { History }
+import ./parents { jobs_at, watch_children }
 import ./process { Process }
+import ./report { report_on }
 import ./samples { dead, running, snapshot_of, watch_of }
+import ./simulated { Child }
 import ./watch { Watch }
+import ./wording { lines_under }
+
+type SmallSize = Int where 0 <= it <= 4
+
+type Gap = Int where 1 <= it <= 6
 
 fn look_with(size: Int) -> List<Process> {
   List.filled_by(size, index => dead(11 + index, 10)) + [running(10, 1)]
@@ -13,6 +22,22 @@ fn growth_of_looks(looks: [List<Process>]) -> Growth? {
 
 // The growth of a pile that has these sizes at looks 100 ms apart.
 fn growth_of(sizes: [Int]) -> Growth? { growth_of_looks(sizes.map(size => look_with(size))) }
+
+// Three children finish and stay, in a watch of 20s that has no look within the `gap`.
+fn growth_with_gap(gap: (Int, Int), finish: Int) -> List<Text> {
+  millis = List.filled_by(201, look => look * 100).filter(time => time <= gap.0 or time >= gap.1)
+  died = millis.count(time => time < finish)
+  history = History {
+    times: millis.map(time => Duration.from_ms(time)),
+    children: List.filled(3, Child { started: died, died }),
+    until: millis.size - 1,
+  }
+
+  report = report_on(history.watch())
+  [lines_under("Pile", report)[0], lines_under("Commands", report)[1].trim_prefix("  3 leaked; ")]
+}
+
+// ---- The trend and the rate ----
 
 expect growth_of([2, 3, 4, 5, 6]) == Growth { change: 4, over: 400ms, trend: :growing }
 expect growth_of([0, 0, 0, 1, 1]) == Growth { change: 1, over: 400ms, trend: :growing }
@@ -33,25 +58,6 @@ test "growth covers only the time that the parent was running" {
     == Growth { change: 2, over: 200ms, trend: :growing }
 }
 
-test "the first half is half of the parent's time, and not of the whole watch" {
-  expect growth_of_looks([[], [], [], [], look_with(2), look_with(2), look_with(2)])
-    == Growth { change: 2, over: 300ms, trend: :up }
-}
-
-test "a part of the pile is measured over all of the parent's time" {
-  watched = watch_of([2, 1, 1, 2, 2].map(size => look_with(size)))
-  parent = watched.parents()[0]
-  [kept, went, came] = parent.pile.stays() else panic("there were three")
-  expect measure_part([kept], parent, watched.times)
-    == Growth { change: 0, over: 400ms, trend: :unchanged }
-  expect measure_part([went], parent, watched.times)
-    == Growth { change: -1, over: 400ms, trend: :shrinking }
-  expect measure_part([came], parent, watched.times)
-    == Growth { change: 1, over: 400ms, trend: :growing }
-}
-
-type SmallSize = Int where 0 <= it <= 4
-
 test "growth agrees with the pile's size at each look" (
   first: SmallSize,
   middle: List<SmallSize>,
@@ -70,7 +76,22 @@ test "growth agrees with the pile's size at each look" (
   expect (growth.trend is :growing) == first_half.all(size => size < last)
 }
 
-type Gap = Int where 1 <= it <= 6
+// ---- The first half of the watch ----
+
+test "the first half is half of the parent's time, and not of the whole watch" {
+  expect growth_of_looks([[], [], [], [], look_with(2), look_with(2), look_with(2)])
+    == Growth { change: 2, over: 300ms, trend: :up }
+}
+
+test "a pile that filled early isn't growing because later looks were missed" {
+  expected = "up by 9.0 a minute overall, but no higher than in the first half of the watch"
+  expect growth_with_gap((9000, 18_000), finish: 6000) == [expected, expected]
+}
+
+test "a pile that filled late is growing, though earlier looks were missed" {
+  expected = "growing by 9.0 a minute"
+  expect growth_with_gap((1000, 10_000), finish: 12_000) == [expected, expected]
+}
 
 test "the first half goes by time, however the looks are spaced and whenever the parent began" (
   before: List<Gap>,
@@ -102,4 +123,33 @@ test "the first half goes by time, however the looks are spaced and whenever the
     over: now - began,
     trend: if is_growing { :growing } else { :up },
   }
+}
+
+// ---- A command's part of the pile ----
+
+test "a part of the pile is measured over all of the parent's time" {
+  watched = watch_of([2, 1, 1, 2, 2].map(size => look_with(size)))
+  parent = watched.parents()[0]
+  [kept, went, came] = parent.pile.stays() else panic("there were three")
+  expect measure_part([kept], parent, watched.times)
+    == Growth { change: 0, over: 400ms, trend: :unchanged }
+  expect measure_part([went], parent, watched.times)
+    == Growth { change: -1, over: 400ms, trend: :shrinking }
+  expect measure_part([came], parent, watched.times)
+    == Growth { change: 1, over: 400ms, trend: :growing }
+}
+
+test "a command isn't growing unless one of its own children lingered" {
+  converts = jobs_at([7000, 8000]).map(child => Child { ..child, command: "convert" })
+  ping = Child { started: 10_000, died: 10_000, command: "ping" }
+  report = report_on(watch_children(converts + [ping], 10_000))
+  expect lines_under("Pile", report) == ["growing by 18.0 a minute"]
+  expect lines_under("Commands", report) == [
+    "convert: 0 at the start + 2 arrived - 0 departed = 2 at the end",
+    "  0 leaked; growing by 12.0 a minute",
+    "  fits best: never collects (2 of 2)",
+    "ping: 0 at the start + 1 arrived - 0 departed = 1 at the end",
+    "  0 leaked; not watched for long enough to tell whether it's growing",
+    "  none lingered",
+  ]
 }

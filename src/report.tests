@@ -59,30 +59,6 @@ test "a rate of growth is given in a unit that suits it" {
     == "up by 0.5 a day overall, but no higher than in the first half of the watch"
 }
 
-// Three children finish and stay, in a watch of 20s that has no look within the `gap`.
-fn growth_with_gap(gap: (Int, Int), finish: Int) -> List<Text> {
-  millis = List.filled_by(201, look => look * 100).filter(time => time <= gap.0 or time >= gap.1)
-  died = millis.count(time => time < finish)
-  history = History {
-    times: millis.map(time => Duration.from_ms(time)),
-    children: List.filled(3, Child { started: died, died }),
-    until: millis.size - 1,
-  }
-
-  report = report_on(history.watch())
-  [lines_under("Pile", report)[0], lines_under("Commands", report)[1].trim_prefix("  3 leaked; ")]
-}
-
-test "a pile that filled early isn't growing because later looks were missed" {
-  expected = "up by 9.0 a minute overall, but no higher than in the first half of the watch"
-  expect growth_with_gap((9000, 18_000), finish: 6000) == [expected, expected]
-}
-
-test "a pile that filled late is growing, though earlier looks were missed" {
-  expected = "growing by 9.0 a minute"
-  expect growth_with_gap((1000, 10_000), finish: 12_000) == [expected, expected]
-}
-
 test "a verdict shows every explanation that ties, and then the weaker ones" {
   never_fit = explain.Fit { explanation: :never_collects(4s), children: 2 }
   late_fit = explain.Fit { explanation: :late(300ms), children: 2 }
@@ -111,21 +87,6 @@ expect describe(:late_unevenly(300ms, 2s))
   == "collects late: children were seen waiting from 0.30s to 2.00s"
 
 expect describe(:late(4ms)) == "collects late: about 0.004s after each child finishes"
-
-test "a command isn't growing unless one of its own children lingered" {
-  converts = jobs_at([7000, 8000]).map(child => Child { ..child, command: "convert" })
-  ping = Child { started: 10_000, died: 10_000, command: "ping" }
-  report = report_on(watch_children(converts + [ping], 10_000))
-  expect lines_under("Pile", report) == ["growing by 18.0 a minute"]
-  expect lines_under("Commands", report) == [
-    "convert: 0 at the start + 2 arrived - 0 departed = 2 at the end",
-    "  0 leaked; growing by 12.0 a minute",
-    "  fits best: never collects (2 of 2)",
-    "ping: 0 at the start + 1 arrived - 0 departed = 1 at the end",
-    "  0 leaked; not watched for long enough to tell whether it's growing",
-    "  none lingered",
-  ]
-}
 
 fn expect_counts(history: History, report: Str) {
   seen = model.seen_dead(history)
