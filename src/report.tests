@@ -1,3 +1,4 @@
+// Tests of the full report's order and wording, and of its numbers against the plain model's.
 import ./findings
 import ./histories { History }
 import ./model
@@ -13,80 +14,6 @@ const server = running(10, 1)
 pub fn report_on(watched: Watch, detail: Detail = :full, leak_after: Duration? = none) -> Text {
   render(findings.overview_of(watched, leak_after), detail)
 }
-
-test "the parent with the largest pile is listed first" {
-  worker = running(20, 10, "worker")
-  report = report_on(watch_of([[server, worker, dead(11, 10), dead(21, 20), dead(22, 20)]]))
-  expect headings(report) == ["worker (pid 20)", "server (pid 10)"]
-}
-
-test "a parent with more leaks is listed before one with a larger pile" {
-  early: List<Process> = [server, running(20, 10, "worker"), dead(21, 20)]
-  report = report_on(watch_of([early, early + [dead(11, 10), dead(12, 10)]], interval: 6s))
-  expect parents_and_leaks(report) == [
-    "Leaks: 1 child, by 1 parent.",
-    "worker (pid 20)",
-    "  Leaked:   1 child, each left for more than 5.00s",
-    "server (pid 10)",
-  ]
-}
-
-expect describe_total(leaks.Total { children: 1200, parents: 2 })
-  == "Leaks: 1,200 children, by 2 parents."
-
-test "a process's name can't forge a line or control the terminal" {
-  report = report_on(watch_of([[running(10, 1, "a\n\u{1b}[2Jb"), dead(11, 10)]]))
-  expect report.contains("a\u{fffd}\u{fffd}[2Jb (pid 10)\n")
-}
-
-test "the report says how many processes it left out" {
-  expect report_on(watch_of([[dead(11, 0)]])) == """
-    Watched for 0.00s, in 1 look.
-    No leaks seen.
-    Left out 1 process that couldn't be read or had no visible parent.
-
-    No uncollected children were seen.
-
-    """
-}
-
-test "a rate of growth is given in a unit that suits it" {
-  expect describe_growth(Growth { change: 5, over: 30s, trend: :growing })
-    == "growing by 10.0 a minute"
-  expect describe_growth(Growth { change: -3, over: 2h, trend: :shrinking })
-    == "shrinking by 1.5 an hour"
-  expect describe_growth(Growth { change: 1, over: 48h, trend: :up })
-    == "up by 0.5 a day overall, but no higher than in the first half of the watch"
-}
-
-test "a verdict shows every explanation that ties, and then the weaker ones" {
-  never_fit = explain.Fit { explanation: :never_collects(4s), children: 2 }
-  late_fit = explain.Fit { explanation: :late(300ms), children: 2 }
-  expect describe_verdict(Verdict { lingered: 4, best: [never_fit, late_fit], others: [] }).lines()
-    == [
-      "  Verdict:  2 explanations fit equally well, each accounting for 2 of the 4 children that lingered",
-      "            * never collects: the oldest was left for at least 4.00s",
-      "            * collects late: about 0.30s after each child finishes",
-    ]
-
-  weaker = explain.Fit { ..late_fit, children: 1 }
-  expect describe_verdict(Verdict { lingered: 3, best: [never_fit], others: [weaker] })
-    .ends_with("  Weaker:   collects late (1)\n")
-}
-
-expect describe_best(Verdict { lingered: 0, best: [], others: [] }) == "none lingered"
-expect describe_best(Verdict { lingered: 2, best: [], others: [] }) == "no explanation fits"
-
-expect describe(:in_batches(5, 2s)) == "collects in batches: about 5 at a time, every 2.00s or so"
-expect describe(:in_batches(5, none)) == "collects in batches: 5 at once, in the only batch seen"
-
-expect describe(:one_behind([:start, :finish]))
-  == "collects one behind: a child waits until another starts or finishes"
-
-expect describe(:late_unevenly(300ms, 2s))
-  == "collects late: children were seen waiting from 0.30s to 2.00s"
-
-expect describe(:late(4ms)) == "collects late: about 0.004s after each child finishes"
 
 fn expect_counts(history: History, report: Str) {
   seen = model.seen_dead(history)
@@ -204,6 +131,93 @@ fn expect_true_report(history: History) {
   expect lines_under("Commands", report) == expected_commands(history)
 }
 
+// ---- The order of things ----
+
+test "the parent with the largest pile is listed first" {
+  worker = running(20, 10, "worker")
+  report = report_on(watch_of([[server, worker, dead(11, 10), dead(21, 20), dead(22, 20)]]))
+  expect headings(report) == ["worker (pid 20)", "server (pid 10)"]
+}
+
+test "a parent with more leaks is listed before one with a larger pile" {
+  early: List<Process> = [server, running(20, 10, "worker"), dead(21, 20)]
+  report = report_on(watch_of([early, early + [dead(11, 10), dead(12, 10)]], interval: 6s))
+  expect parents_and_leaks(report) == [
+    "Leaks: 1 child, by 1 parent.",
+    "worker (pid 20)",
+    "  Leaked:   1 child, each left for more than 5.00s",
+    "server (pid 10)",
+  ]
+}
+
+test "leaks and commands come after the weaker explanations, and before the history" {
+  children = collect_after(jobs_at([1050, 2050]), 300) + jobs_at([50])
+  report = report_on(watch_children(children, 6000), :with_history)
+  labels = report.lines()[4..].map(line => line[..12].trim()).filter(label => not label.is_empty())
+  expect labels.join(" ") == "Zombies: Pile: Verdict: Weaker: Leaked: Commands: History:"
+}
+
+// ---- The wording ----
+
+expect describe_total(leaks.Total { children: 1200, parents: 2 })
+  == "Leaks: 1,200 children, by 2 parents."
+
+test "the report says how many processes it left out" {
+  expect report_on(watch_of([[dead(11, 0)]])) == """
+    Watched for 0.00s, in 1 look.
+    No leaks seen.
+    Left out 1 process that couldn't be read or had no visible parent.
+
+    No uncollected children were seen.
+
+    """
+}
+
+test "a process's name can't forge a line or control the terminal" {
+  report = report_on(watch_of([[running(10, 1, "a\n\u{1b}[2Jb"), dead(11, 10)]]))
+  expect report.contains("a\u{fffd}\u{fffd}[2Jb (pid 10)\n")
+}
+
+test "a rate of growth is given in a unit that suits it" {
+  expect describe_growth(Growth { change: 5, over: 30s, trend: :growing })
+    == "growing by 10.0 a minute"
+  expect describe_growth(Growth { change: -3, over: 2h, trend: :shrinking })
+    == "shrinking by 1.5 an hour"
+  expect describe_growth(Growth { change: 1, over: 48h, trend: :up })
+    == "up by 0.5 a day overall, but no higher than in the first half of the watch"
+}
+
+test "a verdict shows every explanation that ties, and then the weaker ones" {
+  never_fit = explain.Fit { explanation: :never_collects(4s), children: 2 }
+  late_fit = explain.Fit { explanation: :late(300ms), children: 2 }
+  expect describe_verdict(Verdict { lingered: 4, best: [never_fit, late_fit], others: [] }).lines()
+    == [
+      "  Verdict:  2 explanations fit equally well, each accounting for 2 of the 4 children that lingered",
+      "            * never collects: the oldest was left for at least 4.00s",
+      "            * collects late: about 0.30s after each child finishes",
+    ]
+
+  weaker = explain.Fit { ..late_fit, children: 1 }
+  expect describe_verdict(Verdict { lingered: 3, best: [never_fit], others: [weaker] })
+    .ends_with("  Weaker:   collects late (1)\n")
+}
+
+expect describe(:late(4ms)) == "collects late: about 0.004s after each child finishes"
+
+expect describe(:late_unevenly(300ms, 2s))
+  == "collects late: children were seen waiting from 0.30s to 2.00s"
+
+expect describe(:in_batches(5, 2s)) == "collects in batches: about 5 at a time, every 2.00s or so"
+expect describe(:in_batches(5, none)) == "collects in batches: 5 at once, in the only batch seen"
+
+expect describe(:one_behind([:start, :finish]))
+  == "collects one behind: a child waits until another starts or finishes"
+
+expect describe_best(Verdict { lingered: 0, best: [], others: [] }) == "none lingered"
+expect describe_best(Verdict { lingered: 2, best: [], others: [] }) == "no explanation fits"
+
+// ---- The whole report, against the plain model ----
+
 test "the report shows every best explanation, and counts that are what happened" (seed: u32) {
   expect_true_report(histories.draw(seed).slowed(each(1, 10)).with_commands(each(1, 3, 12)))
 }
@@ -240,11 +254,4 @@ test "the commands are the plain model's, on histories that are known to have ea
     "), collects one behind",
   ]
   expect kinds.filter(kind => not printed.contains(kind)) == []
-}
-
-test "leaks and commands come after the weaker explanations, and before the history" {
-  children = collect_after(jobs_at([1050, 2050]), 300) + jobs_at([50])
-  report = report_on(watch_children(children, 6000), :with_history)
-  labels = report.lines()[4..].map(line => line[..12].trim()).filter(label => not label.is_empty())
-  expect labels.join(" ") == "Zombies: Pile: Verdict: Weaker: Leaked: Commands: History:"
 }
