@@ -3,11 +3,9 @@ import server/scenarios { run_command, start_command, wait }
 import ./histories
 import ./process { Process }
 import ./report { report_on }
-import ./samples { dead, running, watch_of }
+import ./samples { dead, running, server, watch_of }
 import ./scenes { forget_failed_jobs, put, remove, watch_scene, with_instant_server, with_server }
 import ./wording { exit_caution, lines_under }
-
-const server = running(10, 1)
 
 // The worker's children finish at 1s and 6s, and it exits at 8s. The server's finish at 7s and 9s.
 fn report_on_two_forgetful_parents(command_line: Str) -> Text {

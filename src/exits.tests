@@ -4,11 +4,9 @@ import ./histories { History }
 import ./model
 import ./process { Process }
 import ./report { Detail, report_on }
-import ./samples { dead, exiting, reborn, running, watch_of }
+import ./samples { dead, exiting, reborn, running, server, watch_of }
 import ./scenes { during_next_look, put, remove, watch_scene, with_instant_server, with_server }
 import ./wording { exit_caution, headings, paragraph_on }
-
-const server = running(10, 1)
 
 // What a look may find in a parent's place after it has begun to exit.
 type Remains = nothing | a_zombie | exiting_threads | a_new_process

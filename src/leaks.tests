@@ -4,13 +4,12 @@ import ./histories
 import ./model
 import ./parents { Traffic, collect_after, jobs_at, jobs_of, watch_children }
 import ./process { Process }
-import ./samples { dead, headless, reborn, running, watch_of }
+import ./samples { dead, headless, reborn, running, server, watch_of }
 import ./scenes { forget_failed_jobs, put, remove, watch_scene, with_instant_server }
 import ./simulated { index_of }
 import ./watch { Watch }
 import ./wording { paragraph_on, parents_and_leaks }
 
-const server = running(10, 1)
 const worker = running(20, 10, "worker")
 
 type Delay = Int where 0 <= it <= 3000

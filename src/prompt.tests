@@ -2,10 +2,8 @@
 import server/scenarios { set_disk_fault, start_command, wait }
 import ./parents { Traffic, collect_unevenly, jobs_of, watch_children }
 import ./report { Detail, report_on }
-import ./samples { dead, running, watch_of }
+import ./samples { dead, running, server, watch_of }
 import ./scenes { during_next_look, put, remove, watch_scene, with_instant_server, with_server }
-
-const server = running(10, 1)
 
 type WatchLength = Int where 100 <= it <= 3000
 

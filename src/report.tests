@@ -4,12 +4,10 @@ import ./histories { History }
 import ./model
 import ./parents { collect_after, jobs_at, watch_children }
 import ./process { Process }
-import ./samples { dead, running, watch_of }
+import ./samples { dead, running, server, watch_of }
 import ./simulated { Child }
 import ./watch { Watch }
 import ./wording { headings, lines_under, parents_and_leaks, title_of }
-
-const server = running(10, 1)
 
 pub fn report_on(watched: Watch, detail: Detail = :full, leak_after: Duration? = none) -> Text {
   render(findings.overview_of(watched, leak_after), detail)

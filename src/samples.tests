@@ -3,6 +3,8 @@ import ./process { Identity, Process }
 import ./procfs { Snapshot }
 import ./watch { Scope, Watch }
 
+pub const server = running(10, 1)
+
 pub fn running(pid: Int, parent_pid: Int, name: Str = "server") -> Process {
   Process { id: Identity { pid, started: 500 }, name, parent_pid, state: 'S', threads: 1 }
 }

@@ -1,4 +1,6 @@
-import ./samples { dead, headless, reborn, running, snapshot_of, watch_of }
+import ./samples { dead, headless, reborn, running, server, snapshot_of, watch_of }
+
+const init = running(1, 0, "init")
 
 data Counts {
   pid: Int,
@@ -8,6 +10,10 @@ data Counts {
   orphaned: Int = 0,
   final: Int = 0,
 }
+
+type SmallPid = Int where 1 <= it <= 5
+type Life = alive | without_main_thread | finished
+data Drawn { pid: SmallPid, parent_pid: SmallPid, life: Life, is_reused: Bool }
 
 fn counts(watch: Watch) -> List<Counts> {
   watch.parents().sorted_by(parent => (parent.id.pid, parent.id.started)).map(parent => Counts {
@@ -20,8 +26,29 @@ fn counts(watch: Watch) -> List<Counts> {
   })
 }
 
-const init = running(1, 0, "init")
-const server = running(10, 1)
+fn drawn_process(drawn: Drawn) -> Process {
+  sample = match drawn.life {
+    :alive => running(drawn.pid, drawn.parent_pid)
+    :without_main_thread => headless(drawn.pid, drawn.parent_pid)
+    :finished => dead(drawn.pid, drawn.parent_pid)
+  }
+
+  Process {
+    ..sample,
+    id: Identity { pid: drawn.pid, started: if drawn.is_reused { 900 } else { 500 } },
+  }
+}
+
+// A parent is exiting if one of the zombies that it had now belongs to another process.
+fn is_handing_on(before: Watch, id: Identity, now: [Drawn]) -> Bool {
+  before.parents().any(
+    parent => parent.id == id and now.any(drawn => {
+      parent.pile.waiting.has(drawn_process(drawn).id) and drawn.parent_pid != id.pid
+    })
+  )
+}
+
+// ---- Which zombies are in a parent's pile ----
 
 test "each parent has its own pile" {
   watch = watch_of([
@@ -47,90 +74,6 @@ test "a parent whose main thread has ended is still a parent" {
   expect counts(watch) == [Counts { pid: 10, starting: 1, final: 1 }]
 }
 
-test "when a parent exits, its zombies leave its pile and join the next one's" {
-  watch = watch_of([[init, server, dead(11, 10), dead(12, 10)], [init, dead(10, 1), dead(11, 1)]])
-  expect counts(watch)
-    == [Counts { pid: 1, arrivals: 2, final: 2 }, Counts { pid: 10, starting: 2, orphaned: 2 }]
-}
-
-test "a parent that's caught handing its zombies on didn't collect them" {
-  watch = watch_of([
-    [init, server, dead(11, 10), dead(12, 10)],
-    [init, server, dead(11, 1), dead(12, 10)],
-  ])
-  expect counts(watch)
-    == [Counts { pid: 1, arrivals: 1, final: 1 }, Counts { pid: 10, starting: 2, orphaned: 2 }]
-}
-
-test "a new parent with an old process ID starts a new history" {
-  successor = reborn(server)
-  watch = watch_of([[server, dead(11, 10)], [successor, dead(11, 10), reborn(dead(12, 10))]])
-  expect counts(watch)
-    == [Counts { pid: 10, starting: 1, orphaned: 1 }, Counts { pid: 10, arrivals: 1, final: 1 }]
-  expect Watch.new(:trees([server.id])).has_lost_its_roots(snapshot_of([successor]))
-}
-
-test "a tree includes new descendants and those that lose their parent, and nothing else" {
-  watch = watch_of(
-    [
-      [init, server, dead(20, 1)],
-      [init, server, running(11, 10), running(12, 11), dead(13, 12)],
-      [init, server, running(12, 1), dead(13, 12), dead(14, 12)],
-    ],
-    :trees([server.id]),
-  )
-  expect counts(watch) == [Counts { pid: 12, arrivals: 2, final: 2 }]
-}
-
-test "records when a parent starts children, and how long it was watched" {
-  [parent] = watch_of([
-    [init],
-    [init],
-    [init, server, running(11, 10)],
-    [init, server, dead(11, 10)],
-    [init, server, running(12, 10), dead(13, 10)],
-    [init],
-  ]).parents() else panic("there's one parent")
-  expect (parent.starts, parent.since, parent.until, parent.has_exited) == ([4, 4], 1, 4, true)
-}
-
-test "a zombie whose parent is out of sight is counted as hidden" {
-  expect watch_of([[init, dead(11, 0), dead(12, 1)]]).hidden == 1
-  expect watch_of([[init, reborn(server), dead(11, 10)]]).hidden == 1
-  expect watch_of([[init, server, dead(11, 0)]], :trees([server.id])).hidden == 0
-}
-
-test "a parent goes by its latest name" {
-  watch = watch_of([[running(10, 1, "sh"), dead(11, 10)], [server, dead(11, 10)]])
-  expect watch.parents().map(parent => parent.name) == ["server"]
-}
-
-type SmallPid = Int where 1 <= it <= 5
-type Life = alive | without_main_thread | finished
-data Drawn { pid: SmallPid, parent_pid: SmallPid, life: Life, is_reused: Bool }
-
-fn drawn_process(drawn: Drawn) -> Process {
-  sample = match drawn.life {
-    :alive => running(drawn.pid, drawn.parent_pid)
-    :without_main_thread => headless(drawn.pid, drawn.parent_pid)
-    :finished => dead(drawn.pid, drawn.parent_pid)
-  }
-
-  Process {
-    ..sample,
-    id: Identity { pid: drawn.pid, started: if drawn.is_reused { 900 } else { 500 } },
-  }
-}
-
-// A parent is exiting if one of the zombies that it had now belongs to another process.
-fn is_handing_on(before: Watch, id: Identity, now: [Drawn]) -> Bool {
-  before.parents().any(
-    parent => parent.id == id and now.any(drawn => {
-      parent.pile.waiting.has(drawn_process(drawn).id) and drawn.parent_pid != id.pid
-    })
-  )
-}
-
 test "after any looks, each pile is the finished children that the last look found" (
   earlier: List<List<Drawn>>,
   last: List<Drawn>,
@@ -154,6 +97,70 @@ test "after any looks, each pile is the finished children that the last look fou
     expect piles.sum(pile => pile.starting + pile.arrivals - pile.collected - pile.orphaned)
       == expected
   }
+}
+
+// ---- Exits and reused process IDs ----
+
+test "when a parent exits, its zombies leave its pile and join the next one's" {
+  watch = watch_of([[init, server, dead(11, 10), dead(12, 10)], [init, dead(10, 1), dead(11, 1)]])
+  expect counts(watch)
+    == [Counts { pid: 1, arrivals: 2, final: 2 }, Counts { pid: 10, starting: 2, orphaned: 2 }]
+}
+
+test "a parent that's caught handing its zombies on didn't collect them" {
+  watch = watch_of([
+    [init, server, dead(11, 10), dead(12, 10)],
+    [init, server, dead(11, 1), dead(12, 10)],
+  ])
+  expect counts(watch)
+    == [Counts { pid: 1, arrivals: 1, final: 1 }, Counts { pid: 10, starting: 2, orphaned: 2 }]
+}
+
+test "a new parent with an old process ID starts a new history" {
+  successor = reborn(server)
+  watch = watch_of([[server, dead(11, 10)], [successor, dead(11, 10), reborn(dead(12, 10))]])
+  expect counts(watch)
+    == [Counts { pid: 10, starting: 1, orphaned: 1 }, Counts { pid: 10, arrivals: 1, final: 1 }]
+  expect Watch.new(:trees([server.id])).has_lost_its_roots(snapshot_of([successor]))
+}
+
+// ---- What's watched ----
+
+test "a tree includes new descendants and those that lose their parent, and nothing else" {
+  watch = watch_of(
+    [
+      [init, server, dead(20, 1)],
+      [init, server, running(11, 10), running(12, 11), dead(13, 12)],
+      [init, server, running(12, 1), dead(13, 12), dead(14, 12)],
+    ],
+    :trees([server.id]),
+  )
+  expect counts(watch) == [Counts { pid: 12, arrivals: 2, final: 2 }]
+}
+
+test "a zombie whose parent is out of sight is counted as hidden" {
+  expect watch_of([[init, dead(11, 0), dead(12, 1)]]).hidden == 1
+  expect watch_of([[init, reborn(server), dead(11, 10)]]).hidden == 1
+  expect watch_of([[init, server, dead(11, 0)]], :trees([server.id])).hidden == 0
+}
+
+// ---- What's recorded of a parent ----
+
+test "a parent goes by its latest name" {
+  watch = watch_of([[running(10, 1, "sh"), dead(11, 10)], [server, dead(11, 10)]])
+  expect watch.parents().map(parent => parent.name) == ["server"]
+}
+
+test "records when a parent starts children, and how long it was watched" {
+  [parent] = watch_of([
+    [init],
+    [init],
+    [init, server, running(11, 10)],
+    [init, server, dead(11, 10)],
+    [init, server, running(12, 10), dead(13, 10)],
+    [init],
+  ]).parents() else panic("there's one parent")
+  expect (parent.starts, parent.since, parent.until, parent.has_exited) == ([4, 4], 1, 4, true)
 }
 
 test "records when a child finishes, even if it's never seen dead" {
