@@ -101,7 +101,7 @@ python3 (pid 26427): 3 at the end, 3 leaked (worst: false); up by 18.0 a minute;
 - Orphans that pile up under an ancestor that isn't watched, such as a container's first process, aren't seen. Nor is a descendant that's orphaned before any look finds it, such as a daemon that forks twice. Watching the whole machine shows both.
 
 ### A parent can be blamed wrongly
-- No watch can tell "never" from "later than the watch lasted". So a slower cleanup looks like a leak, and so can the last child of an idle parent that's one behind. "Late" and "in batches" are offered only once the parent has been seen to collect, and a late parent can still be called "never" if it was only seen to collect early in the watch.
+- No watch can tell "never" from "later than the watch lasted", which is why "never" says how long the oldest child has waited. A slower cleanup looks like a leak, and so can the last child of an idle parent that's one behind. "Late" and "in batches" are offered only once the parent has been seen to collect, and a late parent can still be called "never" if it was only seen to collect early in the watch.
 - A parent that collects its last children and then exits, all between two looks, can't be told from one that left them. It can be called "never collects", and fail `--fail-on-leak`. A pause of a few times `--every` before the exit settles it. Whenever a parent exits with a child that had lingered, the report says, directly below the line about leaks: "A parent that exited may have collected its last children unseen. They count as uncollected."
 - A zombie that a debugger or a tracer is holding counts against its parent, even as a leak, though the parent can't collect it until the debugger has.
 
@@ -121,10 +121,10 @@ python3 (pid 26427): 3 at the end, 3 leaked (worst: false); up by 18.0 a minute;
 
 ### The watcher itself
 - SIGHUP, as from a dropped terminal, loses the report.
-- A look takes about 15 µs for each process on the machine. The history stays in memory: 160,000 zombies took 120 to 135 MB, and 0.7s to report on.
+- A look takes about 15 µs for each process on the machine. The history stays in memory: 160,000 zombies took about 145 MB, and under a second to report on.
 
 ## What's proved
-The proofs begin with what the looks have read, and hold for any history. In them, a child is *collected* only if a look finds it gone while its parent is still running.
+The proofs begin with what the looks have read. In them, a child is *collected* only if a look finds it gone while its parent is still running.
 
 **What's watched**
 - With no PID, every process is watched. Otherwise it's the named processes and every child that a look finds under a watched one, and no others. Each stays watched for as long as it lasts, even if it's orphaned.
@@ -133,7 +133,7 @@ The proofs begin with what the looks have read, and hold for any history. In the
 
 **The counts**
 - After a look, each watched parent that's still running has exactly its own finished children in its pile. A child that was read as having another thread is never among them.
-- A child that joins a pile is counted once, and departs exactly when a look no longer finds it there. The starting zombies plus the arrivals minus the departures equal the final count.
+- A child that joins a pile is counted once, as "at the start" at the first look and as "arrived" after that. It departs exactly when a look no longer finds it there. The starting zombies plus the arrivals minus the departures equal the final count.
 - Once a look shows that a parent has exited or is exiting, none of the children still in its pile count as collected.
 - A process that has an old one's ID, but a different start time, is treated as new. No process is given a child that's older than itself.
 - A parent's pile, or a command's, is never growing or up unless one of its own children lingered.
